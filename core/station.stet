@@ -13,6 +13,7 @@ pub data Station {
 }
 
 pub const field_count = 6
+pub const is_open_field = 5
 
 // A station's fields as numbers, in the order that Station declares them.
 pub type Values = [u16; field_count]
@@ -35,7 +36,7 @@ pub fn from_values(values: Values) -> Station {
     free_docks: values[2],
     broken_bikes: values[3],
     broken_docks: values[4],
-    is_open: values[5] != 0,
+    is_open: values[is_open_field] != 0,
   }
 }
 
@@ -53,7 +54,7 @@ pub fn changed_fields(before: Values, after: Values) -> Mask {
   fields_where(field => before[field] != after[field])
 }
 
-inline fn fields_where(matches: fn(Int) -> Bool) -> Mask {
+pub inline fn fields_where(matches: fn(Int) -> Bool) -> Mask {
   var mask: u8 = 0
   for field in 0..field_count {
     if matches(field) { mask |= u8(1) << field }

@@ -1,0 +1,120 @@
+// The packet format. A packet is a header, and then records up to its end. Numbers are
+// little-endian.
+//
+// Header:
+//   1 byte    flags. Bit 0: a full picture starts here. Bit 1: this packet drained the queue
+//   2 bytes   sequence number, which goes up by one for each packet and wraps around
+//   2 bytes   how many stations there are, only if a full picture starts here
+//
+// Record:
+//   2 bytes   station number
+//   1 byte    bits 0 to 5: which fields follow. Bit 6: each takes two bytes, and not one
+//   the rest  those of bikes, ebikes, free_docks, broken_bikes, broken_docks and is_open (0 or 1)
+//
+// Other bits are zero. There's no checksum, which is left to the link.
+
+import ./station { Mask, Values, all_fields, field_count, fields_where, has_field, is_open_field }
+
+const starts_picture_flag: u8 = 0b01
+const drained_flag: u8 = 0b10
+const wide_flag: u8 = 0b100_0000
+
+// The longest header and the longest record. A packet of this size can always make progress.
+pub const min_packet_size = 5 + 3 + 2 * field_count
+
+// station_count is there only in the packet that starts a full picture.
+pub data Header { sequence: u16, station_count: u16?, is_drained: Bool }
+
+// Only the values that the mask picks out are sent. The others are read back as 0.
+pub data Record { station: u16, mask: Mask, values: Values }
+
+// The offset is that of the header or record that couldn't be read.
+pub data Malformed { offset: Size }
+
+Malformed is Shown {
+  fn text(self) -> Text { "the packet is malformed at byte {@offset}" }
+}
+
+pub fn Header.size(self) -> Size {
+  if @station_count is none { 3 } else { 5 }
+}
+
+pub fn Header.write(self, edit packet: [u8]) {
+  require @size() <= packet.size
+
+  packet[0] = if @is_drained { drained_flag } else { 0 }
+  packet.store_le16(1, @sequence)
+  if @station_count is some(count) {
+    packet[0] |= starts_picture_flag
+    packet.store_le16(3, count)
+  }
+}
+
+pub fn read_header(packet: [u8]) -> Header fails Malformed {
+  claim if succeeds { result.size() <= packet.size }
+
+  sequence = packet.le16(1) else fail Malformed { offset: 0 }
+  flags = packet[0]
+  if flags & ~(starts_picture_flag | drained_flag) != 0 { fail Malformed { offset: 0 } }
+
+  var header = Header { sequence, station_count: none, is_drained: flags & drained_flag != 0 }
+  if flags & starts_picture_flag != 0 {
+    header.station_count = packet.le16(3) else fail Malformed { offset: 0 }
+  }
+
+  header
+}
+
+// Writes the record at an offset, and returns where it ends. If it doesn't fit, this writes nothing
+// and returns none.
+pub inline fn Record.write(self, edit packet: [u8], offset: Size) -> Size? {
+  claim if result is some(end) { offset < end <= packet.size }
+
+  end = offset + @size()
+  if end > packet.size { return none }
+
+  is_wide = @is_wide()
+  packet.store_le16(offset, @station)
+  packet[offset + 2] = if is_wide { @mask | wide_flag } else { @mask }
+  var at = offset + 3
+  for field in 0..field_count {
+    if not has_field(@mask, field) { continue }
+    if is_wide { packet.store_le16(at, @values[field]) } else { packet[at] = u8(@values[field]) }
+    at += if is_wide { 2 } else { 1 }
+  }
+
+  end
+}
+
+pub fn Record.size(self) -> Size {
+  3 + @mask.count_ones() * if @is_wide() { 2 } else { 1 }
+}
+
+fn Record.is_wide(self) -> Bool { @mask & fields_where(field => @values[field] > 0xff) != 0 }
+
+// Returns the record at an offset, and where it ends.
+pub inline fn read_record(packet: [u8], offset: Size) -> (Record, Size) fails Malformed {
+  claim if succeeds { offset < result.1 <= packet.size }
+
+  if offset + 3 > packet.size { fail Malformed { offset } }
+  flags = packet[offset + 2]
+  if flags & ~(all_fields | wide_flag) != 0 { fail Malformed { offset } }
+
+  var record = Record {
+    station: packet.load_le16(offset),
+    mask: flags & all_fields,
+    values: [0; 6],
+  }
+
+  width = if flags & wide_flag != 0 { 2 } else { 1 }
+  var at = offset + 3
+  for field in 0..field_count {
+    if not has_field(record.mask, field) { continue }
+    if at + width > packet.size { fail Malformed { offset } }
+    record.values[field] = if width == 2 { packet.load_le16(at) } else { packet[at] }
+    at += width
+  }
+
+  if record.values[is_open_field] > 1 { fail Malformed { offset } }
+  (record, at)
+}

@@ -2,6 +2,11 @@
 
 pub module
 
+import ./core/mirror
 import ./core/station
+import ./core/wire
 
 pub type Station = station.Station
+pub type Mirror = mirror.Mirror
+pub type OutOfSequence = mirror.OutOfSequence
+pub type Malformed = wire.Malformed

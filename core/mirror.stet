@@ -1,0 +1,88 @@
+// The subscriber's end of the feed, which rebuilds the stations' state from packets.
+
+// Packets come from outside, so no packet may crash this module or the readers that it calls.
+must not panic
+
+import ./station { Station, Values, all_fields, field_count, from_values, has_field }
+import ./wire { Malformed, Record }
+
+// A subscriber's copy of the stations.
+pub type Mirror {
+  stations: List<Values?> = [],  // Each is none until its first record arrives.
+  next_sequence: u16? = none,
+
+  // Whether the last packet that was applied left the feed with nothing more to send.
+  pub readonly is_caught_up: Bool = false,
+}
+
+// A packet was lost, repeated or reordered. expected is none if no full picture has started yet.
+pub data OutOfSequence { expected: u16?, found: u16 }
+
+OutOfSequence is Shown {
+  fn text(self) -> Text {
+    expected = @expected else return "packet {@found} arrived before the start of a full picture"
+    "packet {@found} arrived in place of packet {expected}"
+  }
+}
+
+pub fn Mirror.new() -> Mirror { Mirror {} }
+
+// This is 0 until the first packet arrives.
+pub fn Mirror.station_count(self) -> Size { @stations.size }
+
+// Returns none if there's no such station, or it hasn't been heard of yet.
+pub fn Mirror.get(self, number: Int) -> Station? { from_values(try (try @stations.get(number))) }
+
+// Whether every station has been heard of. Some of them may have changed since.
+pub fn Mirror.has_full_picture(self) -> Bool {
+  @next_sequence is not none and @stations.all(values => values is not none)
+}
+
+// Applies a packet, and returns the numbers of its stations in the order that they were sent. A
+// packet that starts a full picture is never out of sequence, and replaces all that was known.
+pub fn Mirror.apply(edit self, packet: [u8]) -> List<u16> fails Malformed | OutOfSequence {
+  claim if fails { identical(self, old self) }
+
+  header = wire.read_header(packet)
+  var records = List<Record>()
+  if header.station_count is some(count) {
+    blank = List<Values?>.filled(count, none)
+    records = read_records(packet, header.size(), blank)
+    @stations = blank
+  } else if @next_sequence == header.sequence {
+    records = read_records(packet, header.size(), @stations)
+  } else {
+    fail OutOfSequence { expected: @next_sequence, found: header.sequence }
+  }
+
+  for record in records { merge(edit @stations[record.station], record) }
+  @next_sequence = header.sequence +% 1
+  @is_caught_up = header.is_drained
+  records.map(record => record.station)
+}
+
+fn read_records(packet: [u8], start: Size, stations: [Values?]) -> List<Record> fails Malformed {
+  claim if succeeds { result.all(record => record.station < stations.size) }
+
+  var records = List<Record>(), offset = start
+  while offset < packet.size {
+    (record, end) = wire.read_record(packet, offset)
+    if record.station >= stations.size { fail Malformed { offset } }
+
+    // Part of a station that's not known yet would leave its other fields made up.
+    if stations[record.station] is none and record.mask != all_fields { fail Malformed { offset } }
+    records.push(record)
+    offset = end
+  }
+
+  records
+}
+
+fn merge(edit known: Values?, record: Record) {
+  var values = known else record.values
+  for field in 0..field_count {
+    if has_field(record.mask, field) { values[field] = record.values[field] }
+  }
+
+  known = values
+}

@@ -1,0 +1,88 @@
+// The queues of up to 64 subscribers, and the filling of their packets.
+//
+// A queue holds no values. It only says which stations are waiting, and which of their fields.
+
+import ./rings { Lane, Lanes, Rings, lane_count, only }
+import ./station { Mask, Values, all_fields }
+import ./wire { Header, Record }
+
+// What the next packet's header will say.
+type Stream { sequence: u16 = 0, starts_picture: Bool = true }
+
+pub type Group {
+  in_use: Lanes,
+  streams: [Stream; lane_count],
+
+  // The unsent fields, by station and then by lane. In a lane that's in use, a station is waiting
+  // exactly when its mask isn't 0.
+  masks: List<[Mask; lane_count]>,
+
+  // The stations, in the order that they began to wait.
+  waiting: Rings,
+}
+
+pub fn Group.new(station_count: u16) -> Group {
+  Group {
+    in_use: 0,
+    streams: [Stream {}; lane_count],
+    masks: List.filled(station_count, [Mask(0); lane_count]),
+    waiting: Rings.new(station_count),
+  }
+}
+
+// A full picture is just every field of every station waiting, so later changes merge into it.
+pub fn Group.open(edit self, lane: Lane) {
+  @in_use |= only(lane)
+  @streams[lane] = Stream {}
+  for station in 0..@masks.size {
+    @masks[station][lane] = all_fields
+    @waiting.join(u16(station), only(lane))
+  }
+}
+
+pub fn Group.backlog(self, lane: Lane) -> Size { @waiting.size(lane) }
+
+// Queues a change for every subscriber.
+pub fn Group.mark(edit self, station: u16, changed: Mask) {
+  // This includes the lanes that aren't in use, so that it's a few vector instructions.
+  for edit mask in @masks[station] { mask |= changed }
+  @waiting.join(station, @in_use)
+}
+
+// Returns the packet's size, or 0 if there's nothing to send.
+pub fn Group.fill(edit self, lane: Lane, current: [Values], edit packet: [u8]) -> Size {
+  require packet.size >= wire.min_packet_size
+
+  stream = @streams[lane]
+  if @backlog(lane) == 0 and not stream.starts_picture { return 0 }
+
+  station_count = if stream.starts_picture { some(u16(current.size)) } else { none }
+  var header = Header { sequence: stream.sequence, station_count, is_drained: false }
+  var size = header.size()
+
+  // The first record that doesn't fit ends the packet, so that small ones can't overtake it.
+  while @waiting.first(lane) is some(station) {
+    size = @send(station, lane, current, edit packet, size) else break
+  }
+
+  header.is_drained = @backlog(lane) == 0
+  header.write(edit packet)
+  @streams[lane] = Stream { sequence: header.sequence +% 1, starts_picture: false }
+  size
+}
+
+// Moves a station from the queue to the packet if it fits, and returns where its record ends.
+inline fn Group.send(
+  edit self,
+  station: u16,
+  lane: Lane,
+  current: [Values],
+  edit packet: [u8],
+  offset: Size,
+) -> Size? {
+  record = Record { station, mask: @masks[station][lane], values: current[station] }
+  end = try record.write(edit packet, offset)
+  @masks[station][lane] = 0
+  @waiting.leave(station, lane)
+  end
+}

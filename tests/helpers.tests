@@ -1,0 +1,34 @@
+import dockfeed { Feed, Mirror, Station, Subscriber }
+
+// A subscriber together with its own end of the link.
+pub data Client { subscriber: Subscriber, mirror: Mirror = Mirror.new() }
+
+pub fn stocked(bikes: u16) -> Station { Station { bikes, free_docks: 10 } }
+
+pub fn city(station_count: Size) -> Feed { Feed.new(List.filled(station_count, stocked(5))) }
+
+// Returns the next packet, which is empty if there's nothing to send.
+pub fn next_packet(edit feed: Feed, subscriber: Subscriber, size: Size) -> List<u8> {
+  var buffer = List.filled(size, u8(0xee))
+  buffer.truncate(feed.fill_packet(subscriber, edit buffer))
+  buffer
+}
+
+// Delivers one packet, and returns its stations.
+pub fn Client.receive(edit self, edit feed: Feed, size: Size = 1200) -> List<u16> {
+  packet = next_packet(edit feed, @subscriber, size)
+  if packet.is_empty() { [] } else { @mirror.apply(packet) }
+}
+
+pub fn Client.drain(edit self, edit feed: Feed, size: Size = 1200) {
+  while not @receive(edit feed, size).is_empty() {}
+  expect @mirror.is_caught_up and @mirror.has_full_picture() and feed.backlog(@subscriber) == 0
+  expect @mirror.station_count() == feed.station_count()
+  for number in 0..feed.station_count() { expect @mirror.get(number) == feed.get(number) }
+}
+
+pub fn caught_up(edit feed: Feed) -> Client {
+  var client = Client { subscriber: feed.subscribe() }
+  client.drain(edit feed)
+  client
+}

@@ -13,6 +13,7 @@ import ./core/station { Values, changed_fields }
 import ./core/wire
 
 pub type Station = station.Station
+pub type Percent = group.Percent
 pub type Mirror = mirror.Mirror
 pub type OutOfSequence = mirror.OutOfSequence
 pub type Malformed = wire.Malformed
@@ -70,14 +71,16 @@ pub fn Feed.publish(edit self, number: Int, state: Station) fails FeedError {
   changed = changed_fields(before, state.values())
   if changed == 0 { return }
 
+  is_urgent = station.is_urgent(station.from_values(before), state)
   @current[number] = state.values()
-  for edit group in @groups { group.mark(u16(number), changed) }
+  for edit group in @groups { group.mark(u16(number), changed, is_urgent) }
 }
 
-// Adds a subscriber, and queues the full picture for it.
-pub fn Feed.subscribe(edit self) -> Subscriber {
+// Adds a subscriber, and queues the full picture for it. Stations that become empty or full go
+// first in up to urgent_share percent of each packet's room for records.
+pub fn Feed.subscribe(edit self, urgent_share: Percent = 50) -> Subscriber {
   subscriber = @vacant.pop() else { @add_group() }
-  @groups[subscriber.group].open(subscriber.lane)
+  @groups[subscriber.group].open(subscriber.lane, urgent_share)
   subscriber
 }
 

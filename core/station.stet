@@ -23,6 +23,15 @@ pub type Mask = u8 where it <= 0b11_1111
 
 pub const all_fields: Mask = 0b11_1111
 
+pub fn Station.is_empty(self) -> Bool { @bikes == 0 and @ebikes == 0 }
+
+pub fn Station.is_full(self) -> Bool { @free_docks == 0 }
+
+// Whether a change leaves a station empty or full when it wasn't before.
+pub fn is_urgent(before: Station, after: Station) -> Bool {
+  (after.is_empty() and not before.is_empty()) or (after.is_full() and not before.is_full())
+}
+
 pub fn Station.values(self) -> Values {
   claim from_values(result) == self
 

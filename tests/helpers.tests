@@ -1,4 +1,4 @@
-import dockfeed { Feed, Mirror, Station, Subscriber }
+import dockfeed { Feed, Mirror, Percent, Station, Subscriber }
 
 // A subscriber together with its own end of the link.
 pub data Client { subscriber: Subscriber, mirror: Mirror = Mirror.new() }
@@ -27,8 +27,8 @@ pub fn Client.drain(edit self, edit feed: Feed, size: Size = 1200) {
   for number in 0..feed.station_count() { expect @mirror.get(number) == feed.get(number) }
 }
 
-pub fn caught_up(edit feed: Feed) -> Client {
-  var client = Client { subscriber: feed.subscribe() }
+pub fn caught_up(edit feed: Feed, urgent_share: Percent = 50) -> Client {
+  var client = Client { subscriber: feed.subscribe(urgent_share) }
   client.drain(edit feed)
   client
 }

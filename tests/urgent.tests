@@ -1,0 +1,80 @@
+import dockfeed { Feed, Percent, Station, min_packet_size }
+import ./helpers { Client, caught_up, city, stocked }
+
+// A packet of this size has room for ten records of one field each.
+const ten_records = 3 + 10 * 4
+
+test "stations that become empty or full go first, in the order that they did" {
+  var feed = city(5), client = caught_up(edit feed)
+  for number in 0..4 { feed.publish(number, stocked(4)) }
+  feed.publish(4, Station { bikes: 15, free_docks: 0 })
+  feed.publish(2, stocked(0))
+  expect client.receive(edit feed) == [4, 2, 0, 1, 3]
+}
+
+test "what counts as becoming empty or full" {
+  (before, after, goes_first) = each(
+    (stocked(1), stocked(0), true),
+    (Station { ebikes: 1, free_docks: 1 }, Station { broken_bikes: 1, free_docks: 1 }, true),
+    (stocked(0), Station { bikes: 10 }, true),
+    (Station { bikes: 10 }, stocked(0), true),
+    (stocked(1), Station { ebikes: 1, free_docks: 10 }, false),
+    (stocked(0), Station { free_docks: 9 }, false),
+    (Station { bikes: 10 }, Station { bikes: 9 }, false),
+    (stocked(0), stocked(1), false),
+    (stocked(1), Station { ..stocked(1), is_open: false }, false),
+  )
+
+  var feed = Feed.new([stocked(5), before]), client = caught_up(edit feed)
+  feed.publish(0, stocked(4))
+  feed.publish(1, after)
+  expect client.receive(edit feed) == if goes_first { [1, 0] } else { [0, 1] }
+}
+
+test "they go first only up to their share" {
+  (share, count) = each((0, 0), (9, 0), (10, 1), (39, 3), (50, 5), (90, 9), (100, 9))
+  var feed = city(40), client = caught_up(edit feed, share)
+  for number in 0..20 { feed.publish(number, stocked(4)) }
+  for number in 20..40 { feed.publish(number, stocked(0)) }
+  expected = List.filled_by(10, i => u16(if i < count { 20 + i } else { i - count }))
+  expect client.receive(edit feed, ten_records) == expected
+}
+
+test "beyond their share they keep their ordinary turn, so no room is wasted" {
+  var feed = city(12), client = caught_up(edit feed, 20)
+  for number in 0..12 {
+    feed.publish(number, stocked(if number == 5 { 4 } else { 0 }))
+  }
+
+  expect client.receive(edit feed, ten_records) == [0, 1, 2, 3, 4, 5, 6, 7, 8, 9]
+}
+
+test "an urgent station keeps its place when it changes again" {
+  var feed = city(3), client = caught_up(edit feed)
+  feed.publish(0, stocked(4))
+  for number in [1, 2] { feed.publish(number, stocked(0)) }
+  for bikes in [1, 0, 2] { feed.publish(1, stocked(u16(bikes))) }
+  expect client.receive(edit feed) == [1, 2, 0] and client.mirror.get(1) == stocked(2)
+}
+
+test "a station that runs empty during a newcomer's picture goes first, with all its fields" {
+  var feed = city(50), client = Client { subscriber: feed.subscribe() }
+  feed.publish(49, stocked(0))
+  expect client.receive(edit feed, 32) == [49, 0, 1] and client.mirror.get(49) == stocked(0)
+}
+
+test "a storm of empty stations can't starve the others" (share: Percent, extra: u8) {
+  var feed = city(40), client = caught_up(edit feed, share)
+  wide = Station { bikes: 300, ebikes: 1, free_docks: 1, broken_bikes: 1, broken_docks: 1 }
+  for number in 0..5 { feed.publish(number, wide) }
+
+  for round in 0..5 {
+    for number in 5..40 {
+      feed.publish(number, stocked(1))
+      feed.publish(number, stocked(0))
+    }
+
+    _ = client.receive(edit feed, min_packet_size + Int(extra))
+    expect client.mirror.get(round) == wide
+  }
+}

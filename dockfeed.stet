@@ -42,10 +42,23 @@ FeedError is Shown {
 }
 
 // Refers to a subscription. Use it only with the feed that it came from.
-pub type Subscriber { group: Size, lane: Lane }
+pub type Subscriber { slot: Size, generation: Int }
+
+Subscriber is Equal
+
+fn Subscriber.group(self) -> Size { @slot / lane_count }
+
+fn Subscriber.lane(self) -> Lane { @slot % lane_count }
 
 // The current state of the stations, and what each subscriber has yet to be sent.
-pub type Feed { current: List<Values>, groups: List<Group> = [], vacant: List<Subscriber> = [] }
+pub type Feed {
+  current: List<Values>,
+  groups: List<Group> = [],
+
+  // For each slot, how many subscribers have left it. That tells an old Subscriber from a new one.
+  generations: List<Int> = [],
+  vacant_slots: List<Size> = [],
+}
 
 // Starts a feed with no subscribers. A station's number is its position in the list.
 pub fn Feed.new(stations: [Station]) -> Feed fails FeedError {
@@ -79,23 +92,50 @@ pub fn Feed.publish(edit self, number: Int, state: Station) fails FeedError {
 // Adds a subscriber, and queues the full picture for it. Stations that become empty or full go
 // first in up to urgent_share percent of each packet's room for records.
 pub fn Feed.subscribe(edit self, urgent_share: Percent = 50) -> Subscriber {
-  subscriber = @vacant.pop() else { @add_group() }
-  @groups[subscriber.group].open(subscriber.lane, urgent_share)
+  slot = @vacant_slots.pop() else { @add_group() }
+  subscriber = Subscriber { slot, generation: @generations[slot] }
+  @groups[subscriber.group()].open(subscriber.lane(), urgent_share)
   subscriber
 }
 
-// Returns the new group's first lane, and leaves the others vacant.
-fn Feed.add_group(edit self) -> Subscriber {
-  group = @groups.size
+// Returns the new group's first slot, and leaves the others vacant.
+fn Feed.add_group(edit self) -> Size {
+  first = @generations.size
   @groups.push(Group.new(u16(@current.size)))
-  for lane in reverse 1..lane_count { @vacant.push(Subscriber { group, lane }) }
-  Subscriber { group, lane: 0 }
+  @generations.grow_by(lane_count, 0)
+  for lane in reverse 1..lane_count { @vacant_slots.push(first + lane) }
+  first
+}
+
+// Ends a subscription. Its memory is kept for the next subscriber.
+pub fn Feed.unsubscribe(edit self, subscriber: Subscriber) fails FeedError {
+  claim fails == (not (old self).has(subscriber))
+  claim not @has(subscriber)
+
+  @check(subscriber)
+  @groups[subscriber.group()].close(subscriber.lane())
+  @generations[subscriber.slot] += 1
+  @vacant_slots.push(subscriber.slot)
+}
+
+// Whether a subscriber is still subscribed.
+pub fn Feed.has(self, subscriber: Subscriber) -> Bool {
+  @generations.get(subscriber.slot) == subscriber.generation
+}
+
+// Queues the full picture again, for a subscriber that has lost a packet or its mirror. Stations
+// that are already waiting keep their places.
+pub fn Feed.resync(edit self, subscriber: Subscriber) fails FeedError {
+  claim never allocates
+
+  @check(subscriber)
+  @groups[subscriber.group()].queue_picture(subscriber.lane())
 }
 
 // Returns how many stations are waiting to be sent to a subscriber.
 pub fn Feed.backlog(self, subscriber: Subscriber) -> Size fails FeedError {
   @check(subscriber)
-  @groups[subscriber.group].backlog(subscriber.lane)
+  @groups[subscriber.group()].backlog(subscriber.lane())
 }
 
 // Writes a subscriber's next packet at the start of the buffer, and returns its size, or 0 if
@@ -107,9 +147,9 @@ pub fn Feed.fill_packet(edit self, subscriber: Subscriber, edit buffer: [u8]) ->
 
   @check(subscriber)
   if buffer.size < min_packet_size { fail :buffer_too_small }
-  @groups[subscriber.group].fill(subscriber.lane, @current, edit buffer)
+  @groups[subscriber.group()].fill(subscriber.lane(), @current, edit buffer)
 }
 
 fn Feed.check(self, subscriber: Subscriber) fails FeedError {
-  if subscriber.group >= @groups.size { fail :unknown_subscriber }
+  if not @has(subscriber) { fail :unknown_subscriber }
 }

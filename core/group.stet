@@ -37,10 +37,23 @@ pub fn Group.new(station_count: u16) -> Group {
   }
 }
 
-// A full picture is just every field of every station waiting, so later changes merge into it.
 pub fn Group.open(edit self, lane: Lane, urgent_share: Percent) {
   @in_use |= only(lane)
   @streams[lane] = Stream { urgent_share }
+  @queue_picture(lane)
+}
+
+pub fn Group.close(edit self, lane: Lane) {
+  @in_use &= ~only(lane)
+  while @waiting.first(lane) is some(station) {
+    @waiting.leave(station, lane)
+    @urgent.leave(station, lane)
+  }
+}
+
+// A full picture is just every field of every station waiting, so later changes merge into it.
+pub fn Group.queue_picture(edit self, lane: Lane) {
+  @streams[lane].starts_picture = true
   for station in 0..@masks.size {
     @masks[station][lane] = all_fields
     @waiting.join(u16(station), only(lane))

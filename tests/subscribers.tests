@@ -1,0 +1,49 @@
+import dockfeed { Mirror, OutOfSequence, Subscriber }
+import ./helpers { Client, caught_up, city, next_packet, stocked }
+
+test "a subscriber that has left can't reach the one that takes its place" {
+  var feed = city(3)
+  gone = feed.subscribe()
+  feed.unsubscribe(gone)
+  var client = Client { subscriber: feed.subscribe() }
+
+  expect not feed.has(gone) and feed.has(client.subscriber)
+  expect Set<Subscriber>.of([gone, client.subscriber]).size == 2
+  expect feed.backlog(gone) fails :unknown_subscriber
+  expect feed.resync(gone) fails :unknown_subscriber
+  expect feed.unsubscribe(gone) fails :unknown_subscriber
+  expect next_packet(edit feed, gone, 100) fails :unknown_subscriber
+  client.drain(edit feed)
+}
+
+test "a newcomer inherits nothing from the queue of one that left" {
+  var feed = city(3)
+  gone = caught_up(edit feed)
+  feed.publish(2, stocked(0))
+  feed.unsubscribe(gone.subscriber)
+  feed.publish(1, stocked(0))
+
+  var client = Client { subscriber: feed.subscribe() }
+  expect client.receive(edit feed) == [0, 1, 2]
+}
+
+test "a resync makes up for a lost packet, and waiting stations keep their places" {
+  var feed = city(4), client = caught_up(edit feed)
+  feed.publish(0, stocked(1))
+  _ = next_packet(edit feed, client.subscriber, 100)
+  feed.publish(1, stocked(2))
+  expect client.receive(edit feed) fails OutOfSequence { .. }
+
+  feed.publish(2, stocked(3))
+  feed.publish(3, stocked(0))
+  feed.resync(client.subscriber)
+  expect client.receive(edit feed) == [3, 2, 0, 1]
+  client.drain(edit feed)
+}
+
+test "a resync serves a subscriber that has lost its mirror" {
+  var feed = city(4), client = caught_up(edit feed)
+  client.mirror = Mirror.new()
+  feed.resync(client.subscriber)
+  client.drain(edit feed, 20)
+}

@@ -1,0 +1,203 @@
+// Compares the feed with a plain version, which keeps each queue as a List and searches it. The
+// plain version calls none of the package's code, and has to give the same packets, byte for byte.
+
+import dockfeed { Feed, Mirror, Percent, Station, Subscriber }
+import random
+
+type Entry { station: Int, fields: Set<Int> = Set() }
+
+type PlainQueue {
+  share: Int,
+  waiting: List<Entry> = [],
+  urgent: List<Int> = [],
+  packets_sent: Int = 0,
+  starts_picture: Bool = true,
+}
+
+fn numbers(s: Station) -> List<Int> {
+  [s.bikes, s.ebikes, s.free_docks, s.broken_bikes, s.broken_docks, Int(s.is_open)]
+}
+
+fn two_bytes(n: Int) -> List<u8> { [u8(n % 256), u8(n / 256 % 256)] }
+
+fn PlainQueue.add(edit self, station: Int, field: Int) {
+  if not @waiting.any(entry => entry.station == station) { @waiting.push(Entry { station }) }
+  for edit entry in @waiting {
+    if entry.station == station { entry.fields.add(field) }
+  }
+}
+
+fn PlainQueue.add_picture(edit self, station_count: Int) {
+  @starts_picture = true
+  for station in 0..station_count {
+    for field in 0..6 { @add(station, field) }
+  }
+}
+
+fn PlainQueue.add_change(edit self, station: Int, before: Station, after: Station) {
+  (was, now) = (numbers(before), numbers(after))
+  for field in 0..6 {
+    if was[field] != now[field] { @add(station, field) }
+  }
+
+  if was[0] + was[1] > 0 and now[0] + now[1] == 0 { @urgent.push_unique(station) }
+  if was[2] > 0 and now[2] == 0 { @urgent.push_unique(station) }
+}
+
+fn PlainQueue.record(self, station: Int, stations: [Station]) -> List<u8> {
+  entry = @waiting.first_where(entry => entry.station == station) else panic("it isn't waiting")
+  fields = entry.fields.keys().sorted()
+  values = fields.map(field => numbers(stations[station])[field])
+  is_wide = values.any(value => value > 255)
+  flags = fields.sum(field => 2.pow(field)) + if is_wide { 64 } else { 0 }
+  two_bytes(station)
+    + [u8(flags)]
+    + values.flat_map(n => if is_wide { two_bytes(n) } else { [u8(n)] })
+}
+
+fn PlainQueue.remove(edit self, station: Int) {
+  @waiting.retain(entry => entry.station != station)
+  @urgent.retain(other => other != station)
+}
+
+fn PlainQueue.packet(edit self, stations: [Station], size: Int) -> List<u8> {
+  if @waiting.is_empty() and not @starts_picture { return [] }
+
+  var header = [u8(Int(@starts_picture))] + two_bytes(@packets_sent), body = List<u8>()
+  if @starts_picture { header += two_bytes(stations.size) }
+  room = size - header.size
+  reserved = if @waiting.is_empty() { 0 } else { @record(@waiting[0].station, stations).size }
+  for station in copy @urgent {
+    longer = body + @record(station, stations)
+    if longer.size * 100 > room * @share or longer.size + reserved > room { break }
+    body = longer
+    @remove(station)
+  }
+
+  for station in @waiting.map(entry => entry.station) {
+    longer = body + @record(station, stations)
+    if longer.size > room { break }
+    body = longer
+    @remove(station)
+  }
+
+  if @waiting.is_empty() { header[0] += 2 }
+  @packets_sent += 1
+  @starts_picture = false
+  header + body
+}
+
+type Client { subscriber: Subscriber, plain: PlainQueue, mirror: Mirror = Mirror.new() }
+type World { feed: Feed, stations: List<Station>, clients: List<Client> = [] }
+type Small = Int where 0 <= it <= 2
+type PacketSize = Int where 20 <= it <= 70
+
+// Each u8 picks one of the stations or clients that there are.
+type Step =
+  | publish(u8, Station)
+  | move_bikes(u8, Small, Small)
+  | join(Percent)
+  | leave(u8)
+  | resync(u8)
+  | receive(u8, PacketSize)
+
+fn World.new(station_count: Size) -> World {
+  stations = List.filled(station_count, Station { bikes: 1, free_docks: 1 })
+  World { feed: Feed.new(stations), stations }
+}
+
+fn World.publish(edit self, station: Int, state: Station) {
+  @feed.publish(station, state)
+  for edit client in @clients { client.plain.add_change(station, @stations[station], state) }
+  @stations[station] = state
+}
+
+fn World.receive(edit self, index: Int, size: Size) {
+  edit client = @clients[index]
+  var packet = List.filled(size, u8(0xee))
+  packet.truncate(@feed.fill_packet(client.subscriber, edit packet))
+  expect packet == client.plain.packet(@stations, size)
+
+  // These two hold whatever the plain version says: no value is old, and a drained queue is exact.
+  if not packet.is_empty() {
+    for station in client.mirror.apply(packet) {
+      expect client.mirror.get(station) == @stations[station]
+    }
+  }
+
+  expect client.mirror.is_caught_up == (@feed.backlog(client.subscriber) == 0)
+  if client.mirror.is_caught_up {
+    for station, state in @stations { expect client.mirror.get(station) == state }
+  }
+}
+
+fn World.step(edit self, step: Step) {
+  match step {
+    :publish(pick, state) => @publish(Int(pick) % @stations.size, state)
+    :move_bikes(pick, bikes, docks) => {
+      station = Int(pick) % @stations.size
+      @publish(station, Station { ..@stations[station], bikes: u16(bikes), free_docks: u16(docks) })
+    }
+    :join(share) => {
+      var plain = PlainQueue { share }
+      plain.add_picture(@stations.size)
+      @clients.push(Client { subscriber: @feed.subscribe(share), plain })
+    }
+    :leave(pick) => if @clients.size > 1 {
+      @feed.unsubscribe(@clients.remove(Int(pick) % @clients.size).subscriber)
+    }
+    :resync(pick) => {
+      edit client = @clients[Int(pick) % @clients.size]
+      @feed.resync(client.subscriber)
+      client.plain.add_picture(@stations.size)
+    }
+    :receive(pick, size) => @receive(Int(pick) % @clients.size, size)
+  }
+
+  for client in @clients {
+    expect @feed.backlog(client.subscriber) == client.plain.waiting.size
+  }
+}
+
+fn World.drain(edit self) {
+  for index in 0..@clients.size {
+    while @feed.backlog(@clients[index].subscriber) > 0 { @receive(index, 64) }
+  }
+}
+
+test "the feed sends what the plain version does" (
+  share: Percent,
+  is_new: Bool,
+  steps: List<Step>,
+) {
+  var world = World.new(6)
+  world.step(:join(share))
+  if not is_new { world.drain() }
+  for step in steps { world.step(step) }
+  world.drain()
+}
+
+// Generated runs are short, and never have enough subscribers to fill a group of 64.
+test "a long run, with many subscribers taking turns" {
+  (client_count, seed) = each((2, 1), (5, 2), (70, 3), (130, 4))
+  var world = World.new(12), rng = random.new(seed)
+  for _ in 0..client_count { world.step(:join(rng.below(101))) }
+
+  for _ in 0..3000 {
+    pick = u8(rng.below(256))
+    world.step(match rng.below(100) {
+      0 => :join(rng.below(101))
+      1 => :leave(pick)
+      2 => :resync(pick)
+      3..=6 => :publish(pick, Station {
+        ebikes: u16(rng.below(2) * 256),
+        broken_docks: u16(rng.below(3)),
+        is_open: rng.chance(0.5),
+      })
+      7..=49 => :move_bikes(pick, rng.below(3), rng.below(3))
+      else => :receive(pick, 20 + rng.below(40))
+    })
+  }
+
+  world.drain()
+}

@@ -1,0 +1,109 @@
+// Times a feed with many subscribers, and checks that a few of them end up with the current state.
+
+import dockfeed { Feed, Mirror, Station, Subscriber }
+import random
+
+const docks = 24
+const usage = "usage: bench STATIONS SUBSCRIBERS ROUNDS, each at least 1"
+
+// Only a few subscribers have mirrors, so that the times are the sender's.
+type Client { subscriber: Subscriber, mirror: Mirror? }
+
+type Bench { feed: Feed, clients: List<Client> = [], rng: random.Rng }
+
+fn with_bikes(bikes: Int) -> Station {
+  Station { bikes: u16(bikes), free_docks: u16(docks - bikes) }
+}
+
+// Takes or returns a bike at each of some random stations.
+fn Bench.publish(edit self, changes: Int) {
+  for _ in 0..changes {
+    number = @rng.below(@feed.station_count())
+    bikes = Int((@feed.get(number) else panic("the number is in range")).bikes)
+    is_taken = bikes == docks or (bikes > 0 and @rng.chance(0.5))
+    @feed.publish(number, with_bikes(if is_taken { bikes - 1 } else { bikes + 1 }))
+  }
+}
+
+// Gives each subscriber one packet, and returns how many records they held.
+fn Bench.serve(edit self, packet_size: Size) -> Int {
+  var buffer = List.filled(packet_size, u8(0)), records = 0
+  for edit client in @clients {
+    records += @feed.backlog(client.subscriber)
+    size = @feed.fill_packet(client.subscriber, edit buffer)
+    records -= @feed.backlog(client.subscriber)
+    if size > 0 and edit client.mirror is some(mirror) { _ = mirror.apply(buffer[..size]) }
+  }
+
+  records
+}
+
+fn Bench.drain(edit self) {
+  while @serve(1200) > 0 {}
+  for client in @clients {
+    mirror = client.mirror else continue
+    for number in 0..@feed.station_count() {
+      if mirror.get(number) != @feed.get(number) { panic("a drained mirror is out of date") }
+    }
+  }
+}
+
+fn Bench.time(edit self, name: Str, rounds: Int, changes: Int, packet_size: Size) {
+  var publishing = 0s, serving = 0s, records = 0
+  for _ in 0..rounds {
+    start = Clock.monotonic()
+    @publish(changes)
+    middle = Clock.monotonic()
+    records += @serve(packet_size)
+    publishing += middle - start
+    serving += Clock.monotonic() - middle
+  }
+
+  per_change = nanoseconds(publishing, rounds * changes * @clients.size)
+  per_record = nanoseconds(serving, records)
+  Console.print("{name}: {per_change} ns a change for each subscriber, {per_record} ns a record")
+  @drain()
+}
+
+fn nanoseconds(time: Duration, count: Int) -> Text {
+  (time.float_seconds() * 1e9 / F64(count)).to_fixed(2)
+}
+
+fn main() -> u8 {
+  numbers = Env.args().map(arg => arg.to_int())
+  [some(stations), some(subscribers), some(rounds)] = numbers else {
+    Log.line(usage)
+    return 2
+  }
+
+  if min(stations, min(subscribers, rounds)) < 1 {
+    Log.line(usage)
+    return 2
+  }
+
+  var rng = random.new(1)
+  var bench = Bench {
+    feed: Feed.new(List.filled_by(stations, _ => with_bikes(rng.below(docks + 1)))),
+    rng,
+  }
+
+  start = Clock.monotonic()
+  for index in 0..subscribers {
+    mirror = if index % 997 == 0 { some(Mirror.new()) } else { none }
+    bench.clients.push(Client { subscriber: bench.feed.subscribe(index % 101), mirror })
+  }
+
+  joined = Clock.monotonic()
+  bench.drain()
+  Console.print(
+    "subscribing: {joined - start}, sending full pictures: {Clock.monotonic() - joined}"
+  )
+
+  bench.time("fast links", rounds, changes: 20, packet_size: 1200)
+  bench.publish(4 * stations)
+  bench.time("slow links", rounds, changes: 100, packet_size: 51)
+  bench.rng.shuffle(edit bench.clients)
+  bench.publish(4 * stations)
+  bench.time("slow links, served in random order", rounds, changes: 100, packet_size: 51)
+  0
+}

@@ -143,6 +143,8 @@ pub fn Feed.backlog(self, subscriber: Subscriber) -> Size fails FeedError {
 // for it. Until then, changes can still be merged.
 pub fn Feed.fill_packet(edit self, subscriber: Subscriber, edit buffer: [u8]) -> Size
     fails FeedError {
+  claim fails == (not (old self).has(subscriber) or buffer.size < min_packet_size)
+  claim if succeeds { result <= buffer.size } else { identical(self, old self) }
   claim never allocates
 
   @check(subscriber)

@@ -13,3 +13,13 @@
 5. Stations that become empty or full go first, but only up to their share of a packet.
 6. No station waits for ever, however many others keep running empty or full.
 7. A packet that's malformed or out of sequence is refused whole, and can't crash a subscriber.
+
+## Other rules that a user would notice
+- Only *becoming* empty or full is urgent. A station that stays so, recovers or closes takes its ordinary turn, as does one that was already empty when a newcomer joined.
+- An urgent station that recovers before it's sent still goes first, with its current values.
+- Once a station has been sent, by either turn, its next change starts at the back of the queue.
+- A field that changes and changes back before it's sent is still sent. A report that changes nothing sends nothing.
+- A record is never split. One that doesn't fit ends its part of the packet, even if a later one would fit.
+- A newcomer's picture goes in order of station number, apart from stations that become urgent meanwhile.
+- When a resync's first packet arrives, the mirror forgets all that it knew, and doesn't show values that may be wrong.
+- Sequence numbers have 16 bits, so the loss of an exact multiple of 65,536 packets in a row goes unnoticed.

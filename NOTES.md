@@ -22,4 +22,4 @@
 - A record is never split. One that doesn't fit ends its part of the packet, even if a later one would fit.
 - A newcomer's picture goes in order of station number, apart from stations that become urgent meanwhile.
 - When a resync's first packet arrives, the mirror forgets all that it knew, and doesn't show values that may be wrong.
-- Sequence numbers have 16 bits, so the loss of an exact multiple of 65,536 packets in a row goes unnoticed.
+- Sequence numbers have 16 bits, so the loss of an exact multiple of 65,536 packets in a row goes unnoticed, as does a picture's first packet that turns up more than 32,767 packets late.

@@ -49,6 +49,8 @@ A `Station` has `bikes`, `ebikes`, `free_docks`, `broken_bikes` and `broken_dock
 | `mirror.has_full_picture()` | Says whether every station has been heard of. |
 | `mirror.is_caught_up` | Says whether the last packet applied drained the queue. |
 
+A mirror follows one subscription, so start a new `Mirror` with each `subscribe`. An old one would take the new packet 0 for a repeat. A resync makes up for as many as 32,767 packets lost in a row. If the mirror refuses a resync's first packet as `OutOfSequence`, start a new one and resync again.
+
 ## What goes in a packet
 First come the stations that have become empty or full, in the order that they did, up to the subscriber's share of the bytes after the header. The rest is filled in the order that stations began to wait. The one that has waited longest is in every packet, even at a share of 100%, so with n stations, none waits for more than n packets.
 

@@ -4,9 +4,13 @@
 must not panic
 
 import ./station { Station, Values, all_fields, field_count, from_values, has_field }
-import ./wire { Malformed, Record }
+import ./wire { Header, Malformed, Record }
 
-// A subscriber's copy of the stations.
+// Sequence numbers wrap around, so half of them count as ahead of the expected one, and the other
+// half as behind it.
+const max_lost_packets = 32_767
+
+// A subscriber's copy of the stations. It follows one subscription, since each starts at packet 0.
 pub type Mirror {
   stations: List<Values?> = [],  // Each is none until its first record arrives.
   next_sequence: u16? = none,
@@ -39,26 +43,37 @@ pub fn Mirror.has_full_picture(self) -> Bool {
 }
 
 // Applies a packet, and returns the numbers of its stations in the order that they were sent. A
-// packet that starts a full picture is never out of sequence, and replaces all that was known.
+// packet that starts a full picture replaces all that was known.
 pub fn Mirror.apply(edit self, packet: [u8]) -> List<u16> fails Malformed | OutOfSequence {
   claim if fails { identical(self, old self) }
 
   header = wire.read_header(packet)
+  if not @is_in_sequence(header) {
+    fail OutOfSequence { expected: @next_sequence, found: header.sequence }
+  }
+
   var records = List<Record>()
   if header.station_count is some(count) {
     blank = List<Values?>.filled(count, none)
     records = read_records(packet, header.size(), blank)
     @stations = blank
-  } else if @next_sequence == header.sequence {
-    records = read_records(packet, header.size(), @stations)
   } else {
-    fail OutOfSequence { expected: @next_sequence, found: header.sequence }
+    records = read_records(packet, header.size(), @stations)
   }
 
   for record in records { merge(edit @stations[record.station], record) }
   @next_sequence = header.sequence +% 1
   @is_caught_up = header.is_drained
   records.map(record => record.station)
+}
+
+// A full picture makes up for lost packets, so it may skip ahead. It may never go back, or a late
+// or repeated one would bring back old values.
+fn Mirror.is_in_sequence(self, header: Header) -> Bool {
+  starts_picture = header.station_count is not none
+  expected = @next_sequence else return starts_picture
+  lost = header.sequence -% expected
+  lost == 0 or (starts_picture and lost <= max_lost_packets)
 }
 
 fn read_records(packet: [u8], start: Size, stations: [Values?]) -> List<Record> fails Malformed {

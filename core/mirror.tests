@@ -4,6 +4,9 @@ const first_packet: List<u8> = [0b01, 9, 0, 2, 0, 1, 0, 0b11_1111, 3, 2, 10, 1, 
 // Packet 10 drains the queue. It has all of station 0, and 300 free docks at station 1.
 const second_packet: List<u8> = [0b10, 10, 0, 0, 0, 0b11_1111, 0, 0, 0, 0, 0, 0, 1, 0, 0x44, 44, 1]
 
+// The first packet's picture, under another sequence number.
+fn picture(sequence: u16) -> List<u8> { concat([[0b01], sequence.le_bytes(), first_packet[3..]]) }
+
 fn started() -> Mirror {
   var mirror = Mirror.new()
   expect mirror.apply(first_packet) == [1]
@@ -35,8 +38,29 @@ test "a packet that's lost or repeated is noticed" {
 test "a new picture replaces the old one" {
   var mirror = started()
   _ = mirror.apply(second_packet)
-  _ = mirror.apply(first_packet)
-  expect mirror == started()
+  _ = mirror.apply(picture(11))
+  expect mirror == Mirror { ..started(), next_sequence: 12 }
+}
+
+test "a picture may skip ahead, even past the wrap, but never go back" {
+  (last, next, is_accepted) = each(
+    (9, 10, true),
+    (9, 11, true),
+    (9, 32_777, true),
+    (65_530, 3, true),
+    (9, 9, false),
+    (9, 0, false),
+    (9, 32_778, false),
+    (3, 65_530, false),
+  )
+
+  var mirror = Mirror.new()
+  _ = mirror.apply(picture(u16(last)))
+  if is_accepted {
+    expect mirror.apply(picture(u16(next))) == [1]
+  } else {
+    expect mirror.apply(picture(u16(next))) fails OutOfSequence { .. }
+  }
 }
 
 test "a bad record refuses the whole packet" {
@@ -47,6 +71,6 @@ test "a bad record refuses the whole packet" {
 
   var mirror = started()
   expect mirror.apply(concat([[0, 10, 0, 1, 0, 0b1, 7], bad])) fails Malformed { offset: 7 }
-  expect mirror.apply(concat([first_packet, bad])) fails Malformed { offset: 14 }
+  expect mirror.apply(concat([picture(10), bad])) fails Malformed { offset: 14 }
   expect mirror == started()
 }

@@ -47,3 +47,24 @@ test "a resync serves a subscriber that has lost its mirror" {
   feed.resync(client.subscriber)
   client.drain(edit feed, 20)
 }
+
+test "a repeat of a picture's first packet can't bring back an old value" {
+  var feed = city(1), client = Client { subscriber: feed.subscribe() }
+  first = next_packet(edit feed, client.subscriber, 100)
+  _ = client.mirror.apply(first)
+  feed.publish(0, stocked(4))
+  client.drain(edit feed)
+
+  expect client.mirror.apply(first) fails OutOfSequence { expected: some(2), found: 0 }
+  expect client.mirror.get(0) == stocked(4)
+}
+
+test "a picture that a later one has overtaken is refused" {
+  var feed = city(1), client = Client { subscriber: feed.subscribe() }
+  late = next_packet(edit feed, client.subscriber, 100)
+  feed.publish(0, stocked(4))
+  feed.resync(client.subscriber)
+  client.drain(edit feed)
+
+  expect client.mirror.apply(late) fails OutOfSequence { expected: some(2), found: 0 }
+}

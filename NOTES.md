@@ -13,6 +13,7 @@
 5. Stations that become empty or full go first, but only up to their share of a packet.
 6. No station waits for ever, however many others keep running empty or full.
 7. A packet that's malformed or out of sequence is refused whole, and can't crash a subscriber.
+8. My queue is mine alone. Nobody else's packets, arrival or departure change it.
 
 ## Other rules that a user would notice
 - Only *becoming* empty or full is urgent. A station that stays so, recovers or closes takes its ordinary turn, as does one that was already empty when a newcomer joined.
@@ -22,4 +23,5 @@
 - A record is never split. One that doesn't fit ends its part of the packet, even if a later one would fit.
 - A newcomer's picture goes in order of station number, apart from stations that become urgent meanwhile.
 - When a resync's first packet arrives, the mirror forgets all that it knew, and doesn't show values that may be wrong.
+- A feed has no identity. It refuses another feed's subscriber, unless that equals one of its own that's still subscribed, in which case it's taken for that one.
 - Sequence numbers have 16 bits, so the loss of an exact multiple of 65,536 packets in a row goes unnoticed, as does a picture's first packet that turns up more than 32,767 packets late.

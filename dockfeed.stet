@@ -120,7 +120,9 @@ pub fn Feed.unsubscribe(edit self, subscriber: Subscriber) fails FeedError {
 
 // Whether a subscriber is still subscribed.
 pub fn Feed.has(self, subscriber: Subscriber) -> Bool {
+  // A vacant slot has a generation too, which another feed's subscriber could match.
   @generations.get(subscriber.slot) == subscriber.generation
+    and @groups[subscriber.group()].is_open(subscriber.lane())
 }
 
 // Queues the full picture again, for a subscriber that has lost a packet or its mirror. Stations

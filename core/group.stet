@@ -37,6 +37,8 @@ pub fn Group.new(station_count: u16) -> Group {
   }
 }
 
+pub fn Group.is_open(self, lane: Lane) -> Bool { @in_use & only(lane) != 0 }
+
 pub fn Group.open(edit self, lane: Lane, urgent_share: Percent) {
   @in_use |= only(lane)
   @streams[lane] = Stream { urgent_share }

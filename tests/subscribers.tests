@@ -68,3 +68,27 @@ test "a picture that a later one has overtaken is refused" {
 
   expect client.mirror.apply(late) fails OutOfSequence { expected: some(2), found: 0 }
 }
+
+test "another feed's subscriber is refused where this feed's place is vacant" {
+  var other = city(3), feed = city(3)
+  _ = other.subscribe()
+  _ = feed.subscribe()
+
+  // The place has either never been given out, or been left as often in both feeds.
+  for _ in 0..each(0, 1) {
+    other.unsubscribe(other.subscribe())
+    feed.unsubscribe(feed.subscribe())
+  }
+
+  stranger = other.subscribe()
+  expect not feed.has(stranger)
+  expect feed.backlog(stranger) fails :unknown_subscriber
+  expect feed.resync(stranger) fails :unknown_subscriber
+  expect feed.unsubscribe(stranger) fails :unknown_subscriber
+  expect next_packet(edit feed, stranger, 100) fails :unknown_subscriber
+
+  var first = Client { subscriber: feed.subscribe() }
+  var second = Client { subscriber: feed.subscribe() }
+  first.drain(edit feed)
+  second.drain(edit feed)
+}

@@ -201,3 +201,23 @@ test "a long run, with many subscribers taking turns" {
 
   world.drain()
 }
+
+test "a city of 500 stations, with packets of up to 1,200 bytes" {
+  var world = World.new(500), rng = random.new(5)
+  for share in [25, 50, 100] { world.step(:join(share)) }
+
+  // More changes arrive than a packet holds, so that the share decides what goes first.
+  for round in 0..8 {
+    for _ in 0..400 {
+      bikes = u16(rng.below(3) * 150)
+      world.publish(rng.below(500), Station { bikes, free_docks: u16(rng.below(3)) })
+    }
+
+    if round == 4 { world.step(:resync(1)) }
+    for index in 0..3 {
+      world.receive(index, if round % 2 == 0 { 1200 } else { 256 + rng.below(944) })
+    }
+  }
+
+  world.drain()
+}

@@ -1,4 +1,4 @@
-import dockfeed { Feed, Percent, Station, min_packet_size }
+import dockfeed { Feed, Percent, Station, max_stations, min_packet_size }
 import ./helpers { Client, caught_up, city, stocked }
 
 // A packet of this size has room for ten records of one field each.
@@ -38,6 +38,32 @@ test "they go first only up to their share" {
   for number in 20..40 { feed.publish(number, stocked(0)) }
   expected = List.filled_by(10, i => u16(if i < count { 20 + i } else { i - count }))
   expect client.receive(edit feed, ten_records) == expected
+}
+
+test "a station goes first whatever its number" {
+  var feed = city(max_stations), client = caught_up(edit feed)
+  urgent: List<u16> = [65_534, 256, 255, 499, 32_768, 32_767]
+  feed.publish(0, stocked(4))
+  for number in urgent { feed.publish(number, stocked(0)) }
+  expect client.receive(edit feed) == urgent + [0]
+}
+
+test "the share is of the whole packet, however large" {
+  // Each record takes 4 bytes. A phone's 1,200 have room for 299, and 70,003 for 17,500.
+  (station_count, size, share, urgent_count, count) = each(
+    (500, 1200, 25, 74, 299),
+    (500, 1200, 50, 149, 299),
+    (600, 1200, 100, 298, 299),
+    (40_000, 70_003, 99, 17_325, 17_500),
+  )
+
+  var feed = city(station_count), client = caught_up(edit feed, share)
+  half = station_count / 2
+  for number in 0..half { feed.publish(number, stocked(4)) }
+  for number in half..station_count { feed.publish(number, stocked(0)) }
+  expected =
+    List.filled_by(count, i => u16(if i < urgent_count { half + i } else { i - urgent_count }))
+  expect client.receive(edit feed, size) == expected
 }
 
 test "beyond their share they keep their ordinary turn, so no room is wasted" {

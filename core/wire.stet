@@ -42,6 +42,8 @@ pub fn Header.size(self) -> Size {
 pub fn Header.write(self, edit packet: [u8]) {
   require @size() <= packet.size
 
+  claim packet == @bytes() + (old packet)[@size()..]
+
   packet[0] = if @is_drained { drained_flag } else { 0 }
   packet.store_le16(1, @sequence)
   if @station_count is some(count) {
@@ -51,7 +53,13 @@ pub fn Header.write(self, edit packet: [u8]) {
 }
 
 pub fn read_header(packet: [u8]) -> Header fails Malformed {
-  claim if succeeds { result.size() <= packet.size }
+  claim if succeeds {
+    result.size() <= packet.size and appears_at(packet, result.bytes(), 0)
+  }
+
+  claim every header: Header {
+    if appears_at(packet, header.bytes(), 0) { succeeds and result == header }
+  }
 
   sequence = packet.le16(1) else fail Malformed { offset: 0 }
   flags = packet[0]
@@ -68,7 +76,12 @@ pub fn read_header(packet: [u8]) -> Header fails Malformed {
 // Writes the record at an offset, and returns where it ends. If it doesn't fit, this writes nothing
 // and returns none.
 pub inline fn Record.write(self, edit packet: [u8], offset: Size) -> Size? {
-  claim if result is some(end) { offset < end <= packet.size }
+  claim (result is none) == (offset + @bytes().size > packet.size)
+  claim if result is some(end) {
+    end == offset + @bytes().size and packet[..end] == (old packet)[..offset] + @bytes()
+  } else {
+    packet == old packet
+  }
 
   end = offset + @size()
   if end > packet.size { return none }
@@ -78,6 +91,9 @@ pub inline fn Record.write(self, edit packet: [u8], offset: Size) -> Size? {
   packet[offset + 2] = if is_wide { @mask | wide_flag } else { @mask }
   var at = offset + 3
   for field in 0..field_count {
+    invariant at == offset + 3 + @field_bytes(field).size
+    invariant packet[..at] == (old packet)[..offset] + @lead_bytes() + @field_bytes(field)
+
     if not has_field(@mask, field) { continue }
     if is_wide { packet.store_le16(at, @values[field]) } else { packet[at] = u8(@values[field]) }
     at += if is_wide { 2 } else { 1 }
@@ -87,14 +103,25 @@ pub inline fn Record.write(self, edit packet: [u8], offset: Size) -> Size? {
 }
 
 pub fn Record.size(self) -> Size {
+  claim result == @bytes().size
+
   3 + @mask.count_ones() * if @is_wide() { 2 } else { 1 }
 }
 
-fn Record.is_wide(self) -> Bool { @mask & fields_where(field => @values[field] > 0xff) != 0 }
+fn Record.is_wide(self) -> Bool {
+  claim result == (@width() == 2)
+
+  @mask & fields_where(field => @values[field] > 0xff) != 0
+}
 
 // Returns the record at an offset, and where it ends.
 pub inline fn read_record(packet: [u8], offset: Size) -> (Record, Size) fails Malformed {
   claim if succeeds { offset < result.1 <= packet.size }
+  claim every sent: Record {
+    if sent.is_valid() and appears_at(packet, sent.bytes(), offset) {
+      succeeds and result.0.says_same_as(sent) and result.1 == offset + sent.bytes().size
+    }
+  }
 
   if offset + 3 > packet.size { fail Malformed { offset } }
   flags = packet[offset + 2]
@@ -109,6 +136,14 @@ pub inline fn read_record(packet: [u8], offset: Size) -> (Record, Size) fails Ma
   width = if flags & wide_flag != 0 { 2 } else { 1 }
   var at = offset + 3
   for field in 0..field_count {
+    invariant every sent: Record {
+      if appears_at(packet, sent.bytes(), offset) {
+        at == offset + 3 + sent.field_bytes(field).size and every done in 0..field {
+          if has_field(sent.mask, done) { record.values[done] == sent.values[done] }
+        }
+      }
+    }
+
     if not has_field(record.mask, field) { continue }
     if at + width > packet.size { fail Malformed { offset } }
     record.values[field] = if width == 2 { packet.load_le16(at) } else { packet[at] }
@@ -117,4 +152,55 @@ pub inline fn read_record(packet: [u8], offset: Size) -> (Record, Size) fails Ma
 
   if record.values[is_open_field] > 1 { fail Malformed { offset } }
   (record, at)
+}
+
+// The format, as the claims use it. None of this is compiled.
+
+spec fn two_bytes(number: u16) -> [u8] { [u8(number % 256), u8(number / 256)] }
+
+pub spec fn Header.bytes(self) -> [u8] {
+  drained: u8 = if @is_drained { 2 } else { 0 }
+  count = @station_count else return [drained] + two_bytes(@sequence)
+  [drained + 1] + two_bytes(@sequence) + two_bytes(count)
+}
+
+pub spec fn Record.bytes(self) -> [u8] {
+  claim 3 <= result.size <= 15
+
+  @lead_bytes() + @field_bytes(field_count)
+}
+
+spec fn Record.lead_bytes(self) -> [u8] {
+  two_bytes(@station) + [if @width() == 2 { @mask + 64 } else { @mask }]
+}
+
+// The bytes of those of the first count fields that are sent.
+spec fn Record.field_bytes(self, count: Int) -> [u8] {
+  require 0 <= count <= field_count
+
+  claim result.size <= 2 * count
+
+  if count == 0 { return [] }
+  earlier = @field_bytes(count - 1)
+  if has_field(@mask, count - 1) {
+    earlier + two_bytes(@values[count - 1])[..@width()]
+  } else {
+    earlier
+  }
+}
+
+spec fn Record.width(self) -> Int {
+  if any field in 0..field_count { has_field(@mask, field) and @values[field] > 255 } {
+    2
+  } else {
+    1
+  }
+}
+
+pub spec fn Record.is_valid(self) -> Bool { @values[is_open_field] <= 1 }
+
+pub spec fn Record.says_same_as(self, other: Record) -> Bool {
+  @station == other.station and @mask == other.mask and every field in 0..field_count {
+    if has_field(@mask, field) { @values[field] == other.values[field] }
+  }
 }

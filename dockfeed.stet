@@ -8,6 +8,7 @@ pub module
 
 import ./core/group { Group }
 import ./core/mirror
+import ./core/queue { Queue }
 import ./core/rings { Lane, lane_count }
 import ./core/station { Values, changed_fields }
 import ./core/wire
@@ -59,10 +60,24 @@ pub type Feed {
   generations: List<Int> = [],
   vacant_slots: List<Size> = [],
 }
+  claim @current.size <= max_stations and @generations.size == @groups.size * lane_count
+  claim every values in @current { values[station.is_open_field] <= 1 }
+  claim every group in @groups { group.station_count() == @current.size }
+
+  // No slot can be given to two subscribers.
+  claim every slot in @vacant_slots {
+    slot < @generations.size and not @groups[slot / lane_count].is_open(slot % lane_count)
+  }
+  claim every j in 0..@vacant_slots.size {
+    every i in 0..j { @vacant_slots[i] != @vacant_slots[j] }
+  }
 
 // Starts a feed with no subscribers. A station's number is its position in the list.
 pub fn Feed.new(stations: [Station]) -> Feed fails FeedError {
   claim fails == (stations.size > max_stations)
+  claim if succeeds {
+    every number: Int { result.get(number) == stations.get(number) }
+  }
 
   if stations.size > max_stations { fail :too_many_stations }
   Feed { current: stations.map(state => state.values()) }
@@ -78,6 +93,15 @@ pub fn Feed.publish(edit self, number: Int, state: Station) fails FeedError {
   claim fails == (not 0 <= number < old @current.size)
   claim if succeeds { @get(number) == state } else { identical(self, old self) }
   claim every other: Int { other == number or @get(other) == (old self).get(other) }
+  claim every subscriber: Subscriber { @has(subscriber) == (old self).has(subscriber) }
+  claim if (old self).get(number) is some(before) {
+    every subscriber: Subscriber {
+      if @has(subscriber) {
+        @queue(subscriber) == (old self).queue(subscriber).with_report(u16(number), before, state)
+      }
+    }
+  }
+
   claim never allocates
 
   before = @current.get(number) else fail :unknown_station(number)
@@ -86,12 +110,24 @@ pub fn Feed.publish(edit self, number: Int, state: Station) fails FeedError {
 
   is_urgent = station.is_urgent(station.from_values(before), state)
   @current[number] = state.values()
-  for edit group in @groups { group.mark(u16(number), changed, is_urgent) }
+  for done, edit group in @groups {
+    invariant @groups.size == (old @groups).size
+    invariant every at in done..@groups.size { identical(@groups[at], (old @groups)[at]) }
+    invariant every at in 0..done {
+      @groups[at].is_marked((old @groups)[at], u16(number), changed, is_urgent)
+    }
+
+    group.mark(u16(number), changed, is_urgent)
+  }
 }
 
 // Adds a subscriber, and queues the full picture for it. Stations that become empty or full go
 // first in up to urgent_share percent of each packet's room for records.
 pub fn Feed.subscribe(edit self, urgent_share: Percent = 50) -> Subscriber {
+  claim @has(result) and not (old self).has(result)
+  claim @queue(result) == Queue.empty(@station_count(), urgent_share).with_picture()
+  claim @differs_only_for(result, old self)
+
   slot = @vacant_slots.pop() else { @add_group() }
   subscriber = Subscriber { slot, generation: @generations[slot] }
   @groups[subscriber.group()].open(subscriber.lane(), urgent_share)
@@ -100,17 +136,29 @@ pub fn Feed.subscribe(edit self, urgent_share: Percent = 50) -> Subscriber {
 
 // Returns the new group's first slot, and leaves the others vacant.
 fn Feed.add_group(edit self) -> Size {
+  proved require @vacant_slots.is_empty()
+
+  claim result == old @generations.size and not @vacant_slots.has(result)
+  claim @groups == old @groups + [Group.new(u16(@current.size))]
+  claim (old @generations).is_prefix_of(@generations)
+
   first = @generations.size
   @groups.push(Group.new(u16(@current.size)))
   @generations.grow_by(lane_count, 0)
-  for lane in reverse 1..lane_count { @vacant_slots.push(first + lane) }
+  for lane in reverse 1..lane_count {
+    invariant @vacant_slots.size == lane_count - lane
+    invariant every i, slot in @vacant_slots { slot == first + lane_count - 1 - i }
+
+    @vacant_slots.push(first + lane)
+  }
+
   first
 }
 
 // Ends a subscription. Its memory is kept for the next subscriber.
 pub fn Feed.unsubscribe(edit self, subscriber: Subscriber) fails FeedError {
   claim fails == (not (old self).has(subscriber))
-  claim not @has(subscriber)
+  claim not @has(subscriber) and @differs_only_for(subscriber, old self)
 
   @check(subscriber)
   @groups[subscriber.group()].close(subscriber.lane())
@@ -128,6 +176,14 @@ pub fn Feed.has(self, subscriber: Subscriber) -> Bool {
 // Queues the full picture again, for a subscriber that has lost a packet or its mirror. Stations
 // that are already waiting keep their places.
 pub fn Feed.resync(edit self, subscriber: Subscriber) fails FeedError {
+  claim fails == (not (old self).has(subscriber))
+  claim if succeeds {
+    @has(subscriber) and @queue(subscriber) == (old self).queue(subscriber).with_picture()
+  } else {
+    identical(self, old self)
+  }
+
+  claim @differs_only_for(subscriber, old self)
   claim never allocates
 
   @check(subscriber)
@@ -136,6 +192,9 @@ pub fn Feed.resync(edit self, subscriber: Subscriber) fails FeedError {
 
 // Returns how many stations are waiting to be sent to a subscriber.
 pub fn Feed.backlog(self, subscriber: Subscriber) -> Size fails FeedError {
+  claim fails == (not @has(subscriber))
+  claim if succeeds { result == @queue(subscriber).waiting.size }
+
   @check(subscriber)
   @groups[subscriber.group()].backlog(subscriber.lane())
 }
@@ -147,6 +206,7 @@ pub fn Feed.fill_packet(edit self, subscriber: Subscriber, edit buffer: [u8]) ->
     fails FeedError {
   claim fails == (not (old self).has(subscriber) or buffer.size < min_packet_size)
   claim if succeeds { result <= buffer.size } else { identical(self, old self) }
+  claim @differs_only_for(subscriber, old self)
   claim never allocates
 
   @check(subscriber)
@@ -156,4 +216,23 @@ pub fn Feed.fill_packet(edit self, subscriber: Subscriber, edit buffer: [u8]) ->
 
 fn Feed.check(self, subscriber: Subscriber) fails FeedError {
   if not @has(subscriber) { fail :unknown_subscriber }
+}
+
+// The claims use these definitions, which are never compiled.
+
+internal spec fn Feed.queue(self, subscriber: Subscriber) -> Queue {
+  require @has(subscriber)
+
+  claim result.is_sound() and result.masks.size == @station_count()
+
+  @groups[subscriber.group()].queue(subscriber.lane())
+}
+
+// Whether the stations, and all of the other subscribers and their queues, are as they were.
+internal spec fn Feed.differs_only_for(self, subscriber: Subscriber, before: Feed) -> Bool {
+  @current == before.current and every other: Subscriber {
+    if other != subscriber {
+      @has(other) == before.has(other) and (not @has(other) or @queue(other) == before.queue(other))
+    }
+  }
 }

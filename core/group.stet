@@ -2,7 +2,8 @@
 //
 // A queue holds no values. It only says which stations are waiting, and which of their fields.
 
-import ./rings { Lane, Lanes, Rings, lane_count, only }
+import ./queue { Queue, all_joined }
+import ./rings { Lane, Lanes, Rings, has_lane, lane_count, only }
 import ./station { Mask, Values, all_fields }
 import ./wire { Header, Record }
 
@@ -26,8 +27,24 @@ pub type Group {
   // too, and go by whichever turn comes first.
   urgent: Rings,
 }
+  claim @waiting.station_count() == @masks.size and @urgent.station_count() == @masks.size
+  claim every lane in 0..lane_count {
+    if has_lane(@in_use, lane) {
+      every station in 0..@masks.size {
+        @waiting.order(lane).has(u16(station)) == (@masks[station][lane] != 0)
+      }
+    } else {
+      @waiting.order(lane).size == 0
+    }
+  }
+  claim every lane in 0..lane_count {
+    every station in @urgent.order(lane) { @waiting.order(lane).has(station) }
+  }
 
 pub fn Group.new(station_count: u16) -> Group {
+  claim result.station_count() == station_count
+  claim every lane in 0..lane_count { not result.is_open(lane) }
+
   Group {
     in_use: 0,
     streams: [Stream {}; lane_count],
@@ -37,44 +54,111 @@ pub fn Group.new(station_count: u16) -> Group {
   }
 }
 
-pub fn Group.is_open(self, lane: Lane) -> Bool { @in_use & only(lane) != 0 }
+pub fn Group.is_open(self, lane: Lane) -> Bool {
+  claim result == has_lane(@in_use, lane)
+
+  @in_use & only(lane) != 0
+}
 
 pub fn Group.open(edit self, lane: Lane, urgent_share: Percent) {
+  proved require not @is_open(lane)
+
+  claim @is_open(lane)
+    and @queue(lane) == Queue.empty(@station_count(), urgent_share).with_picture()
+  claim @differs_only_in(lane, old self)
+
   @in_use |= only(lane)
   @streams[lane] = Stream { urgent_share }
-  @queue_picture(lane)
+  queue_every_field(edit @masks, edit @waiting, lane)
 }
 
 pub fn Group.close(edit self, lane: Lane) {
+  claim not @is_open(lane) and @differs_only_in(lane, old self)
+
   @in_use &= ~only(lane)
   while @waiting.first(lane) is some(station) {
+    invariant @waiting.station_count() == @masks.size and @urgent.station_count() == @masks.size
+    invariant every other in @urgent.order(lane) { @waiting.order(lane).has(other) }
+    invariant every other in 0..lane_count {
+      other == lane
+        or (@waiting.order(other) == (old @waiting).order(other)
+          and @urgent.order(other) == (old @urgent).order(other))
+    }
+
     @waiting.leave(station, lane)
     @urgent.leave(station, lane)
   }
 }
 
-// A full picture is just every field of every station waiting, so later changes merge into it.
 pub fn Group.queue_picture(edit self, lane: Lane) {
+  proved require @is_open(lane)
+
+  claim @is_open(lane) and @queue(lane) == (old self).queue(lane).with_picture()
+  claim @differs_only_in(lane, old self)
+
   @streams[lane].starts_picture = true
-  for station in 0..@masks.size {
-    @masks[station][lane] = all_fields
-    @waiting.join(u16(station), only(lane))
+  queue_every_field(edit @masks, edit @waiting, lane)
+}
+
+// A full picture is just every field of every station waiting, so later changes merge into it.
+fn queue_every_field(edit masks: [[Mask; lane_count]], edit waiting: Rings, lane: Lane) {
+  proved require waiting.station_count() == masks.size
+
+  claim waiting.station_count() == masks.size
+  claim every station in 0..masks.size {
+    every other in 0..lane_count {
+      masks[station][other] == if other == lane { all_fields } else { (old masks)[station][other] }
+    }
+  }
+
+  claim every other in 0..lane_count {
+    before = (old waiting).order(other)
+    waiting.order(other) == if other == lane { all_joined(before, masks.size) } else { before }
+  }
+
+  for station in 0..masks.size {
+    invariant waiting.station_count() == masks.size
+    invariant every other in 0..lane_count {
+      before = (old waiting).order(other)
+      waiting.order(other) == if other == lane { all_joined(before, station) } else { before }
+    }
+
+    masks[station][lane] = all_fields
+    waiting.join(u16(station), only(lane))
   }
 }
 
-pub fn Group.backlog(self, lane: Lane) -> Size { @waiting.size(lane) }
+pub fn Group.backlog(self, lane: Lane) -> Size {
+  claim result == @queue(lane).waiting.size
+
+  @waiting.size(lane)
+}
 
 // Queues a change for every subscriber.
 pub fn Group.mark(edit self, station: u16, changed: Mask, is_urgent: Bool) {
-  // This includes the lanes that aren't in use, so that it's a few vector instructions.
-  for edit mask in @masks[station] { mask |= changed }
+  proved require station < @station_count() and changed != 0
+
+  claim @is_marked(old self, station, changed, is_urgent)
+
+  add_fields(edit @masks[station], changed)
   @waiting.join(station, @in_use)
   if is_urgent { @urgent.join(station, @in_use) }
+}
+
+// This includes the lanes that aren't in use, so that it's a few vector instructions.
+inline fn add_fields(edit masks: [Mask; lane_count], changed: Mask) {
+  claim every lane in 0..lane_count { masks[lane] == (old masks)[lane] | changed }
+
+  for edit mask in masks { mask |= changed }
 }
 
 // Returns the packet's size, or 0 if there's nothing to send.
 pub fn Group.fill(edit self, lane: Lane, current: [Values], edit packet: [u8]) -> Size {
   require packet.size >= wire.min_packet_size
+  proved require @is_open(lane) and current.size == @station_count()
+
+  claim @is_open(lane) and @differs_only_in(lane, old self)
+  claim result <= packet.size
 
   stream = @streams[lane]
   if @backlog(lane) == 0 and not stream.starts_picture { return 0 }
@@ -128,9 +212,54 @@ inline fn Group.send(
   edit packet: [u8],
   offset: Size,
 ) -> Size? {
+  claim @is_open(lane) == (old self).is_open(lane) and @differs_only_in(lane, old self)
+
   end = try @record(station, lane, current).write(edit packet, offset)
   @masks[station][lane] = 0
   @waiting.leave(station, lane)
   @urgent.leave(station, lane)
   end
+}
+
+// The claims use these definitions, which are never compiled.
+
+pub spec fn Group.station_count(self) -> Int { @masks.size }
+
+pub spec fn Group.queue(self, lane: Lane) -> Queue {
+  claim result.masks.size == @station_count()
+  claim if @is_open(lane) { result.is_sound() }
+
+  stream = @streams[lane]
+  Queue {
+    waiting: @waiting.order(lane),
+    urgent: @urgent.order(lane),
+    masks: @masks.map(row => row[lane]),
+    urgent_share: stream.urgent_share,
+    sequence: stream.sequence,
+    starts_picture: stream.starts_picture,
+  }
+}
+
+pub spec fn Group.differs_only_in(self, lane: Lane, before: Group) -> Bool {
+  @station_count() == before.station_count() and every other in 0..lane_count {
+    other == lane
+      or (@is_open(other) == before.is_open(other) and @queue(other) == before.queue(other))
+  }
+}
+
+// Whether each open lane's queue has had a change added.
+pub spec fn Group.is_marked(
+  self,
+  before: Group,
+  station: u16,
+  changed: Mask,
+  is_urgent: Bool,
+) -> Bool {
+  station < @station_count() == before.station_count()
+    and (every lane in 0..lane_count { @is_open(lane) == before.is_open(lane) })
+    and every lane in 0..lane_count {
+      if @is_open(lane) {
+        @queue(lane) == before.queue(lane).with_change(station, changed, is_urgent)
+      }
+    }
 }

@@ -206,6 +206,13 @@ pub fn Feed.fill_packet(edit self, subscriber: Subscriber, edit buffer: [u8]) ->
     fails FeedError {
   claim fails == (not (old self).has(subscriber) or buffer.size < min_packet_size)
   claim if succeeds { result <= buffer.size } else { identical(self, old self) }
+  claim if succeeds {
+    before = (old self).queue(subscriber)
+    buffer[..result] == before.packet(@current, buffer.size)
+      and @has(subscriber)
+      and @queue(subscriber) == before.after_packet(@current, buffer.size)
+  }
+
   claim @differs_only_for(subscriber, old self)
   claim never allocates
 

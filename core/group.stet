@@ -3,7 +3,7 @@
 // A queue holds no values. It only says which stations are waiting, and which of their fields.
 
 import ./queue { Queue, all_joined }
-import ./rings { Lane, Lanes, Rings, has_lane, lane_count, only }
+import ./rings { Lane, Lanes, Rings, has_lane, lane_count, only, without_first }
 import ./station { Mask, Values, all_fields }
 import ./wire { Header, Record }
 
@@ -157,8 +157,10 @@ pub fn Group.fill(edit self, lane: Lane, current: [Values], edit packet: [u8]) -
   require packet.size >= wire.min_packet_size
   proved require @is_open(lane) and current.size == @station_count()
 
+  spec before = (old self).queue(lane)
   claim @is_open(lane) and @differs_only_in(lane, old self)
-  claim result <= packet.size
+  claim result <= packet.size and packet[..result] == before.packet(current, packet.size)
+  claim @queue(lane) == before.after_packet(current, packet.size)
 
   stream = @streams[lane]
   if @backlog(lane) == 0 and not stream.starts_picture { return 0 }
@@ -166,6 +168,9 @@ pub fn Group.fill(edit self, lane: Lane, current: [Values], edit packet: [u8]) -
   station_count = if stream.starts_picture { some(u16(current.size)) } else { none }
   var header = Header { sequence: stream.sequence, station_count, is_drained: false }
   var size = header.size()
+  spec start = size
+  spec var sent = List<u16>()
+  proof before.without_nothing()
 
   // Each loop stops at the first record that doesn't fit, so that small ones can't overtake it.
   if @urgent.size(lane) > 0 {
@@ -173,13 +178,36 @@ pub fn Group.fill(edit self, lane: Lane, current: [Values], edit packet: [u8]) -
     oldest_size = @record(oldest, lane, current).size()
     limit = size + urgent_room(packet.size - size, stream.urgent_share, oldest_size)
     while @urgent.first(lane) is some(station) {
+      invariant @is_open(lane) and @differs_only_in(lane, old self)
+      invariant @queue(lane) == before.without(sent)
+      invariant start <= size <= limit and packet[start..size] == before.bytes(sent, current)
+      invariant before.sent_first(current, packet.size)
+        == sent + before.fitting(@urgent.order(lane), current, limit - size)
+
+      proof without_first(@urgent.order(lane))
+      proof before.without_one_more(sent, station)
+      prove @queue(lane).record(station, current) == before.record(station, current)
       size = @send(station, lane, current, edit packet[..limit], size) else break
+      spec sent = sent + [station]
     }
   }
 
+  prove sent == before.sent_first(current, packet.size)
   while @waiting.first(lane) is some(station) {
+    invariant @is_open(lane) and @differs_only_in(lane, old self)
+    invariant @queue(lane) == before.without(sent)
+    invariant start <= size <= packet.size and packet[start..size] == before.bytes(sent, current)
+    invariant before.sent(current, packet.size)
+      == sent + before.fitting(@waiting.order(lane), current, packet.size - size)
+
+    proof without_first(@waiting.order(lane))
+    proof before.without_one_more(sent, station)
+    prove @queue(lane).record(station, current) == before.record(station, current)
     size = @send(station, lane, current, edit packet, size) else break
+    spec sent = sent + [station]
   }
+
+  prove sent == before.sent(current, packet.size)
 
   header.is_drained = @backlog(lane) == 0
   header.write(edit packet)
@@ -212,7 +240,18 @@ inline fn Group.send(
   edit packet: [u8],
   offset: Size,
 ) -> Size? {
-  claim @is_open(lane) == (old self).is_open(lane) and @differs_only_in(lane, old self)
+  proved require @is_open(lane) and station < @station_count() == current.size
+
+  spec bytes = (old self).queue(lane).record(station, current).bytes()
+  claim @is_open(lane) and @differs_only_in(lane, old self)
+  claim (result is none) == (offset + bytes.size > packet.size)
+  claim if result is some(end) {
+    end == offset + bytes.size
+      and packet[..end] == (old packet)[..offset] + bytes
+      and @queue(lane) == (old self).queue(lane).without([station])
+  } else {
+    packet == old packet and identical(self, old self)
+  }
 
   end = try @record(station, lane, current).write(edit packet, offset)
   @masks[station][lane] = 0

@@ -1,8 +1,9 @@
 // One subscriber's queue as plain lists, and what each event does to it. The claims on Group and
 // Feed say that the real queues behave like this. None of it is compiled.
 
-import ./rings { has_no_repeats, joined }
-import ./station { Mask, Station, all_fields, changed_fields }
+import ./rings { has_no_repeats, joined, without, without_twice }
+import ./station { Mask, Station, Values, all_fields, changed_fields }
+import ./wire { Header, Record }
 
 pub spec data Queue {
   waiting: List<u16>,  // In the order that they began to wait.
@@ -76,4 +77,87 @@ pub spec fn all_joined(order: [u16], count: Int) -> [u16] {
   }
 
   if count == 0 { order } else { joined(all_joined(order, count - 1), u16(count - 1)) }
+}
+
+// What a packet of some size takes from the queue.
+
+pub spec fn Queue.is_idle(self) -> Bool { @waiting.size == 0 and not @starts_picture }
+
+pub spec fn Queue.packet(self, current: [Values], size: Int) -> [u8] {
+  require @masks.size <= 65_535
+
+  if @is_idle() { return [] }
+  sent = @sent(current, size)
+  @header(sent).bytes() + @bytes(sent, current)
+}
+
+pub spec fn Queue.after_packet(self, current: [Values], size: Int) -> Queue {
+  if @is_idle() { return self }
+  Queue { ..@without(@sent(current, size)), sequence: @sequence +% 1, starts_picture: false }
+}
+
+// A packet's stations: urgent ones first, and then the others from the front of the queue.
+pub spec fn Queue.sent(self, current: [Values], size: Int) -> [u16] {
+  first = @sent_first(current, size)
+  room = @room(size) - @bytes(first, current).size
+  first + @fitting(without(@waiting, first), current, room)
+}
+
+pub spec fn Queue.sent_first(self, current: [Values], size: Int) -> [u16] {
+  oldest = @waiting.first() else return []
+  share = @room(size) * @urgent_share / 100
+  @fitting(@urgent, current, min(share, @room(size) - @record(oldest, current).bytes().size))
+}
+
+// The bytes after the header.
+pub spec fn Queue.room(self, size: Int) -> Int {
+  size - if @starts_picture { 5 } else { 3 }
+}
+
+// The stations from the front of an order, up to the first whose record doesn't fit.
+pub spec fn Queue.fitting(self, order: [u16], current: [Values], room: Int) -> [u16] {
+  decreases order.size
+
+  claim result.is_prefix_of(order)
+
+  station = order.first() else return []
+  size = @record(station, current).bytes().size
+  if size > room { [] } else { [station] + @fitting(order[1..], current, room - size) }
+}
+
+pub spec fn Queue.header(self, sent: [u16]) -> Header {
+  require @masks.size <= 65_535
+
+  Header {
+    sequence: @sequence,
+    station_count: if @starts_picture { some(u16(@masks.size)) } else { none },
+    is_drained: without(@waiting, sent).size == 0,
+  }
+}
+
+pub spec fn Queue.record(self, station: u16, current: [Values]) -> Record {
+  Record { station, mask: @masks.get(station) else 0, values: current.get(station) else [0; 6] }
+}
+
+pub spec fn Queue.bytes(self, stations: [u16], current: [Values]) -> [u8] {
+  stations.flat_map(station => @record(station, current).bytes())
+}
+
+pub spec fn Queue.without(self, sent: [u16]) -> Queue {
+  Queue {
+    ..self,
+    waiting: without(@waiting, sent),
+    urgent: without(@urgent, sent),
+    masks: range_list(0, @masks.size)
+      .map(station => if sent.any(other => other == station) { Mask(0) } else { @masks[station] }),
+  }
+}
+
+pub proof fn Queue.without_nothing(self) { claim @without([]) == self }
+
+pub proof fn Queue.without_one_more(self, sent: [u16], station: u16) {
+  claim @without(sent).without([station]) == @without(sent + [station])
+
+  without_twice(@waiting, sent, [station])
+  without_twice(@urgent, sent, [station])
 }

@@ -177,3 +177,15 @@ pub proof fn without_one(order: [u16], place: Int) {
 
   claim without(order, [order[place]]) == order.without(place)
 }
+
+pub proof fn without_first(order: [u16]) {
+  require has_no_repeats(order), order.size > 0
+
+  claim without(order, [order[0]]) == order[1..]
+
+  without_one(order, 0)
+}
+
+pub proof fn without_twice(order: [u16], first: [u16], second: [u16]) {
+  claim without(without(order, first), second) == without(order, first + second)
+}

@@ -4,7 +4,7 @@
 must not panic
 
 import ./station { Station, Values, all_fields, field_count, from_values, has_field }
-import ./wire { Header, Malformed, Record }
+import ./wire { Header, Malformed, Record, records_bytes }
 
 // Sequence numbers wrap around, so half of them count as ahead of the expected one, and the other
 // half as behind it.
@@ -46,6 +46,24 @@ pub fn Mirror.has_full_picture(self) -> Bool {
 // packet that starts a full picture replaces all that was known.
 pub fn Mirror.apply(edit self, packet: [u8]) -> List<u16> fails Malformed | OutOfSequence {
   claim if fails { identical(self, old self) }
+  claim if wire.read_header(packet) returns header {
+    (fails OutOfSequence) == (not may_come_next(old self, header))
+      and (fails or (is_next(self, header.sequence +% 1) and @is_caught_up == header.is_drained))
+  }
+
+  // A good packet is accepted, and does just what its records say.
+  claim every header: Header {
+    every sent: List<Record> {
+      before = starting_point(old self, header)
+      if packet == header.bytes() + records_bytes(sent)
+          and may_come_next(old self, header)
+          and are_usable(sent, before) {
+        succeeds
+          and result == sent.map(record => record.station)
+          and is_update(before, @stations, sent)
+      }
+    }
+  }
 
   header = wire.read_header(packet)
   if not @is_in_sequence(header) {
@@ -61,7 +79,7 @@ pub fn Mirror.apply(edit self, packet: [u8]) -> List<u16> fails Malformed | OutO
     records = read_records(packet, header.size(), @stations)
   }
 
-  for record in records { merge(edit @stations[record.station], record) }
+  merge_all(edit @stations, records)
   @next_sequence = header.sequence +% 1
   @is_caught_up = header.is_drained
   records.map(record => record.station)
@@ -70,6 +88,8 @@ pub fn Mirror.apply(edit self, packet: [u8]) -> List<u16> fails Malformed | OutO
 // A full picture makes up for lost packets, so it may skip ahead. It may never go back, or a late
 // or repeated one would bring back old values.
 fn Mirror.is_in_sequence(self, header: Header) -> Bool {
+  claim result == may_come_next(self, header)
+
   starts_picture = header.station_count is not none
   expected = @next_sequence else return starts_picture
   lost = header.sequence -% expected
@@ -78,9 +98,27 @@ fn Mirror.is_in_sequence(self, header: Header) -> Bool {
 
 fn read_records(packet: [u8], start: Size, stations: [Values?]) -> List<Record> fails Malformed {
   claim if succeeds { result.all(record => record.station < stations.size) }
+  claim every sent: List<Record> {
+    if start <= packet.size
+        and packet[start..] == records_bytes(sent)
+        and are_usable(sent, stations) {
+      succeeds and say_the_same(result, sent)
+    }
+  }
 
   var records = List<Record>(), offset = start
   while offset < packet.size {
+    invariant every sent: List<Record> {
+      if start <= packet.size
+          and packet[start..] == records_bytes(sent)
+          and are_usable(sent, stations) {
+        offset <= packet.size
+          and records.size <= sent.size
+          and say_the_same(records, sent[..records.size])
+          and packet[offset..] == records_bytes(sent[records.size..])
+      }
+    }
+
     (record, end) = wire.read_record(packet, offset)
     if record.station >= stations.size { fail Malformed { offset } }
 
@@ -93,11 +131,91 @@ fn read_records(packet: [u8], start: Size, stations: [Values?]) -> List<Record> 
   records
 }
 
+fn merge_all(edit stations: [Values?], records: [Record]) {
+  require records.all(record => record.station < stations.size)
+
+  claim if are_distinct(records) { is_update(old stations, stations, records) }
+
+  for done, record in records {
+    invariant if are_distinct(records) { is_update(old stations, stations, records[..done]) }
+
+    merge(edit stations[record.station], record)
+  }
+}
+
 fn merge(edit known: Values?, record: Record) {
+  claim is_merge(old known, known, record)
+
   var values = known else record.values
   for field in 0..field_count {
     if has_field(record.mask, field) { values[field] = record.values[field] }
   }
 
   known = values
+}
+
+// The claims use these definitions, which are never compiled.
+
+pub spec fn known_stations(mirror: Mirror) -> [Values?] { mirror.stations }
+
+pub spec fn is_next(mirror: Mirror, sequence: u16) -> Bool { mirror.next_sequence == sequence }
+
+pub spec fn may_come_next(mirror: Mirror, header: Header) -> Bool {
+  if header.station_count is none {
+    is_next(mirror, header.sequence)
+  } else {
+    takes_picture(mirror, header.sequence)
+  }
+}
+
+pub spec fn takes_picture(mirror: Mirror, sequence: u16) -> Bool {
+  expected = mirror.next_sequence else return true
+  expected <= sequence < expected + 32_768 or sequence + 65_536 < expected + 32_768
+}
+
+// What a packet's records are merged into.
+pub spec fn starting_point(mirror: Mirror, header: Header) -> [Values?] {
+  count = header.station_count else return mirror.stations
+  range_list(0, count).map(_ => none)
+}
+
+pub spec fn are_usable(records: [Record], stations: [Values?]) -> Bool {
+  are_distinct(records) and every record in records {
+    record.is_valid()
+      and record.station < stations.size
+      and (stations[record.station] is not none or record.mask == all_fields)
+  }
+}
+
+spec fn are_distinct(records: [Record]) -> Bool {
+  every j in 0..records.size {
+    every i in 0..j { records[i].station != records[j].station }
+  }
+}
+
+spec fn say_the_same(read: [Record], sent: [Record]) -> Bool {
+  read.size == sent.size and every i in 0..sent.size { read[i].says_same_as(sent[i]) }
+}
+
+// Whether each record has been merged into its station, and the other stations are as they were.
+pub spec fn is_update(before: [Values?], after: [Values?], records: [Record]) -> Bool {
+  after.size == before.size
+    and (every record in records {
+      record.station < after.size
+        and is_merge(before[record.station], after[record.station], record)
+    })
+    and every station in 0..after.size {
+      after[station] == before[station] or any record in records { record.station == station }
+    }
+}
+
+spec fn is_merge(before: Values?, after: Values?, record: Record) -> Bool {
+  values = after else return false
+  every field in 0..field_count {
+    if has_field(record.mask, field) {
+      values[field] == record.values[field]
+    } else {
+      before is none or (before is some(earlier) and values[field] == earlier[field])
+    }
+  }
 }

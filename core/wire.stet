@@ -170,6 +170,8 @@ pub spec fn Record.bytes(self) -> [u8] {
   @lead_bytes() + @field_bytes(field_count)
 }
 
+pub spec fn records_bytes(records: [Record]) -> [u8] { records.flat_map(record => record.bytes()) }
+
 spec fn Record.lead_bytes(self) -> [u8] {
   two_bytes(@station) + [if @width() == 2 { @mask + 64 } else { @mask }]
 }

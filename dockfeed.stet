@@ -227,6 +227,8 @@ fn Feed.check(self, subscriber: Subscriber) fails FeedError {
 
 // The claims use these definitions, which are never compiled.
 
+internal spec fn Feed.values(self) -> [Values] { @current }
+
 internal spec fn Feed.queue(self, subscriber: Subscriber) -> Queue {
   require @has(subscriber)
 

@@ -98,6 +98,10 @@ pub spec fn Queue.after_packet(self, current: [Values], size: Int) -> Queue {
 
 // A packet's stations: urgent ones first, and then the others from the front of the queue.
 pub spec fn Queue.sent(self, current: [Values], size: Int) -> [u16] {
+  claim if @is_sound() {
+    has_no_repeats(result) and every station in result { @waiting.has(station) }
+  }
+
   first = @sent_first(current, size)
   room = @room(size) - @bytes(first, current).size
   first + @fitting(without(@waiting, first), current, room)
@@ -137,6 +141,10 @@ pub spec fn Queue.header(self, sent: [u16]) -> Header {
 
 pub spec fn Queue.record(self, station: u16, current: [Values]) -> Record {
   Record { station, mask: @masks.get(station) else 0, values: current.get(station) else [0; 6] }
+}
+
+pub spec fn Queue.records(self, stations: [u16], current: [Values]) -> [Record] {
+  stations.map(station => @record(station, current))
 }
 
 pub spec fn Queue.bytes(self, stations: [u16], current: [Values]) -> [u8] {

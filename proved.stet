@@ -1,0 +1,124 @@
+// The feed's promises, proved of a real Feed and a real Mirror through any run of events. This file
+// is only here for its proofs, and the package's users can't import it.
+
+part proofs/in_step
+
+import ./dockfeed { Feed, Mirror, Percent, Station, Subscriber, min_packet_size }
+import ./core/mirror as mirrors {
+  are_usable, is_next, is_update, known_stations, starting_point, takes_picture, may_come_next,
+}
+import ./core/queue { Queue }
+import ./core/station {
+  Mask, Values, all_fields, field_count, from_values, has_field, is_open_field,
+}
+import ./core/wire { records_bytes }
+
+pub type PacketSize = Size where it >= min_packet_size
+
+// All that can happen to a feed while I'm subscribed to it, including calls that it refuses.
+pub type Event =
+  | publish(Int, Station)
+  | subscribe(Percent)
+  | unsubscribe_other(Subscriber)
+  | resync(Subscriber)
+  | fill_for_other(Subscriber, Size)
+  | receive(PacketSize)
+
+// I join any feed, at any time. My mirror accepts each packet, and once my queue has drained, it
+// holds exactly the current state.
+pub fn drained_mirror_is_exact(
+  edit feed: Feed,
+  share: Percent,
+  events: [Event],
+) -> ProofOnly<Bool> {
+  claim succeeds and result
+
+  me = feed.subscribe(share)
+  var mirror = Mirror.new()
+  for event in events {
+    invariant feed.has(me) and is_in_step(mirror, feed.queue(me), feed.values())
+
+    _ = play(edit feed, me, edit mirror, event)
+  }
+
+  if feed.backlog(me) > 0 { return proof_only(true) }
+  prove every station in 0..feed.station_count() {
+    not feed.queue(me).waiting.has(u16(station)) and feed.queue(me).masks[station] == 0
+  }
+
+  prove every station in 0..feed.station_count() {
+    known_stations(mirror)[station] == feed.values()[station]
+  }
+
+  proof_only(every number: Int { mirror.get(number) == feed.get(number) })
+}
+
+// Returns the stations that I was sent.
+fn play(edit feed: Feed, me: Subscriber, edit mirror: Mirror, event: Event) -> List<u16> {
+  proved require feed.has(me) and is_in_step(mirror, feed.queue(me), feed.values())
+
+  claim succeeds and feed.has(me) and is_in_step(mirror, feed.queue(me), feed.values())
+
+  match event {
+    :publish(number, state) => publish(edit feed, me, mirror, number, state)
+    :subscribe(share) => _ = feed.subscribe(share)
+    :unsubscribe_other(other) => if other != me {
+      feed.unsubscribe(other) catch _ {}
+    }
+    :resync(anyone) => feed.resync(anyone) catch _ {}
+    :fill_for_other(other, size) => if other != me {
+      var buffer = List.filled(size, u8(0))
+      _ = feed.fill_packet(other, edit buffer) catch _ { 0 }
+    }
+    :receive(size) => return receive(edit feed, me, edit mirror, size)
+  }
+
+  []
+}
+
+fn publish(edit feed: Feed, me: Subscriber, mirror: Mirror, number: Int, state: Station) {
+  proved require feed.has(me) and is_in_step(mirror, feed.queue(me), feed.values())
+
+  claim feed.has(me) and is_in_step(mirror, feed.queue(me), feed.values())
+
+  feed.publish(number, state) catch _ { return }
+  prove feed.values() == (old feed).values().with_item_at(number, state.values())
+  prove from_values((old feed).values()[number]).values() == (old feed).values()[number]
+  proof report_keeps_step(
+    mirror,
+    (old feed).queue(me),
+    (old feed).values(),
+    u16(number),
+    from_values((old feed).values()[number]),
+    state,
+  )
+}
+
+// Carries one packet to my mirror, and returns its stations. What it says of them is true now.
+fn receive(edit feed: Feed, me: Subscriber, edit mirror: Mirror, size: PacketSize) -> List<u16> {
+  proved require feed.has(me) and is_in_step(mirror, feed.queue(me), feed.values())
+
+  spec before = (old feed).queue(me)
+  spec current = (old feed).values()
+  claim succeeds and result == before.sent(current, size)
+  claim succeeds and every number in result { mirror.get(number) == feed.get(number) }
+  claim if not before.is_idle() { mirror.is_caught_up == (feed.queue(me).waiting.size == 0) }
+  claim feed.has(me)
+    and feed.values() == current
+    and feed.queue(me) == before.after_packet(current, size)
+  claim is_in_step(mirror, feed.queue(me), current)
+
+  var buffer = List.filled(size, u8(0))
+  used = feed.fill_packet(me, edit buffer)
+  if used == 0 { return [] }
+
+  spec sent = before.sent(current, size)
+  spec header = before.header(sent)
+  spec records = before.records(sent, current)
+  proof is_acceptable(mirror, before, current, size)
+  prove buffer[..used] == header.bytes() + records_bytes(records)
+  prove wire.read_header(buffer[..used]) == header
+  stations = mirror.apply(buffer[..used])
+  proof stays_in_step(old mirror, mirror, before, current, sent)
+  stations
+}

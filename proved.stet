@@ -1,13 +1,14 @@
 // The feed's promises, proved of a real Feed and a real Mirror through any run of events. This file
 // is only here for its proofs, and the package's users can't import it.
 
-part proofs/in_step
+part proofs/in_step, proofs/turns
 
 import ./dockfeed { Feed, Mirror, Percent, Station, Subscriber, min_packet_size }
 import ./core/mirror as mirrors {
   are_usable, is_next, is_update, known_stations, starting_point, takes_picture, may_come_next,
 }
 import ./core/queue { Queue }
+import ./core/rings { has_no_repeats, without, without_first }
 import ./core/station {
   Mask, Values, all_fields, field_count, from_values, has_field, is_open_field,
 }
@@ -33,14 +34,8 @@ pub fn drained_mirror_is_exact(
 ) -> ProofOnly<Bool> {
   claim succeeds and result
 
-  me = feed.subscribe(share)
   var mirror = Mirror.new()
-  for event in events {
-    invariant feed.has(me) and is_in_step(mirror, feed.queue(me), feed.values())
-
-    _ = play(edit feed, me, edit mirror, event)
-  }
-
+  me = join_and_play(edit feed, share, edit mirror, events)
   if feed.backlog(me) > 0 { return proof_only(true) }
   prove every station in 0..feed.station_count() {
     not feed.queue(me).waiting.has(u16(station)) and feed.queue(me).masks[station] == 0
@@ -53,11 +48,87 @@ pub fn drained_mirror_is_exact(
   proof_only(every number: Int { mirror.get(number) == feed.get(number) })
 }
 
+// When a station changes, even for the hundredth time, everything in my queue stays where it is.
+pub fn change_moves_nothing(edit feed: Feed, me: Subscriber, number: Int, state: Station) {
+  claim if (old feed).has(me) {
+    feed.has(me)
+      and (old feed).queue(me).waiting.is_prefix_of(feed.queue(me).waiting)
+      and (old feed).queue(me).urgent.is_prefix_of(feed.queue(me).urgent)
+  }
+
+  feed.publish(number, state)
+}
+
+// A station with n others ahead of it reaches me within n + 1 packets, whatever happens meanwhile.
+pub fn no_station_waits_for_ever(
+  edit feed: Feed,
+  share: Percent,
+  earlier: [Event],
+  station: u16,
+  later: [Event],
+) -> ProofOnly<Bool> {
+  claim succeeds and result
+
+  var mirror = Mirror.new(), packets_without_it = 0
+  me = join_and_play(edit feed, share, edit mirror, earlier)
+  spec waiting = feed.queue(me).waiting
+  for event in later {
+    invariant feed.has(me) and is_in_step(mirror, feed.queue(me), feed.values())
+    invariant if waiting.has(station) {
+      feed.queue(me).waiting.has(station)
+        and ahead_of(station, feed.queue(me).waiting) + packets_without_it
+          <= ahead_of(station, waiting)
+    }
+
+    spec before = feed.queue(me)
+    spec current = feed.values()
+    if play(edit feed, me, edit mirror, event).has(station) { return proof_only(true) }
+    if event is :receive(size) {
+      proof packet_moves_it_up(before, current, size, station)
+      packets_without_it += 1
+    }
+  }
+
+  proof_only(not waiting.has(station) or packets_without_it <= ahead_of(station, waiting))
+}
+
+spec fn ahead_of(station: u16, waiting: [u16]) -> Int { waiting.find(station) else waiting.size }
+
+// The rest of this file plays the events.
+
+fn join_and_play(
+  edit feed: Feed,
+  share: Percent,
+  edit mirror: Mirror,
+  events: [Event],
+) -> Subscriber {
+  proved require mirror == Mirror.new()
+
+  claim succeeds and feed.has(result) and is_in_step(mirror, feed.queue(result), feed.values())
+
+  me = feed.subscribe(share)
+  for event in events {
+    invariant feed.has(me) and is_in_step(mirror, feed.queue(me), feed.values())
+
+    _ = play(edit feed, me, edit mirror, event)
+  }
+
+  me
+}
+
 // Returns the stations that I was sent.
 fn play(edit feed: Feed, me: Subscriber, edit mirror: Mirror, event: Event) -> List<u16> {
   proved require feed.has(me) and is_in_step(mirror, feed.queue(me), feed.values())
 
+  spec before = (old feed).queue(me)
   claim succeeds and feed.has(me) and is_in_step(mirror, feed.queue(me), feed.values())
+  claim succeeds
+    and if event is :receive(size) {
+      result == before.sent((old feed).values(), size)
+        and feed.queue(me).waiting == without(before.waiting, result)
+    } else {
+      before.waiting.is_prefix_of(feed.queue(me).waiting)
+    }
 
   match event {
     :publish(number, state) => publish(edit feed, me, mirror, number, state)
@@ -80,6 +151,7 @@ fn publish(edit feed: Feed, me: Subscriber, mirror: Mirror, number: Int, state: 
   proved require feed.has(me) and is_in_step(mirror, feed.queue(me), feed.values())
 
   claim feed.has(me) and is_in_step(mirror, feed.queue(me), feed.values())
+  claim (old feed).queue(me).waiting.is_prefix_of(feed.queue(me).waiting)
 
   feed.publish(number, state) catch _ { return }
   prove feed.values() == (old feed).values().with_item_at(number, state.values())

@@ -1,0 +1,57 @@
+// Why every station's turn comes: the one at the front of the queue is in every packet.
+
+part of proved
+
+proof fn packet_moves_it_up(queue: Queue, current: [Values], size: PacketSize, station: u16) {
+  require queue.is_sound()
+
+  spec sent = queue.sent(current, size)
+  spec left = without(queue.waiting, sent)
+  claim if queue.waiting.has(station) and not sent.has(station) {
+    left.has(station) and ahead_of(station, left) < ahead_of(station, queue.waiting)
+  }
+
+  if queue.waiting.has(station) and not sent.has(station) {
+    oldest_is_sent(queue, current, size)
+    removing_never_moves_back(queue.waiting[1..], sent, station)
+    prove left == without(queue.waiting[1..], sent)
+  }
+}
+
+proof fn oldest_is_sent(queue: Queue, current: [Values], size: PacketSize) {
+  require queue.waiting.size > 0
+
+  claim queue.sent(current, size).has(queue.waiting[0])
+
+  first = queue.sent_first(current, size)
+  oldest_size = queue.record(queue.waiting[0], current).bytes().size
+  fitting_fits(
+    queue,
+    queue.urgent,
+    current,
+    min(queue.room(size) * queue.urgent_share / 100, queue.room(size) - oldest_size),
+  )
+  if not first.has(queue.waiting[0]) {
+    prove without(queue.waiting, first).first() == queue.waiting[0]
+  }
+}
+
+proof fn fitting_fits(queue: Queue, order: [u16], current: [Values], room: Int) {
+  decreases order.size
+
+  claim queue.bytes(queue.fitting(order, current, room), current).size <= max(room, 0)
+
+  if order.first() is some(station) {
+    fitting_fits(queue, order[1..], current, room - queue.record(station, current).bytes().size)
+  }
+}
+
+proof fn removing_never_moves_back(order: [u16], gone: [u16], station: u16) {
+  require order.has(station), not gone.has(station)
+
+  claim ahead_of(station, without(order, gone)) <= ahead_of(station, order)
+
+  place = ahead_of(station, order)
+  prove without(order, gone) == without(order[..place], gone) + without(order[place..], gone)
+  prove without(order[place..], gone).first() == station
+}

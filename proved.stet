@@ -94,6 +94,48 @@ pub fn no_station_waits_for_ever(
 
 spec fn ahead_of(station: u16, waiting: [u16]) -> Int { waiting.find(station) else waiting.size }
 
+// My packet starts with the stations that have become empty or full, in the order that they did, as
+// far as the share that I asked for allows. The rest of it goes strictly by waiting order.
+pub fn urgent_go_first_within_their_share(
+  edit feed: Feed,
+  share: Percent,
+  events: [Event],
+  size: PacketSize,
+) -> ProofOnly<Bool> {
+  claim succeeds and result
+
+  var mirror = Mirror.new()
+  me = join_and_play(edit feed, share, edit mirror, events)
+  spec queue = feed.queue(me)
+  spec current = feed.values()
+  spec first = queue.sent_first(current, size)
+  sent = receive(edit feed, me, edit mirror, size)
+
+  proof first_is_the_most_allowed(queue, current, size)
+  proof_only(
+    first.is_prefix_of(sent)
+      and first.is_prefix_of(queue.urgent)
+      and queue.bytes(first, current).size * 100 <= queue.room(size) * share
+      and (first == queue.urgent
+        or is_too_much(queue.urgent[..first.size + 1], queue, current, size, share))
+      and sent[first.size..].is_prefix_of(without(queue.waiting, first))
+  )
+}
+
+// Whether these records would pass the share, or leave no room for the one that has waited longest.
+spec fn is_too_much(
+  stations: [u16],
+  queue: Queue,
+  current: [Values],
+  size: Int,
+  share: Int,
+) -> Bool {
+  oldest = queue.waiting.first() else return false
+  bytes = queue.bytes(stations, current).size
+  bytes * 100 > queue.room(size) * share
+    or bytes + queue.bytes([oldest], current).size > queue.room(size)
+}
+
 // The rest of this file plays the events.
 
 fn join_and_play(
@@ -105,10 +147,12 @@ fn join_and_play(
   proved require mirror == Mirror.new()
 
   claim succeeds and feed.has(result) and is_in_step(mirror, feed.queue(result), feed.values())
+  claim succeeds and feed.queue(result).urgent_share == share
 
   me = feed.subscribe(share)
   for event in events {
     invariant feed.has(me) and is_in_step(mirror, feed.queue(me), feed.values())
+    invariant feed.queue(me).urgent_share == share
 
     _ = play(edit feed, me, edit mirror, event)
   }
@@ -122,6 +166,7 @@ fn play(edit feed: Feed, me: Subscriber, edit mirror: Mirror, event: Event) -> L
 
   spec before = (old feed).queue(me)
   claim succeeds and feed.has(me) and is_in_step(mirror, feed.queue(me), feed.values())
+  claim feed.queue(me).urgent_share == before.urgent_share
   claim succeeds
     and if event is :receive(size) {
       result == before.sent((old feed).values(), size)
@@ -152,6 +197,7 @@ fn publish(edit feed: Feed, me: Subscriber, mirror: Mirror, number: Int, state: 
 
   claim feed.has(me) and is_in_step(mirror, feed.queue(me), feed.values())
   claim (old feed).queue(me).waiting.is_prefix_of(feed.queue(me).waiting)
+  claim feed.queue(me).urgent_share == (old feed).queue(me).urgent_share
 
   feed.publish(number, state) catch _ { return }
   prove feed.values() == (old feed).values().with_item_at(number, state.values())

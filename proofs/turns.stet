@@ -1,4 +1,5 @@
-// Why every station's turn comes: the one at the front of the queue is in every packet.
+// Why urgent stations get just their share, and why every station's turn comes: the one at the
+// front of the queue is in every packet.
 
 part of proved
 
@@ -36,10 +37,32 @@ proof fn oldest_is_sent(queue: Queue, current: [Values], size: PacketSize) {
   }
 }
 
+proof fn first_is_the_most_allowed(queue: Queue, current: [Values], size: PacketSize) {
+  require queue.is_sound(), queue.urgent_share >= 0
+
+  spec first = queue.sent_first(current, size)
+  claim first.is_prefix_of(queue.urgent)
+  claim queue.bytes(first, current).size * 100 <= queue.room(size) * queue.urgent_share
+  claim first == queue.urgent
+    or is_too_much(queue.urgent[..first.size + 1], queue, current, size, queue.urgent_share)
+
+  if queue.waiting.first() is some(oldest) {
+    left = queue.room(size) - queue.record(oldest, current).bytes().size
+    fitting_fits(
+      queue,
+      queue.urgent,
+      current,
+      min(queue.room(size) * queue.urgent_share / 100, left),
+    )
+  }
+}
+
 proof fn fitting_fits(queue: Queue, order: [u16], current: [Values], room: Int) {
   decreases order.size
 
-  claim queue.bytes(queue.fitting(order, current, room), current).size <= max(room, 0)
+  spec fitting = queue.fitting(order, current, room)
+  claim queue.bytes(fitting, current).size <= max(room, 0)
+  claim fitting == order or queue.bytes(order[..fitting.size + 1], current).size > room
 
   if order.first() is some(station) {
     fitting_fits(queue, order[1..], current, room - queue.record(station, current).bytes().size)

@@ -103,6 +103,8 @@ pub fn Feed.publish(edit self, number: Int, state: Station) fails FeedError {
   }
 
   claim never allocates
+  claim never panics
+  claim terminates
 
   before = @current.get(number) else fail :unknown_station(number)
   changed = changed_fields(before, state.values())
@@ -127,6 +129,7 @@ pub fn Feed.subscribe(edit self, urgent_share: Percent = 50) -> Subscriber {
   claim @has(result) and not (old self).has(result)
   claim @queue(result) == Queue.empty(@station_count(), urgent_share).with_picture()
   claim @differs_only_for(result, old self)
+  claim terminates
 
   slot = @vacant_slots.pop() else { @add_group() }
   subscriber = Subscriber { slot, generation: @generations[slot] }
@@ -159,6 +162,7 @@ fn Feed.add_group(edit self) -> Size {
 pub fn Feed.unsubscribe(edit self, subscriber: Subscriber) fails FeedError {
   claim fails == (not (old self).has(subscriber))
   claim not @has(subscriber) and @differs_only_for(subscriber, old self)
+  claim terminates
 
   @check(subscriber)
   @groups[subscriber.group()].close(subscriber.lane())
@@ -185,6 +189,8 @@ pub fn Feed.resync(edit self, subscriber: Subscriber) fails FeedError {
 
   claim @differs_only_for(subscriber, old self)
   claim never allocates
+  claim never panics
+  claim terminates
 
   @check(subscriber)
   @groups[subscriber.group()].queue_picture(subscriber.lane())
@@ -193,7 +199,11 @@ pub fn Feed.resync(edit self, subscriber: Subscriber) fails FeedError {
 // Returns how many stations are waiting to be sent to a subscriber.
 pub fn Feed.backlog(self, subscriber: Subscriber) -> Size fails FeedError {
   claim fails == (not @has(subscriber))
-  claim if succeeds { result == @queue(subscriber).waiting.size }
+  claim if succeeds {
+    result == @queue(subscriber).waiting.size and result <= @station_count()
+  }
+
+  claim never panics
 
   @check(subscriber)
   @groups[subscriber.group()].backlog(subscriber.lane())
@@ -215,6 +225,8 @@ pub fn Feed.fill_packet(edit self, subscriber: Subscriber, edit buffer: [u8]) ->
 
   claim @differs_only_for(subscriber, old self)
   claim never allocates
+  claim never panics
+  claim terminates
 
   @check(subscriber)
   if buffer.size < min_packet_size { fail :buffer_too_small }

@@ -77,6 +77,7 @@ pub fn Group.close(edit self, lane: Lane) {
 
   @in_use &= ~only(lane)
   while @waiting.first(lane) is some(station) {
+    decreases @waiting.size(lane)
     invariant @waiting.station_count() == @masks.size and @urgent.station_count() == @masks.size
     invariant every other in @urgent.order(lane) { @waiting.order(lane).has(other) }
     invariant every other in 0..lane_count {
@@ -129,7 +130,7 @@ fn queue_every_field(edit masks: [[Mask; lane_count]], edit waiting: Rings, lane
 }
 
 pub fn Group.backlog(self, lane: Lane) -> Size {
-  claim result == @queue(lane).waiting.size
+  claim result == @queue(lane).waiting.size and result <= @station_count()
 
   @waiting.size(lane)
 }

@@ -56,8 +56,9 @@ pub fn only(lane: Lane) -> Lanes {
 }
 
 pub fn Rings.size(self, lane: Lane) -> Size {
-  claim result == @order(lane).size
+  claim result == @order(lane).size and result <= @station_count()
 
+  proof size_is_limited(@order(lane), @anchor)
   @sizes[lane]
 }
 
@@ -105,6 +106,7 @@ pub fn Rings.join(edit self, station: u16, lanes: Lanes) {
     links[anchor][lane].previous = station
     prove is_ring(links, lane, @orders[lane] + [station])
     prove every other in 0..lane_count { other == lane or is_ring(links, other, @orders[other]) }
+    proof size_is_limited(@orders[lane] + [station], anchor)
     @sizes[lane] += 1
     @orders = proof_only(@orders.with_item_at(lane, @orders[lane] + [station]))
   }
@@ -170,6 +172,17 @@ spec fn is_ring(links: [[Link; lane_count]], lane: Lane, order: [u16]) -> Bool {
       links[order[i]][lane].previous == (if i == 0 { anchor } else { order[i - 1] })
         and links[order[i]][lane].next == (if i == order.size - 1 { anchor } else { order[i + 1] })
     }
+}
+
+// This is also why a ring's size fits in a u16.
+proof fn size_is_limited(order: [u16], station_count: Int) {
+  require station_count >= 0,
+    has_no_repeats(order),
+    every station in order { station < station_count }
+
+  claim order.size <= station_count
+
+  pigeonhole_in_range(order, station => Int(station), 0, station_count)
 }
 
 pub proof fn without_one(order: [u16], place: Int) {

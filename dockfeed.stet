@@ -113,8 +113,6 @@ pub fn Feed.publish(edit self, number: Int, state: Station) fails FeedError {
   is_urgent = station.is_urgent(station.from_values(before), state)
   @current[number] = state.values()
   for done, edit group in @groups {
-    invariant @groups.size == (old @groups).size
-    invariant every at in done..@groups.size { identical(@groups[at], (old @groups)[at]) }
     invariant every at in 0..done {
       @groups[at].is_marked((old @groups)[at], u16(number), changed, is_urgent)
     }

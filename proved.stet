@@ -37,14 +37,6 @@ pub fn drained_mirror_is_exact(
   var mirror = Mirror.new()
   me = join_and_play(edit feed, share, edit mirror, events)
   if feed.backlog(me) > 0 { return proof_only(true) }
-  prove every station in 0..feed.station_count() {
-    not feed.queue(me).waiting.has(u16(station)) and feed.queue(me).masks[station] == 0
-  }
-
-  prove every station in 0..feed.station_count() {
-    known_stations(mirror)[station] == feed.values()[station]
-  }
-
   proof_only(every number: Int { mirror.get(number) == feed.get(number) })
 }
 
@@ -73,7 +65,6 @@ pub fn no_station_waits_for_ever(
   me = join_and_play(edit feed, share, edit mirror, earlier)
   spec waiting = feed.queue(me).waiting
   for event in later {
-    invariant feed.has(me) and is_in_step(mirror, feed.queue(me), feed.values())
     invariant if waiting.has(station) {
       feed.queue(me).waiting.has(station)
         and ahead_of(station, feed.queue(me).waiting) + packets_without_it
@@ -151,8 +142,8 @@ fn join_and_play(
 
   me = feed.subscribe(share)
   for event in events {
+    // Whatever my mirror lacks is still queued, so once the queue is empty it lacks nothing.
     invariant feed.has(me) and is_in_step(mirror, feed.queue(me), feed.values())
-    invariant feed.queue(me).urgent_share == share
 
     _ = play(edit feed, me, edit mirror, event)
   }
@@ -201,7 +192,6 @@ fn publish(edit feed: Feed, me: Subscriber, mirror: Mirror, number: Int, state: 
 
   feed.publish(number, state) catch _ { return }
   prove feed.values() == (old feed).values().with_item_at(number, state.values())
-  prove from_values((old feed).values()[number]).values() == (old feed).values()[number]
   proof report_keeps_step(
     mirror,
     (old feed).queue(me),

@@ -78,7 +78,6 @@ pub fn Group.close(edit self, lane: Lane) {
   @in_use &= ~only(lane)
   while @waiting.first(lane) is some(station) {
     decreases @waiting.size(lane)
-    invariant @waiting.station_count() == @masks.size and @urgent.station_count() == @masks.size
     invariant every other in @urgent.order(lane) { @waiting.order(lane).has(other) }
     invariant every other in 0..lane_count {
       other == lane
@@ -202,7 +201,6 @@ pub fn Group.fill(edit self, lane: Lane, current: [Values], edit packet: [u8]) -
       == sent + before.fitting(@waiting.order(lane), current, packet.size - size)
 
     proof without_first(@waiting.order(lane))
-    proof before.without_one_more(sent, station)
     prove @queue(lane).record(station, current) == before.record(station, current)
     size = @send(station, lane, current, edit packet, size) else break
     spec sent = sent + [station]

@@ -136,11 +136,7 @@ fn merge_all(edit stations: [Values?], records: [Record]) {
 
   claim if are_distinct(records) { is_update(old stations, stations, records) }
 
-  for done, record in records {
-    invariant if are_distinct(records) { is_update(old stations, stations, records[..done]) }
-
-    merge(edit stations[record.station], record)
-  }
+  for record in records { merge(edit stations[record.station], record) }
 }
 
 fn merge(edit known: Values?, record: Record) {

@@ -166,6 +166,7 @@ pub proof fn Queue.without_nothing(self) { claim @without([]) == self }
 pub proof fn Queue.without_one_more(self, sent: [u16], station: u16) {
   claim @without(sent).without([station]) == @without(sent + [station])
 
+  // The same goes for both orders.
   without_twice(@waiting, sent, [station])
   without_twice(@urgent, sent, [station])
 }

@@ -105,7 +105,6 @@ pub fn Rings.join(edit self, station: u16, lanes: Lanes) {
     links[last][lane].next = station
     links[anchor][lane].previous = station
     prove is_ring(links, lane, @orders[lane] + [station])
-    prove every other in 0..lane_count { other == lane or is_ring(links, other, @orders[other]) }
     proof size_is_limited(@orders[lane] + [station], anchor)
     @sizes[lane] += 1
     @orders = proof_only(@orders.with_item_at(lane, @orders[lane] + [station]))
@@ -195,8 +194,6 @@ pub proof fn without_first(order: [u16]) {
   require has_no_repeats(order), order.size > 0
 
   claim without(order, [order[0]]) == order[1..]
-
-  without_one(order, 0)
 }
 
 pub proof fn without_twice(order: [u16], first: [u16], second: [u16]) {

@@ -15,7 +15,6 @@ proof fn packet_moves_it_up(queue: Queue, current: [Values], size: PacketSize, s
   if queue.waiting.has(station) and not sent.has(station) {
     oldest_is_sent(queue, current, size)
     removing_never_moves_back(queue.waiting[1..], sent, station)
-    prove left == without(queue.waiting[1..], sent)
   }
 }
 
@@ -75,6 +74,5 @@ proof fn removing_never_moves_back(order: [u16], gone: [u16], station: u16) {
   claim ahead_of(station, without(order, gone)) <= ahead_of(station, order)
 
   place = ahead_of(station, order)
-  prove without(order, gone) == without(order[..place], gone) + without(order[place..], gone)
   prove without(order[place..], gone).first() == station
 }

@@ -127,6 +127,7 @@ pub fn Feed.subscribe(edit self, urgent_share: Percent = 50) -> Subscriber {
   claim @has(result) and not (old self).has(result)
   claim @queue(result) == Queue.empty(@station_count(), urgent_share).with_picture()
   claim @differs_only_for(result, old self)
+  claim never panics
   claim terminates
 
   slot = @vacant_slots.pop() else { @add_group() }

@@ -61,7 +61,7 @@ pub fn Group.is_open(self, lane: Lane) -> Bool {
 }
 
 pub fn Group.open(edit self, lane: Lane, urgent_share: Percent) {
-  proved require not @is_open(lane)
+  require not @is_open(lane)
 
   claim @is_open(lane)
     and @queue(lane) == Queue.empty(@station_count(), urgent_share).with_picture()
@@ -91,7 +91,7 @@ pub fn Group.close(edit self, lane: Lane) {
 }
 
 pub fn Group.queue_picture(edit self, lane: Lane) {
-  proved require @is_open(lane)
+  require @is_open(lane)
 
   claim @is_open(lane) and @queue(lane) == (old self).queue(lane).with_picture()
   claim @differs_only_in(lane, old self)
@@ -136,7 +136,7 @@ pub fn Group.backlog(self, lane: Lane) -> Size {
 
 // Queues a change for every subscriber.
 pub fn Group.mark(edit self, station: u16, changed: Mask, is_urgent: Bool) {
-  proved require station < @station_count() and changed != 0
+  require station < @masks.size and changed != 0
 
   claim @is_marked(old self, station, changed, is_urgent)
 
@@ -155,7 +155,7 @@ inline fn add_fields(edit masks: [Mask; lane_count], changed: Mask) {
 // Returns the packet's size, or 0 if there's nothing to send.
 pub fn Group.fill(edit self, lane: Lane, current: [Values], edit packet: [u8]) -> Size {
   require packet.size >= wire.min_packet_size
-  proved require @is_open(lane) and current.size == @station_count()
+  require @is_open(lane) and current.size == @masks.size
 
   spec before = (old self).queue(lane)
   claim @is_open(lane) and @differs_only_in(lane, old self)

@@ -2,6 +2,7 @@
 
 ## Open questions
 - **Can a link lose packets?** SPEC.md only says that links are slow. The feed assumes that each packet it fills arrives once and in order, as over TCP. Packets are numbered, so a subscriber notices a break when the next one arrives, and can be sent the full picture again. Nothing is acknowledged or resent.
+- **Can a mirror outlive its subscription?** It's taken not to. Each subscription starts at packet 0, which an old mirror can't tell from a repeat of its own packet 0, so each needs a new mirror. Telling them apart would take a subscription's number in the header, and the smallest packet has no byte to spare.
 - **Does the share limit urgent stations when there's room to spare?** It's taken to limit only how much goes *first*. Beyond the share, an empty or full station still goes in its ordinary turn, so a packet isn't sent half empty while stations wait.
 - **Do stations come and go?** Their number is fixed when the feed is made. Keep spare, closed stations for those that will open later.
 
@@ -12,7 +13,7 @@
 4. A station never loses its place by changing again.
 5. Stations that become empty or full go first, but only up to their share of a packet.
 6. No station waits for ever, however many others keep running empty or full.
-7. A packet that's malformed or out of sequence is refused whole, and can't crash a subscriber.
+7. A packet that's malformed or out of sequence is refused whole, and can't crash a subscriber. A picture's first packet may skip ahead, but never go back.
 8. My queue is mine alone. Nobody else's packets, arrival or departure change it.
 
 ## Other rules that a user would notice

@@ -67,12 +67,28 @@ Memory is about 9 bytes for each station and subscriber. It's allocated for 64 s
 A change is merged for subscribers that are behind, and queued for those that have caught up. Each time is for all of the subscribers. Records are cheapest if you serve subscribers in the order that they joined. To measure it yourself, run `stet build bench/main.stet -o tmp/bench && tmp/bench 600 1000 2000`.
 
 ## What's proved
-- No packet can make a mirror panic, and one that it refuses leaves it unchanged. Which packets it refuses is only tested.
-- The mask that's worked out for a change has exactly the fields that differ.
-- `publish` sets that station's state and no other's, and fails only for an unknown station.
+The feed's promises are proved in proved.stet, of a real `Feed` and `Mirror` and the bytes between them. A subscriber joins any feed, and then any run of changes, resyncs, packets of any size, and other subscribers' comings and goings follows.
+- Its mirror accepts every packet. Each station in a packet then has the feed's current state, and `is_caught_up` says whether the backlog is 0.
+- Once its backlog is 0, its mirror has exactly the feed's state.
+- A change never moves a station that's already waiting, in the ordinary order or the urgent one.
+- A packet starts with the stations that have become empty or full, in the order that they did. It has as many of them first as fit in the subscriber's share and leave room for the oldest record. The rest of the packet goes strictly by waiting order.
+- A station with n others ahead of it is sent within n + 1 packets.
+
+Those proofs suppose a new mirror, and a link that delivers each packet once, in order and undamaged. They rest on these, which hold for every call:
+- `publish`, `subscribe`, `resync` and `fill_packet` change a queue just as the plain lists in core/queue.stet say, and `fill_packet` writes exactly the bytes given there. Underneath, each ring's links spell a list with no repeats.
+- Nothing that's done for one subscriber changes another's queue or any station, and a newcomer is never given a queue that's in use.
+- `publish` sets that station's state and no other's, and fails only for an unknown station. The mask that it queues has exactly the fields that differ.
 - `fill_packet` fails only for an unknown subscriber or a buffer that's too small, and then changes nothing in the feed.
-- The room that's worked out for urgent stations is the most that's within the share and leaves space for the oldest record. Filling a packet by it is only tested.
-- `publish`, `fill_packet` and `resync` never allocate, so a backlog can't make memory grow.
+- A backlog never has more entries than there are stations. `publish`, `fill_packet` and `resync` never allocate, so it can't make memory grow.
+- `publish`, `subscribe`, `resync` and `fill_packet` always end, and neither they nor `backlog` can panic, short of running out of memory.
+- A header or a record reads back as it was written.
+- No packet can make a mirror panic, and one that it refuses leaves it unchanged.
+- A mirror refuses a packet with a readable header as `OutOfSequence` unless it's the next one, or it starts a picture and skips at most 32,767. A new mirror takes any picture's first packet, and no other.
 
 ## What's only tested
-The queues and the format are tested, and not proved. That covers the rules that a drained subscriber holds the current state, that no old value is sent, that a station keeps its place, that urgent stations go first within their share, and that none starves. Each has examples, and generated runs are compared byte for byte with a plain version in tests/model.tests. The feed's own indexes are checked at run time.
+- That a resync mends a mirror after packets were lost, repeated or reordered, or the mirror itself was lost (tests/bad_link.tests, tests/subscribers.tests).
+- That a malformed packet is refused, and what `has_full_picture` says.
+- That a subscriber that has left stays out once its place is reused, and that its memory is reused.
+- That the format which the proofs use is the one at the top of core/wire.stet. It has examples worked by hand, and runs of up to 500 stations and 1,200 bytes are compared byte for byte with a plain version in tests/model.tests.
+
+`Feed.new` and `unsubscribe` aren't proved never to panic, so their indexes and sums are checked at run time. Nothing notices damage that leaves a packet well formed, which is the link's job.

@@ -104,3 +104,27 @@ test "a storm of empty stations can't starve the others" (share: Percent, extra:
     expect client.mirror.get(round) == wide
   }
 }
+
+test "a record that's too big for the share holds back no other urgent station" {
+  var feed = city(500), client = Client { subscriber: feed.subscribe() }
+  expect client.receive(edit feed, min_packet_size) == [0]
+
+  // The share is 8 bytes. All of station 499 takes 9, and the change at station 0 takes 4.
+  feed.publish(499, stocked(0))
+  feed.publish(0, stocked(0))
+  expect client.receive(edit feed, min_packet_size) == [0, 1]
+
+  // Station 499 has kept its place, and goes first once there's room.
+  feed.publish(1, stocked(0))
+  expect client.receive(edit feed, 29) == [499, 1, 2]
+}
+
+test "a record that can't go beside the oldest holds back no other urgent station" {
+  var feed = city(500), client = Client { subscriber: feed.subscribe(100) }
+  expect client.receive(edit feed, min_packet_size) == [0]
+
+  // There are 17 bytes for records, and stations 1 and 499 take 9 each.
+  feed.publish(499, stocked(0))
+  feed.publish(0, stocked(0))
+  expect client.receive(edit feed, min_packet_size) == [0, 1]
+}

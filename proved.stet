@@ -86,7 +86,8 @@ pub fn no_station_waits_for_ever(
 spec fn ahead_of(station: u16, waiting: [u16]) -> Int { waiting.find(station) else waiting.size }
 
 // My packet starts with the stations that have become empty or full, in the order that they did, as
-// far as the share that I asked for allows. The rest of it goes strictly by waiting order.
+// far as the share that I asked for allows. One that's too big to go first even by itself holds
+// back none of the others. The rest of the packet goes strictly by waiting order.
 pub fn urgent_go_first_within_their_share(
   edit feed: Feed,
   share: Percent,
@@ -100,17 +101,21 @@ pub fn urgent_go_first_within_their_share(
   spec queue = feed.queue(me)
   spec current = feed.values()
   spec first = queue.sent_first(current, size)
+  spec able = able_to_go_first(queue, current, size, share)
   sent = receive(edit feed, me, edit mirror, size)
 
   proof first_is_the_most_allowed(queue, current, size)
   proof_only(
     first.is_prefix_of(sent)
-      and first.is_prefix_of(queue.urgent)
+      and first.is_prefix_of(able)
       and queue.bytes(first, current).size * 100 <= queue.room(size) * share
-      and (first == queue.urgent
-        or is_too_much(queue.urgent[..first.size + 1], queue, current, size, share))
+      and (first == able or is_too_much(able[..first.size + 1], queue, current, size, share))
       and sent[first.size..].is_prefix_of(without(queue.waiting, first))
   )
+}
+
+spec fn able_to_go_first(queue: Queue, current: [Values], size: Int, share: Int) -> [u16] {
+  queue.urgent.filter(station => not is_too_much([station], queue, current, size, share))
 }
 
 // Whether these records would pass the share, or leave no room for the one that has waited longest.

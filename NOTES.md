@@ -21,7 +21,7 @@
 - An urgent station that recovers before it's sent still goes first, with its current values.
 - Once a station has been sent, by either turn, its next change starts at the back of the queue.
 - A field that changes and changes back before it's sent is still sent. A report that changes nothing sends nothing.
-- A record is never split. One that doesn't fit ends its part of the packet, even if a later one would fit.
+- A record is never split. One that doesn't fit in what's left ends its part of the packet, even if a later one would fit.
 - A newcomer's picture goes in order of station number, apart from stations that become urgent meanwhile.
 - When a resync's first packet arrives, the mirror forgets all that it knew, and doesn't show values that may be wrong.
 - A feed has no identity. It refuses another feed's subscriber, unless that equals one of its own that's still subscribed, in which case it's taken for that one.

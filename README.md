@@ -54,7 +54,7 @@ A mirror follows one subscription, so start a new `Mirror` with each `subscribe`
 ## What goes in a packet
 First come the stations that have become empty or full, in the order that they did, up to the subscriber's share of the bytes after the header. The rest is filled in the order that stations began to wait. The one that has waited longest is in every packet, even at a share of 100%, so with n stations, none waits for more than n packets.
 
-A header takes 3 bytes, or 5 at the start of a full picture. A record takes 4 to 15, and 5 for a typical rental. The share is never rounded up, so with tiny packets choose one that has room for a record. The format is at the top of core/wire.stet.
+A header takes 3 bytes, or 5 at the start of a full picture. A record takes 4 to 15, and 5 for a typical rental. The share is never rounded up, so with tiny packets choose one that has room for a record. An urgent record that's too big to go first even by itself is passed over. It keeps its place for a roomier packet, or goes in its ordinary turn. The format is at the top of core/wire.stet.
 
 ## Speed and memory
 Memory is about 9 bytes for each station and subscriber. It's allocated for 64 subscribers at a time, and reused when they leave. These times are from one core, with 600 stations:
@@ -71,7 +71,7 @@ The feed's promises are proved in proved.stet, of a real `Feed` and `Mirror` and
 - Its mirror accepts every packet. Each station in a packet then has the feed's current state, and `is_caught_up` says whether the backlog is 0.
 - Once its backlog is 0, its mirror has exactly the feed's state.
 - A change never moves a station that's already waiting, in the ordinary order or the urgent one.
-- A packet starts with the stations that have become empty or full, in the order that they did. It has as many of them first as fit in the subscriber's share and leave room for the oldest record. The rest of the packet goes strictly by waiting order.
+- A packet starts with the stations that have become empty or full, in the order that they did, leaving out any that's too big to go first even by itself. It has as many of them first as fit in the subscriber's share and leave room for the oldest record. The rest of the packet goes strictly by waiting order.
 - A station with n others ahead of it is sent within n + 1 packets.
 
 Those proofs suppose a new mirror, and a link that delivers each packet once, in order and undamaged. They rest on these, which hold for every call:

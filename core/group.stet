@@ -3,7 +3,7 @@
 // A queue holds no values. It only says which stations are waiting, and which of their fields.
 
 import ./queue { Queue, all_joined }
-import ./rings { Lane, Lanes, Rings, has_lane, lane_count, only, without_first }
+import ./rings { Lane, Lanes, Rings, has_lane, lane_count, only, without_first, without_one }
 import ./station { Mask, Values, all_fields }
 import ./wire { Header, Record }
 
@@ -167,32 +167,11 @@ pub fn Group.fill(edit self, lane: Lane, current: [Values], edit packet: [u8]) -
 
   station_count = if stream.starts_picture { some(u16(current.size)) } else { none }
   var header = Header { sequence: stream.sequence, station_count, is_drained: false }
-  var size = header.size()
-  spec start = size
-  spec var sent = List<u16>()
-  proof before.without_nothing()
+  start = header.size()
+  var size = @send_urgent(lane, current, edit packet, start)
+  spec var sent = before.sent_first(current, packet.size)
 
-  // Each loop stops at the first record that doesn't fit, so that small ones can't overtake it.
-  if @urgent.size(lane) > 0 {
-    oldest = @waiting.first(lane) else panic("an urgent station is also waiting")
-    oldest_size = @record(oldest, lane, current).size()
-    limit = size + urgent_room(packet.size - size, stream.urgent_share, oldest_size)
-    while @urgent.first(lane) is some(station) {
-      invariant @is_open(lane) and @differs_only_in(lane, old self)
-      invariant @queue(lane) == before.without(sent)
-      invariant start <= size <= limit and packet[start..size] == before.bytes(sent, current)
-      invariant before.sent_first(current, packet.size)
-        == sent + before.fitting(@urgent.order(lane), current, limit - size)
-
-      proof without_first(@urgent.order(lane))
-      proof before.without_one_more(sent, station)
-      prove @queue(lane).record(station, current) == before.record(station, current)
-      size = @send(station, lane, current, edit packet[..limit], size) else break
-      spec sent = sent + [station]
-    }
-  }
-
-  prove sent == before.sent_first(current, packet.size)
+  // This stops at the first record that doesn't fit, so that small ones can't overtake it.
   while @waiting.first(lane) is some(station) {
     invariant @is_open(lane) and @differs_only_in(lane, old self)
     invariant @queue(lane) == before.without(sent)
@@ -201,6 +180,7 @@ pub fn Group.fill(edit self, lane: Lane, current: [Values], edit packet: [u8]) -
       == sent + before.fitting(@waiting.order(lane), current, packet.size - size)
 
     proof without_first(@waiting.order(lane))
+    proof before.without_one_more(sent, station)
     prove @queue(lane).record(station, current) == before.record(station, current)
     size = @send(station, lane, current, edit packet, size) else break
     spec sent = sent + [station]
@@ -211,6 +191,71 @@ pub fn Group.fill(edit self, lane: Lane, current: [Values], edit packet: [u8]) -
   header.is_drained = @backlog(lane) == 0
   header.write(edit packet)
   @streams[lane] = Stream { ..stream, sequence: header.sequence +% 1, starts_picture: false }
+  size
+}
+
+// Writes the urgent stations that go first, and returns where their records end.
+inline fn Group.send_urgent(
+  edit self,
+  lane: Lane,
+  current: [Values],
+  edit packet: [u8],
+  start: Size,
+) -> Size {
+  proved require @is_open(lane) and current.size == @masks.size
+  proved require packet.size >= wire.min_packet_size
+  proved require packet.size - start == @queue(lane).room(packet.size)
+
+  spec before = (old self).queue(lane)
+  spec first = before.sent_first(current, packet.size)
+  claim @is_open(lane) and @differs_only_in(lane, old self)
+  claim @queue(lane) == before.without(first)
+  claim start <= result <= packet.size and packet[start..result] == before.bytes(first, current)
+
+  proof before.without_nothing()
+  if @urgent.size(lane) == 0 { return start }
+
+  oldest = @waiting.first(lane) else panic("an urgent station is also waiting")
+  oldest_size = @record(oldest, lane, current).size()
+  room = urgent_room(packet.size - start, @streams[lane].urgent_share, oldest_size)
+
+  // This saves going through all of the urgent stations for nothing, as with a share of 0.
+  prove room >= wire.min_record_size or before.no_larger(before.urgent, current, room) == []
+  if room < wire.min_record_size { return start }
+
+  var size = start, next = @urgent.first(lane)
+  spec var sent = List<u16>()
+  spec var passed = List<u16>()
+  spec var left = before.urgent
+  while next is some(station) {
+    decreases left.size
+    invariant @is_open(lane) and @differs_only_in(lane, old self)
+    invariant @queue(lane) == before.without(sent)
+    invariant @urgent.order(lane) == passed + left and next == left.first()
+    invariant start <= size <= start + room and packet[start..size] == before.bytes(sent, current)
+    invariant first
+      == sent + before.fitting(before.no_larger(left, current, room), current, start + room - size)
+
+    prove @urgent.order(lane)[passed.size] == station
+    prove @queue(lane).record(station, current) == before.record(station, current)
+    prove before.no_larger(left, current, room)
+      == before.no_larger([station], current, room) + before.no_larger(left[1..], current, room)
+    next = @urgent.after(station, lane)
+
+    // A record that's too big even by itself would hold back all the others, packet after packet.
+    if @record(station, lane, current).size() > room {
+      spec passed = passed + [station]
+    } else {
+      proof without_one(@urgent.order(lane), passed.size)
+      proof before.without_one_more(sent, station)
+      size = @send(station, lane, current, edit packet[..start + room], size) else break
+      spec sent = sent + [station]
+    }
+
+    spec left = left[1..]
+  }
+
+  prove sent == first
   size
 }
 

@@ -108,9 +108,22 @@ pub spec fn Queue.sent(self, current: [Values], size: Int) -> [u16] {
 }
 
 pub spec fn Queue.sent_first(self, current: [Values], size: Int) -> [u16] {
+  claim if @is_sound() {
+    has_no_repeats(result) and every station in result { @waiting.has(station) }
+  }
+
   oldest = @waiting.first() else return []
   share = @room(size) * @urgent_share / 100
-  @fitting(@urgent, current, min(share, @room(size) - @record(oldest, current).bytes().size))
+  room = min(share, @room(size) - @record(oldest, current).bytes().size)
+  @fitting(@no_larger(@urgent, current, room), current, room)
+}
+
+// The stations of an order whose records would each fit by themselves.
+pub spec fn Queue.no_larger(self, order: [u16], current: [Values], room: Int) -> [u16] {
+  claim every station in result { order.has(station) }
+  claim if has_no_repeats(order) { has_no_repeats(result) }
+
+  order.filter(station => @record(station, current).bytes().size <= room)
 }
 
 // The bytes after the header.

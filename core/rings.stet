@@ -69,6 +69,16 @@ pub fn Rings.first(self, lane: Lane) -> u16? {
   if station == @anchor { none } else { station }
 }
 
+// Returns the station behind one that's in a lane's ring, or none if it's the last.
+pub fn Rings.after(self, station: u16, lane: Lane) -> u16? {
+  claim every place, member in @order(lane) {
+    if member == station { result == @order(lane).get(place + 1) }
+  }
+
+  next = @links[station][lane].next
+  if next == @anchor { none } else { next }
+}
+
 // Adds a station at the back of these lanes' rings. Where it's already in one, it stays in place.
 pub fn Rings.join(edit self, station: u16, lanes: Lanes) {
   claim @station_count() == (old self).station_count()

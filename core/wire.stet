@@ -22,6 +22,9 @@ const wide_flag: u8 = 0b100_0000
 // The longest header and the longest record. A packet of this size can always make progress.
 pub const min_packet_size = 5 + 3 + 2 * field_count
 
+// A record with one field. The feed sends none shorter.
+pub const min_record_size = 3 + 1
+
 // station_count is there only in the packet that starts a full picture.
 pub data Header { sequence: u16, station_count: u16?, is_drained: Bool }
 
@@ -166,6 +169,7 @@ pub spec fn Header.bytes(self) -> [u8] {
 
 pub spec fn Record.bytes(self) -> [u8] {
   claim 3 <= result.size <= 15
+  claim @mask == 0 or result.size >= min_record_size
 
   @lead_bytes() + @field_bytes(field_count)
 }

@@ -25,12 +25,8 @@ proof fn oldest_is_sent(queue: Queue, current: [Values], size: PacketSize) {
 
   first = queue.sent_first(current, size)
   oldest_size = queue.record(queue.waiting[0], current).bytes().size
-  fitting_fits(
-    queue,
-    queue.urgent,
-    current,
-    min(queue.room(size) * queue.urgent_share / 100, queue.room(size) - oldest_size),
-  )
+  room = min(queue.room(size) * queue.urgent_share / 100, queue.room(size) - oldest_size)
+  fitting_fits(queue, queue.no_larger(queue.urgent, current, room), current, room)
   if not first.has(queue.waiting[0]) {
     prove without(queue.waiting, first).first() == queue.waiting[0]
   }
@@ -40,19 +36,17 @@ proof fn first_is_the_most_allowed(queue: Queue, current: [Values], size: Packet
   require queue.is_sound(), queue.urgent_share >= 0
 
   spec first = queue.sent_first(current, size)
-  claim first.is_prefix_of(queue.urgent)
+  spec able = able_to_go_first(queue, current, size, queue.urgent_share)
+  claim first.is_prefix_of(able)
   claim queue.bytes(first, current).size * 100 <= queue.room(size) * queue.urgent_share
-  claim first == queue.urgent
-    or is_too_much(queue.urgent[..first.size + 1], queue, current, size, queue.urgent_share)
+  claim first == able
+    or is_too_much(able[..first.size + 1], queue, current, size, queue.urgent_share)
 
   if queue.waiting.first() is some(oldest) {
     left = queue.room(size) - queue.record(oldest, current).bytes().size
-    fitting_fits(
-      queue,
-      queue.urgent,
-      current,
-      min(queue.room(size) * queue.urgent_share / 100, left),
-    )
+    room = min(queue.room(size) * queue.urgent_share / 100, left)
+    prove able == queue.no_larger(queue.urgent, current, room)
+    fitting_fits(queue, able, current, room)
   }
 }
 

@@ -68,7 +68,9 @@ fn PlainQueue.packet(edit self, stations: [Station], size: Int) -> List<u8> {
   room = size - header.size
   reserved = if @waiting.is_empty() { 0 } else { @record(@waiting[0].station, stations).size }
   for station in copy @urgent {
-    longer = body + @record(station, stations)
+    record = @record(station, stations)
+    if record.size * 100 > room * @share or record.size + reserved > room { continue }
+    longer = body + record
     if longer.size * 100 > room * @share or longer.size + reserved > room { break }
     body = longer
     @remove(station)

@@ -128,3 +128,22 @@ test "a record that can't go beside the oldest holds back no other urgent statio
   feed.publish(0, stocked(0))
   expect client.receive(edit feed, min_packet_size) == [0, 1]
 }
+
+test "no room is kept for the oldest station once it has gone first" {
+  var feed = city(11), client = caught_up(edit feed, 100)
+  for number in 0..11 {
+    feed.publish(number, stocked(if number == 1 { 4 } else { 0 }))
+  }
+
+  expect client.receive(edit feed, ten_records) == [0, 2, 3, 4, 5, 6, 7, 8, 9, 10]
+}
+
+test "the oldest station goes first if it's urgent, though there's no room for it twice" {
+  var feed = city(3), client = caught_up(edit feed, 100)
+  feed.publish(0, Station { bikes: 300, ebikes: 1, broken_bikes: 1 })
+  feed.publish(1, stocked(4))
+  feed.publish(2, stocked(0))
+
+  // There are 17 bytes for records. Station 0 takes 11, and the others 4 each.
+  expect client.receive(edit feed, min_packet_size) == [0, 2]
+}

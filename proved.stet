@@ -8,7 +8,7 @@ import ./core/mirror as mirrors {
   are_usable, is_next, is_update, known_stations, starting_point, takes_picture, may_come_next,
 }
 import ./core/queue { Queue }
-import ./core/rings { has_no_repeats, without, without_first }
+import ./core/rings { has_no_repeats, joined, without, without_first }
 import ./core/station {
   Mask, Values, all_fields, field_count, from_values, has_field, is_open_field,
 }
@@ -118,7 +118,8 @@ spec fn able_to_go_first(queue: Queue, current: [Values], size: Int, share: Int)
   queue.urgent.filter(station => not is_too_much([station], queue, current, size, share))
 }
 
-// Whether these records would pass the share, or leave no room for the one that has waited longest.
+// Whether these records would pass the share, or keep the one that has waited longest out of the
+// packet.
 spec fn is_too_much(
   stations: [u16],
   queue: Queue,
@@ -127,9 +128,8 @@ spec fn is_too_much(
   share: Int,
 ) -> Bool {
   oldest = queue.waiting.first() else return false
-  bytes = queue.bytes(stations, current).size
-  bytes * 100 > queue.room(size) * share
-    or bytes + queue.bytes([oldest], current).size > queue.room(size)
+  queue.bytes(stations, current).size * 100 > queue.room(size) * share
+    or queue.bytes(joined(stations, oldest), current).size > queue.room(size)
 }
 
 // The rest of this file plays the events.

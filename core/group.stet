@@ -215,15 +215,20 @@ inline fn Group.send_urgent(
   proof before.without_nothing()
   if @urgent.size(lane) == 0 { return start }
 
+  // Even a share of 100% leaves room for the station that has waited longest, or it might wait for
+  // ever. So the urgent records may have less room without it than if it's one of them.
   oldest = @waiting.first(lane) else panic("an urgent station is also waiting")
   oldest_size = @record(oldest, lane, current).size()
-  room = urgent_room(packet.size - start, @streams[lane].urgent_share, oldest_size)
+  share = @streams[lane].urgent_share
+  with_oldest = urgent_room(packet.size - start, share, 0)
+  without_oldest = urgent_room(packet.size - start, share, oldest_size)
 
   // This saves going through all of the urgent stations for nothing, as with a share of 0.
-  prove room >= wire.min_record_size or before.no_larger(before.urgent, current, room) == []
-  if room < wire.min_record_size { return start }
+  prove with_oldest >= wire.min_record_size
+    or before.each_fitting(before.urgent, current, without_oldest, with_oldest) == []
+  if with_oldest < wire.min_record_size { return start }
 
-  var size = start, next = @urgent.first(lane)
+  var size = start, limit = start + without_oldest, next = @urgent.first(lane)
   spec var sent = List<u16>()
   spec var passed = List<u16>()
   spec var left = before.urgent
@@ -232,23 +237,29 @@ inline fn Group.send_urgent(
     invariant @is_open(lane) and @differs_only_in(lane, old self)
     invariant @queue(lane) == before.without(sent)
     invariant @urgent.order(lane) == passed + left and next == left.first()
-    invariant start <= size <= start + room and packet[start..size] == before.bytes(sent, current)
-    invariant first
-      == sent + before.fitting(before.no_larger(left, current, room), current, start + room - size)
+    invariant start <= size <= limit <= start + with_oldest
+    invariant packet[start..size] == before.bytes(sent, current)
+    invariant {
+      able = before.each_fitting(left, current, without_oldest, with_oldest)
+      first == sent + before.fitting_first(able, current, limit - size, start + with_oldest - size)
+    }
 
     prove @urgent.order(lane)[passed.size] == station
     prove @queue(lane).record(station, current) == before.record(station, current)
-    prove before.no_larger(left, current, room)
-      == before.no_larger([station], current, room) + before.no_larger(left[1..], current, room)
+    prove before.each_fitting(left, current, without_oldest, with_oldest)
+      == before.each_fitting([station], current, without_oldest, with_oldest)
+        + before.each_fitting(left[1..], current, without_oldest, with_oldest)
     next = @urgent.after(station, lane)
 
     // A record that's too big even by itself would hold back all the others, packet after packet.
+    room = if station == oldest { with_oldest } else { without_oldest }
     if @record(station, lane, current).size() > room {
       spec passed = passed + [station]
     } else {
+      if station == oldest { limit = start + with_oldest }
       proof without_one(@urgent.order(lane), passed.size)
       proof before.without_one_more(sent, station)
-      size = @send(station, lane, current, edit packet[..start + room], size) else break
+      size = @send(station, lane, current, edit packet[..limit], size) else break
       spec sent = sent + [station]
     }
 
@@ -259,16 +270,16 @@ inline fn Group.send_urgent(
   size
 }
 
-// Returns how many of a packet's bytes for records may go to urgent stations first. Even a share
-// of 100% leaves room for the station that has waited longest, or it might wait for ever.
-fn urgent_room(room: Size, share: Percent, oldest_size: Size) -> Size {
-  require oldest_size <= room
+// Returns how many of a packet's bytes for records may go to urgent stations first, if some are
+// reserved for another.
+fn urgent_room(room: Size, share: Percent, reserved: Size) -> Size {
+  require reserved <= room
 
   claim result * 100 <= room * share
-  claim result + oldest_size <= room
-  claim (result + 1) * 100 > room * share or result + oldest_size == room
+  claim result + reserved <= room
+  claim (result + 1) * 100 > room * share or result + reserved == room
 
-  min(room * share / 100, room - oldest_size)
+  min(room * share / 100, room - reserved)
 }
 
 inline fn Group.record(self, station: u16, lane: Lane, current: [Values]) -> Record {

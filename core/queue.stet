@@ -113,17 +113,48 @@ pub spec fn Queue.sent_first(self, current: [Values], size: Int) -> [u16] {
   }
 
   oldest = @waiting.first() else return []
-  share = @room(size) * @urgent_share / 100
-  room = min(share, @room(size) - @record(oldest, current).bytes().size)
-  @fitting(@no_larger(@urgent, current, room), current, room)
+  with_oldest = @room(size) * @urgent_share / 100
+  without_oldest = min(with_oldest, @room(size) - @record(oldest, current).bytes().size)
+  able = @each_fitting(@urgent, current, without_oldest, with_oldest)
+  @fitting_first(able, current, without_oldest, with_oldest)
 }
 
+// In the next two, the room for urgent records depends on whether the oldest station is among them.
+
 // The stations of an order whose records would each fit by themselves.
-pub spec fn Queue.no_larger(self, order: [u16], current: [Values], room: Int) -> [u16] {
+pub spec fn Queue.each_fitting(
+  self,
+  order: [u16],
+  current: [Values],
+  without_oldest: Int,
+  with_oldest: Int,
+) -> [u16] {
   claim every station in result { order.has(station) }
   claim if has_no_repeats(order) { has_no_repeats(result) }
 
-  order.filter(station => @record(station, current).bytes().size <= room)
+  order.filter(station => {
+    room = if @waiting.first() == station { with_oldest } else { without_oldest }
+    @record(station, current).bytes().size <= room
+  })
+}
+
+// The stations from the front of an order, for as long as their records fit together.
+pub spec fn Queue.fitting_first(
+  self,
+  order: [u16],
+  current: [Values],
+  without_oldest: Int,
+  with_oldest: Int,
+) -> [u16] {
+  decreases order.size
+
+  claim result.is_prefix_of(order)
+
+  station = order.first() else return []
+  size = @record(station, current).bytes().size
+  room = if @waiting.first() == station { with_oldest } else { without_oldest }
+  if size > room { return [] }
+  [station] + @fitting_first(order[1..], current, room - size, with_oldest - size)
 }
 
 // The bytes after the header.

@@ -24,16 +24,17 @@ proof fn oldest_is_sent(queue: Queue, current: [Values], size: PacketSize) {
   claim queue.sent(current, size).has(queue.waiting[0])
 
   first = queue.sent_first(current, size)
-  oldest_size = queue.record(queue.waiting[0], current).bytes().size
-  room = min(queue.room(size) * queue.urgent_share / 100, queue.room(size) - oldest_size)
-  fitting_fits(queue, queue.no_larger(queue.urgent, current, room), current, room)
+  with_oldest = queue.room(size) * queue.urgent_share / 100
+  left = queue.room(size) - queue.record(queue.waiting[0], current).bytes().size
+  able = queue.each_fitting(queue.urgent, current, min(with_oldest, left), with_oldest)
+  fitting_fits(queue, able, current, min(with_oldest, left), with_oldest)
   if not first.has(queue.waiting[0]) {
     prove without(queue.waiting, first).first() == queue.waiting[0]
   }
 }
 
 proof fn first_is_the_most_allowed(queue: Queue, current: [Values], size: PacketSize) {
-  require queue.is_sound(), queue.urgent_share >= 0
+  require queue.is_sound(), 0 <= queue.urgent_share <= 100
 
   spec first = queue.sent_first(current, size)
   spec able = able_to_go_first(queue, current, size, queue.urgent_share)
@@ -44,21 +45,35 @@ proof fn first_is_the_most_allowed(queue: Queue, current: [Values], size: Packet
 
   if queue.waiting.first() is some(oldest) {
     left = queue.room(size) - queue.record(oldest, current).bytes().size
-    room = min(queue.room(size) * queue.urgent_share / 100, left)
-    prove able == queue.no_larger(queue.urgent, current, room)
-    fitting_fits(queue, able, current, room)
+    with_oldest = queue.room(size) * queue.urgent_share / 100
+    prove able == queue.each_fitting(queue.urgent, current, min(with_oldest, left), with_oldest)
+    fitting_fits(queue, able, current, min(with_oldest, left), with_oldest)
   }
 }
 
-proof fn fitting_fits(queue: Queue, order: [u16], current: [Values], room: Int) {
+proof fn fitting_fits(
+  queue: Queue,
+  order: [u16],
+  current: [Values],
+  without_oldest: Int,
+  with_oldest: Int,
+) {
+  require queue.waiting.size > 0, without_oldest <= with_oldest
   decreases order.size
 
-  spec fitting = queue.fitting(order, current, room)
-  claim queue.bytes(fitting, current).size <= max(room, 0)
-  claim fitting == order or queue.bytes(order[..fitting.size + 1], current).size > room
+  spec oldest = queue.waiting[0]
+  spec fitting = queue.fitting_first(order, current, without_oldest, with_oldest)
+  claim queue.bytes(fitting, current).size
+    <= max(if fitting.has(oldest) { with_oldest } else { without_oldest }, 0)
+  claim if fitting != order {
+    more = order[..fitting.size + 1]
+    queue.bytes(more, current).size > if more.has(oldest) { with_oldest } else { without_oldest }
+  }
 
   if order.first() is some(station) {
-    fitting_fits(queue, order[1..], current, room - queue.record(station, current).bytes().size)
+    size = queue.record(station, current).bytes().size
+    room = if station == oldest { with_oldest } else { without_oldest }
+    fitting_fits(queue, order[1..], current, room - size, with_oldest - size)
   }
 }
 

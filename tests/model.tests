@@ -60,19 +60,29 @@ fn PlainQueue.remove(edit self, station: Int) {
   @urgent.retain(other => other != station)
 }
 
+// Whether these stations fit in the share, and in one packet with the one that has waited longest.
+fn PlainQueue.may_go_first(self, first: [Int], stations: [Station], room: Int) -> Bool {
+  oldest = @waiting[0].station
+  size = first.sum(station => @record(station, stations).size)
+  size * 100 <= room * @share
+    and (first.has(oldest) or size + @record(oldest, stations).size <= room)
+}
+
 fn PlainQueue.packet(edit self, stations: [Station], size: Int) -> List<u8> {
   if @waiting.is_empty() and not @starts_picture { return [] }
 
   var header = [u8(Int(@starts_picture))] + two_bytes(@packets_sent), body = List<u8>()
   if @starts_picture { header += two_bytes(stations.size) }
   room = size - header.size
-  reserved = if @waiting.is_empty() { 0 } else { @record(@waiting[0].station, stations).size }
-  for station in copy @urgent {
-    record = @record(station, stations)
-    if record.size * 100 > room * @share or record.size + reserved > room { continue }
-    longer = body + record
-    if longer.size * 100 > room * @share or longer.size + reserved > room { break }
-    body = longer
+  var first = List<Int>()
+  for station in @urgent {
+    if not @may_go_first([station], stations, room) { continue }
+    if not @may_go_first(first + [station], stations, room) { break }
+    first.push(station)
+  }
+
+  for station in first {
+    body += @record(station, stations)
     @remove(station)
   }
 

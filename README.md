@@ -76,7 +76,7 @@ The feed's promises are proved in proved.stet, of a real `Feed` and `Mirror` and
 
 Those proofs suppose a new mirror, and a link that delivers each packet once, in order and undamaged. They rest on these, which hold for every call:
 - `publish`, `subscribe`, `resync` and `fill_packet` change a queue just as the plain lists in core/queue.stet say, and `fill_packet` writes exactly the bytes given there. Underneath, each ring's links spell a list with no repeats.
-- Nothing that's done for one subscriber changes another's queue or any station, and a newcomer is never given a queue that's in use.
+- Nothing that's done for one subscriber changes another's queue or any station, and a newcomer is never given a queue that's in use. A subscriber that has left stays out, however often its place is reused.
 - `publish` sets that station's state and no other's, and fails only for an unknown station. The mask that it queues has exactly the fields that differ.
 - `fill_packet` fails only for an unknown subscriber or a buffer that's too small, and then changes nothing in the feed.
 - A backlog never has more entries than there are stations. `publish`, `fill_packet` and `resync` never allocate, so it can't make memory grow.
@@ -88,7 +88,7 @@ Those proofs suppose a new mirror, and a link that delivers each packet once, in
 ## What's only tested
 - That a resync mends a mirror after packets were lost, repeated or reordered, or the mirror itself was lost (tests/bad_link.tests, tests/subscribers.tests).
 - That a malformed packet is refused, and what `has_full_picture` says.
-- That a subscriber that has left stays out once its place is reused, and that its memory is reused.
+- That the memory of a subscriber that has left is reused.
 - That the format which the proofs use is the one at the top of core/wire.stet. It has examples worked by hand, and runs of up to 500 stations and 1,200 bytes are compared byte for byte with a plain version in tests/model.tests.
 
 `Feed.new` and `unsubscribe` aren't proved never to panic, so their indexes and sums are checked at run time. Nothing notices damage that leaves a packet well formed, which is the link's job.

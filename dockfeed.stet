@@ -72,6 +72,13 @@ pub type Feed {
     every i in 0..j { @vacant_slots[i] != @vacant_slots[j] }
   }
 
+  // A subscriber that has left stays out, however often its slot is reused.
+  claim every pub method {
+    every gone: Subscriber {
+      if (old self).has_left(gone) { @has_left(gone) and not @has(gone) }
+    }
+  }
+
 // Starts a feed with no subscribers. A station's number is its position in the list.
 pub fn Feed.new(stations: [Station]) -> Feed fails FeedError {
   claim fails == (stations.size > max_stations)
@@ -161,6 +168,7 @@ fn Feed.add_group(edit self) -> Size {
 pub fn Feed.unsubscribe(edit self, subscriber: Subscriber) fails FeedError {
   claim fails == (not (old self).has(subscriber))
   claim not @has(subscriber) and @differs_only_for(subscriber, old self)
+  claim if succeeds { @has_left(subscriber) }
   claim terminates
 
   @check(subscriber)
@@ -239,6 +247,10 @@ fn Feed.check(self, subscriber: Subscriber) fails FeedError {
 // The claims use these definitions, which are never compiled.
 
 internal spec fn Feed.values(self) -> [Values] { @current }
+
+spec fn Feed.has_left(self, subscriber: Subscriber) -> Bool {
+  @generations.get(subscriber.slot) is some(generation) and generation > subscriber.generation
+}
 
 internal spec fn Feed.queue(self, subscriber: Subscriber) -> Queue {
   require @has(subscriber)

@@ -80,6 +80,7 @@ Those proofs suppose a new mirror, and a link that delivers each packet once, in
 - `publish` sets that station's state and no other's, and fails only for an unknown station. The mask that it queues has exactly the fields that differ.
 - `fill_packet` fails only for an unknown subscriber or a buffer that's too small, and then changes nothing in the feed.
 - A backlog never has more entries than there are stations. `publish`, `fill_packet` and `resync` never allocate, so it can't make memory grow.
+- Room for another 64 subscribers is added only by `subscribe`, and only when every place is taken.
 - `publish`, `subscribe`, `resync` and `fill_packet` always end, and neither they nor `backlog` can panic, short of running out of memory.
 - A header or a record reads back as it was written.
 - No packet can make a mirror panic, and one that it refuses leaves it unchanged.
@@ -88,7 +89,6 @@ Those proofs suppose a new mirror, and a link that delivers each packet once, in
 ## What's only tested
 - That a resync mends a mirror after packets were lost, repeated or reordered, or the mirror itself was lost (tests/bad_link.tests, tests/subscribers.tests).
 - That a malformed packet is refused, and what `has_full_picture` says.
-- That the memory of a subscriber that has left is reused.
 - That the format which the proofs use is the one at the top of core/wire.stet. It has examples worked by hand, and runs of up to 500 stations and 1,200 bytes are compared byte for byte with a plain version in tests/model.tests.
 
 `Feed.new` and `unsubscribe` aren't proved never to panic, so their indexes and sums are checked at run time. Nothing notices damage that leaves a packet well formed, which is the link's job.

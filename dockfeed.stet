@@ -72,6 +72,12 @@ pub type Feed {
     every i in 0..j { @vacant_slots[i] != @vacant_slots[j] }
   }
 
+  // No slot is lost, and only subscribe makes more of them.
+  claim every slot in 0..@generations.size {
+    @groups[slot / lane_count].is_open(slot % lane_count) or @vacant_slots.has(slot)
+  }
+  claim every pub method except [subscribe] { @groups.size == old @groups.size }
+
   // A subscriber that has left stays out, however often its slot is reused.
   claim every pub method {
     every gone: Subscriber {
@@ -134,34 +140,37 @@ pub fn Feed.subscribe(edit self, urgent_share: Percent = 50) -> Subscriber {
   claim @has(result) and not (old self).has(result)
   claim @queue(result) == Queue.empty(@station_count(), urgent_share).with_picture()
   claim @differs_only_for(result, old self)
+
+  // Memory grows only when every slot is taken, and then by one group.
+  claim @groups.size == old @groups.size
+    or (@groups.size == old @groups.size + 1 and (old self).has_every_slot_taken())
   claim never panics
   claim terminates
 
-  slot = @vacant_slots.pop() else { @add_group() }
+  if @vacant_slots.is_empty() { @add_group() }
+  slot = @vacant_slots.pop() else panic("a new group's slots are vacant")
   subscriber = Subscriber { slot, generation: @generations[slot] }
   @groups[subscriber.group()].open(subscriber.lane(), urgent_share)
   subscriber
 }
 
-// Returns the new group's first slot, and leaves the others vacant.
-fn Feed.add_group(edit self) -> Size {
+fn Feed.add_group(edit self) {
   proved require @vacant_slots.is_empty()
 
-  claim result == old @generations.size and not @vacant_slots.has(result)
+  claim @vacant_slots.size == lane_count
   claim @groups == old @groups + [Group.new(u16(@current.size))]
   claim (old @generations).is_prefix_of(@generations)
 
   first = @generations.size
   @groups.push(Group.new(u16(@current.size)))
   @generations.grow_by(lane_count, 0)
-  for lane in reverse 1..lane_count {
+  for lane in reverse 0..lane_count {
     invariant @vacant_slots.size == lane_count - lane
     invariant every i, slot in @vacant_slots { slot == first + lane_count - 1 - i }
+    invariant every slot in first + lane..first + lane_count { @vacant_slots.has(slot) }
 
     @vacant_slots.push(first + lane)
   }
-
-  first
 }
 
 // Ends a subscription. Its memory is kept for the next subscriber.
@@ -250,6 +259,10 @@ internal spec fn Feed.values(self) -> [Values] { @current }
 
 spec fn Feed.has_left(self, subscriber: Subscriber) -> Bool {
   @generations.get(subscriber.slot) is some(generation) and generation > subscriber.generation
+}
+
+spec fn Feed.has_every_slot_taken(self) -> Bool {
+  every slot, generation in @generations { @has(Subscriber { slot, generation }) }
 }
 
 internal spec fn Feed.queue(self, subscriber: Subscriber) -> Queue {

@@ -69,6 +69,7 @@ A change is merged for subscribers that are behind, and queued for those that ha
 ## What's proved
 The feed's promises are proved in proved.stet, of a real `Feed` and `Mirror` and the bytes between them. A subscriber joins any feed, and then any run of changes, resyncs, packets of any size, and other subscribers' comings and goings follows.
 - Its mirror accepts every packet. Each station in a packet then has the feed's current state, and `is_caught_up` says whether the backlog is 0.
+- After a packet, its mirror knows how many stations there are, and if it's caught up, it has the full picture.
 - Once its backlog is 0, its mirror has exactly the feed's state.
 - A change never moves a station that's already waiting, in the ordinary order or the urgent one.
 - A packet starts with the stations that have become empty or full, in the order that they did, leaving out any that's too big to go first even by itself. It has as many of them first as fit in the subscriber's share and leave room for the oldest record. The rest of the packet goes strictly by waiting order.
@@ -83,12 +84,13 @@ Those proofs suppose a new mirror, and a link that delivers each packet once, in
 - Room for another 64 subscribers is added only by `subscribe`, and only when every place is taken.
 - `publish`, `subscribe`, `resync` and `fill_packet` always end, and neither they nor `backlog` can panic, short of running out of memory.
 - A header or a record reads back as it was written.
+- `has_full_picture` is true just when a packet has been applied and `get` knows every station.
 - No packet can make a mirror panic, and one that it refuses leaves it unchanged.
 - A mirror refuses a packet with a readable header as `OutOfSequence` unless it's the next one, or it starts a picture and skips at most 32,767. A new mirror takes any picture's first packet, and no other.
 
 ## What's only tested
 - That a resync mends a mirror after packets were lost, repeated or reordered, or the mirror itself was lost (tests/bad_link.tests, tests/subscribers.tests).
-- That a malformed packet is refused, and what `has_full_picture` says.
+- That a malformed packet is refused.
 - That the format which the proofs use is the one at the top of core/wire.stet. It has examples worked by hand, and runs of up to 500 stations and 1,200 bytes are compared byte for byte with a plain version in tests/model.tests.
 
 `Feed.new` and `unsubscribe` aren't proved never to panic, so their indexes and sums are checked at run time. Nothing notices damage that leaves a packet well formed, which is the link's job.

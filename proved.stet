@@ -216,6 +216,11 @@ fn receive(edit feed: Feed, me: Subscriber, edit mirror: Mirror, size: PacketSiz
   claim succeeds and result == before.sent(current, size)
   claim succeeds and every number in result { mirror.get(number) == feed.get(number) }
   claim if not before.is_idle() { mirror.is_caught_up == (feed.queue(me).waiting.size == 0) }
+  claim if not before.is_idle() {
+    mirror.station_count() == feed.station_count()
+      and (mirror.has_full_picture() or not mirror.is_caught_up)
+  }
+
   claim feed.has(me)
     and feed.values() == current
     and feed.queue(me) == before.after_packet(current, size)

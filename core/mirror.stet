@@ -39,6 +39,10 @@ pub fn Mirror.get(self, number: Int) -> Station? { from_values(try (try @station
 
 // Whether every station has been heard of. Some of them may have changed since.
 pub fn Mirror.has_full_picture(self) -> Bool {
+  claim result
+    == (@next_sequence is not none
+      and every number in 0..@station_count() { @get(number) is not none })
+
   @next_sequence is not none and @stations.all(values => values is not none)
 }
 

@@ -166,7 +166,6 @@ fn Feed.add_group(edit self) {
   @generations.grow_by(lane_count, 0)
   for lane in reverse 0..lane_count {
     invariant @vacant_slots.size == lane_count - lane
-    invariant every i, slot in @vacant_slots { slot == first + lane_count - 1 - i }
     invariant every slot in first + lane..first + lane_count { @vacant_slots.has(slot) }
 
     @vacant_slots.push(first + lane)

@@ -1,7 +1,7 @@
 # dockfeed
 A bike share feed for street signs, phones and vans, some of them on very slow links. Each subscriber has a ring of waiting stations, with a mask of the fields that changed. A new change merges into the waiting entry, and packets are filled from the current values when they're sent. So a slow subscriber skips old values, and its backlog never has more than one entry for each station.
 
-The package does no input or output. The sender keeps a `Feed`, each subscriber keeps a `Mirror`, and you carry the packets between them, once each and in order.
+The package does no input or output. The sender keeps a `Feed`, each subscriber keeps a `Mirror`, and you carry the packets between them, once each and in order. A packet doesn't say how long it is, so give `apply` exactly the bytes that `fill_packet` wrote. Over a stream such as TCP, or in padded frames, send the size too.
 
 ## Using it
 Add it with `stet add DIR city/dockfeed`, where DIR is this folder.
@@ -49,10 +49,12 @@ A `Station` has `bikes`, `ebikes`, `free_docks`, `broken_bikes` and `broken_dock
 | `mirror.has_full_picture()` | Says whether every station has been heard of. |
 | `mirror.is_caught_up` | Says whether the last packet applied drained the queue. |
 
-A mirror follows one subscription, so start a new `Mirror` with each `subscribe`. An old one would take the new packet 0 for a repeat. A resync makes up for as many as 32,767 packets lost in a row. If the mirror refuses a resync's first packet as `OutOfSequence`, start a new one and resync again.
+A mirror follows one subscription, so start a new `Mirror` with each `subscribe`. An old one would take the new packet 0 for a repeat, and could then accept a later packet and call itself caught up with old values. Likewise, when you replace a `Feed`, drop its `Subscriber`s, since the new feed can take them for its own.
+
+A resync makes up for as many as 32,767 packets lost in a row. If the mirror goes on failing with `OutOfSequence` after a resync, start a new one and resync again.
 
 ## What goes in a packet
-First come the stations that have become empty or full, in the order that they did, up to the subscriber's share of the bytes after the header. The rest is filled in the order that stations began to wait. The one that has waited longest is in every packet, even at a share of 100%, so with n stations, none waits for more than n packets.
+First come the stations that have become empty or full, in the order that they did, up to the subscriber's share of the bytes after the header. The rest is filled in the order that stations began to wait. The one that has waited longest is in every packet, even at a share of 100%, so with n stations, none waits for more than n packets. That comes before urgency, so in a packet with room for just one record, nothing goes ahead of it. Packets of 35 bytes always have room for two.
 
 A header takes 3 bytes, or 5 at the start of a full picture. A record takes 4 to 15, and 5 for a typical rental. The share is never rounded up, so with tiny packets choose one that has room for a record. An urgent record that's too big to go first even by itself is passed over. It keeps its place for a roomier packet, or goes in its ordinary turn. The format is at the top of core/wire.stet.
 
@@ -64,7 +66,7 @@ Memory is about 9 bytes for each station and subscriber. It's allocated for 64 s
 | 1,000 | 6 MB | 0.6 µs | 7 µs | 15 to 25 ns |
 | 100,000 | 560 MB | 0.2 ms | 1.2 ms | 20 to 100 ns |
 
-A change is merged for subscribers that are behind, and queued for those that have caught up. Each time is for all of the subscribers. Records are cheapest if you serve subscribers in the order that they joined. To measure it yourself, run `stet build bench/main.stet -o tmp/bench && tmp/bench 600 1000 2000`.
+A change is merged for subscribers that are behind, and queued for those that have caught up. Each time is for all of the subscribers. Records are cheapest if you serve subscribers in the order that they joined. A packet also spends 5 to 25 ns on each urgent record that it passes over, which can happen only if it has less than 15 bytes for them. To measure it yourself, run `stet build bench/main.stet -o tmp/bench && tmp/bench 600 1000 2000`.
 
 ## What's proved
 The feed's promises are proved in proved.stet, of a real `Feed` and `Mirror` and the bytes between them. A subscriber joins any feed, and then any run of changes, resyncs, packets of any size, and other subscribers' comings and goings follows.
@@ -72,7 +74,7 @@ The feed's promises are proved in proved.stet, of a real `Feed` and `Mirror` and
 - After a packet, its mirror knows how many stations there are, and if it's caught up, it has the full picture.
 - Once its backlog is 0, its mirror has exactly the feed's state.
 - A change never moves a station that's already waiting, in the ordinary order or the urgent one.
-- A packet starts with the stations that have become empty or full, in the order that they did, leaving out any that's too big to go first even by itself. It has as many of them first as fit in the subscriber's share and leave room for the oldest record. The rest of the packet goes strictly by waiting order.
+- A packet starts with the stations that have become empty or full, in the order that they did, leaving out any that's too big to go first even by itself. It has as many of them first as fit in the subscriber's share and leave the oldest record a place in the packet. The rest of the packet goes strictly by waiting order.
 - A station with n others ahead of it is sent within n + 1 packets.
 
 Those proofs suppose a new mirror, and a link that delivers each packet once, in order and undamaged. They rest on these, which hold for every call:
@@ -93,4 +95,4 @@ Those proofs suppose a new mirror, and a link that delivers each packet once, in
 - That a malformed packet is refused.
 - That the format which the proofs use is the one at the top of core/wire.stet. It has examples worked by hand, and runs of up to 500 stations and 1,200 bytes are compared byte for byte with a plain version in tests/model.tests.
 
-`Feed.new` and `unsubscribe` aren't proved never to panic, so their indexes and sums are checked at run time. Nothing notices damage that leaves a packet well formed, which is the link's job.
+`Feed.new` and `unsubscribe` aren't proved never to panic, so their indexes and sums are checked at run time. Nothing notices damage that leaves a packet well formed, such as a cut at the end of a record, which is the link's job.

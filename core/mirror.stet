@@ -12,7 +12,7 @@ const max_lost_packets = 32_767
 
 // A subscriber's copy of the stations. It follows one subscription, since each starts at packet 0.
 pub type Mirror {
-  stations: List<Values?> = [],  // Each is none until its first record arrives.
+  stations: List<Values?> = [],  // Each is none until its first record, and after a notice.
   next_sequence: u16? = none,
 
   // Whether the last packet that was applied left the feed with nothing more to send.
@@ -34,7 +34,7 @@ pub fn Mirror.new() -> Mirror { Mirror {} }
 // This is 0 until the first packet arrives.
 pub fn Mirror.station_count(self) -> Size { @stations.size }
 
-// Returns none if there's no such station, or it hasn't been heard of yet.
+// Returns none if there's no such station, or it hasn't been heard of yet, or it has been dropped.
 pub fn Mirror.get(self, number: Int) -> Station? { from_values(try (try @stations.get(number))) }
 
 // Whether every station has been heard of. Some of them may have changed since.
@@ -46,8 +46,8 @@ pub fn Mirror.has_full_picture(self) -> Bool {
   @next_sequence is not none and @stations.all(values => values is not none)
 }
 
-// Applies a packet, and returns the numbers of its stations in the order that they were sent. A
-// packet that starts a full picture replaces all that was known.
+// Applies a packet, and returns the numbers of its stations in the order that they were sent,
+// including those that it drops. A packet that starts a full picture replaces all that was known.
 pub fn Mirror.apply(edit self, packet: [u8]) -> List<u16> fails Malformed | OutOfSequence {
   claim if fails { identical(self, old self) }
   claim if wire.read_header(packet) returns header {
@@ -110,7 +110,7 @@ fn read_records(packet: [u8], start: Size, stations: [Values?]) -> List<Record> 
     }
   }
 
-  var records = List<Record>(), offset = start
+  var records = List<Record>(), offset = start, dropped = Set<u16>()
   while offset < packet.size {
     invariant every sent: List<Record> {
       if start <= packet.size
@@ -126,8 +126,14 @@ fn read_records(packet: [u8], start: Size, stations: [Values?]) -> List<Record> 
     (record, end) = wire.read_record(packet, offset)
     if record.station >= stations.size { fail Malformed { offset } }
 
-    // Part of a station that's not known yet would leave its other fields made up.
-    if stations[record.station] is none and record.mask != all_fields { fail Malformed { offset } }
+    if record.is_notice {
+      dropped.add(record.station)
+    } else if record.mask != all_fields {
+      // Part of a station that's not known would leave its other fields made up.
+      is_known = stations[record.station] is not none and not dropped.has(record.station)
+      if not is_known { fail Malformed { offset } }
+    }
+
     records.push(record)
     offset = end
   }
@@ -145,6 +151,11 @@ fn merge_all(edit stations: [Values?], records: [Record]) {
 
 fn merge(edit known: Values?, record: Record) {
   claim is_merge(old known, known, record)
+
+  if record.is_notice {
+    known = none
+    return
+  }
 
   var values = known else record.values
   for field in 0..field_count {
@@ -183,7 +194,7 @@ pub spec fn are_usable(records: [Record], stations: [Values?]) -> Bool {
   are_distinct(records) and every record in records {
     record.is_valid()
       and record.station < stations.size
-      and (stations[record.station] is not none or record.mask == all_fields)
+      and (stations[record.station] is not none or record.mask == all_fields or record.is_notice)
   }
 }
 
@@ -210,6 +221,7 @@ pub spec fn is_update(before: [Values?], after: [Values?], records: [Record]) ->
 }
 
 spec fn is_merge(before: Values?, after: Values?, record: Record) -> Bool {
+  if record.is_notice { return after is none }
   values = after else return false
   every field in 0..field_count {
     if has_field(record.mask, field) {

@@ -74,3 +74,16 @@ test "a bad record refuses the whole packet" {
   expect mirror.apply(concat([picture(10), bad])) fails Malformed { offset: 14 }
   expect mirror == started()
 }
+
+test "a notice makes a mirror forget a station, and is reported even if it wasn't known" {
+  var mirror = started()
+  expect mirror.apply([0, 10, 0, 1, 0, 0x80, 0, 0, 0x80]) == [1, 0]
+  expect mirror.get(0) is none and mirror.get(1) is none and mirror.station_count() == 2
+}
+
+test "a notice for no station, or part of a station after its notice, refuses the whole packet" {
+  var mirror = started()
+  expect mirror.apply([0, 10, 0, 1, 0, 0x80, 2, 0, 0x80]) fails Malformed { offset: 6 }
+  expect mirror.apply([0, 10, 0, 1, 0, 0x80, 1, 0, 0b1, 7]) fails Malformed { offset: 6 }
+  expect mirror == started()
+}

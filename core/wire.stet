@@ -11,6 +11,10 @@
 //   1 byte    bits 0 to 5: which fields follow. Bit 6: each takes two bytes, and not one
 //   the rest  those of bikes, ebikes, free_docks, broken_bikes, broken_docks and is_open (0 or 1)
 //
+// Notice, which is a record that makes the mirror forget a station:
+//   2 bytes   station number
+//   1 byte    just bit 7
+//
 // Other bits are zero. There's no checksum, which is left to the link.
 
 import ./station { Mask, Values, all_fields, field_count, fields_where, has_field, is_open_field }
@@ -18,18 +22,20 @@ import ./station { Mask, Values, all_fields, field_count, fields_where, has_fiel
 const starts_picture_flag: u8 = 0b01
 const drained_flag: u8 = 0b10
 const wide_flag: u8 = 0b100_0000
+const notice_flag: u8 = 0b1000_0000
 
 // The longest header and the longest record. A packet of this size can always make progress.
 pub const min_packet_size = 5 + 3 + 2 * field_count
 
-// A record with one field. The feed sends none shorter.
+// A record with one field. Only a notice is shorter.
 pub const min_record_size = 3 + 1
 
 // station_count is there only in the packet that starts a full picture.
 pub data Header { sequence: u16, station_count: u16?, is_drained: Bool }
 
-// Only the values that the mask picks out are sent. The others are read back as 0.
-pub data Record { station: u16, mask: Mask, values: Values }
+// Only the values that the mask picks out are sent. The others are read back as 0. A notice's mask
+// is 0.
+pub data Record { station: u16, mask: Mask, values: Values, is_notice: Bool = false }
 
 // The offset is that of the header or record that couldn't be read.
 pub data Malformed { offset: Size }
@@ -91,7 +97,14 @@ pub inline fn Record.write(self, edit packet: [u8], offset: Size) -> Size? {
 
   is_wide = @is_wide()
   packet.store_le16(offset, @station)
-  packet[offset + 2] = if is_wide { @mask | wide_flag } else { @mask }
+  packet[offset + 2] = if @is_notice {
+    notice_flag
+  } else if is_wide {
+    @mask | wide_flag
+  } else {
+    @mask
+  }
+
   var at = offset + 3
   for field in 0..field_count {
     invariant at == offset + 3 + @field_bytes(field).size
@@ -128,19 +141,20 @@ pub inline fn read_record(packet: [u8], offset: Size) -> (Record, Size) fails Ma
 
   if offset + 3 > packet.size { fail Malformed { offset } }
   flags = packet[offset + 2]
-  if flags & ~(all_fields | wide_flag) != 0 { fail Malformed { offset } }
+  if flags & ~(all_fields | wide_flag) != 0 and flags != notice_flag { fail Malformed { offset } }
 
   var record = Record {
     station: packet.load_le16(offset),
     mask: flags & all_fields,
     values: [0; 6],
+    is_notice: flags == notice_flag,
   }
 
   width = if flags & wide_flag != 0 { 2 } else { 1 }
   var at = offset + 3
   for field in 0..field_count {
     invariant every sent: Record {
-      if appears_at(packet, sent.bytes(), offset) {
+      if sent.is_valid() and appears_at(packet, sent.bytes(), offset) {
         at == offset + 3 + sent.field_bytes(field).size and every done in 0..field {
           if has_field(sent.mask, done) { record.values[done] == sent.values[done] }
         }
@@ -177,7 +191,7 @@ pub spec fn Record.bytes(self) -> [u8] {
 pub spec fn records_bytes(records: [Record]) -> [u8] { records.flat_map(record => record.bytes()) }
 
 spec fn Record.lead_bytes(self) -> [u8] {
-  two_bytes(@station) + [if @width() == 2 { @mask + 64 } else { @mask }]
+  two_bytes(@station) + [if @is_notice { 128 } else if @width() == 2 { @mask + 64 } else { @mask }]
 }
 
 // The bytes of those of the first count fields that are sent.
@@ -203,10 +217,15 @@ spec fn Record.width(self) -> Int {
   }
 }
 
-pub spec fn Record.is_valid(self) -> Bool { @values[is_open_field] <= 1 }
+pub spec fn Record.is_valid(self) -> Bool {
+  @values[is_open_field] <= 1 and (not @is_notice or @mask == 0)
+}
 
 pub spec fn Record.says_same_as(self, other: Record) -> Bool {
-  @station == other.station and @mask == other.mask and every field in 0..field_count {
-    if has_field(@mask, field) { @values[field] == other.values[field] }
-  }
+  @station == other.station
+    and @mask == other.mask
+    and @is_notice == other.is_notice
+    and every field in 0..field_count {
+      if has_field(@mask, field) { @values[field] == other.values[field] }
+    }
 }

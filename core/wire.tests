@@ -55,3 +55,10 @@ test "unknown flags, and an is_open that's neither 0 nor 1, are refused" {
   expect read_record([9, 0, 0, 0b1000_0001, 5], 1) fails Malformed { offset: 1 }
   expect read_record([0, 0, 0b10_0000, 2], 0) fails Malformed { offset: 0 }
 }
+
+test "a notice, worked by hand" {
+  notice = Record { station: 258, mask: 0, values: [0; 6], is_notice: true }
+  expect bytes_of(Record { ..notice, values: [300; 6] }) == [2, 1, 0b1000_0000]
+  expect read_record([2, 1, 0b1000_0000], 0) == (notice, 3)
+  expect read_record([2, 1, 0b1100_0000], 0) fails Malformed { offset: 0 }
+}

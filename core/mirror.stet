@@ -14,6 +14,7 @@ const max_lost_packets = 32_767
 pub type Mirror {
   stations: List<Values?> = [],  // Each is none until its first record, and after a notice.
   next_sequence: u16? = none,
+  covers_list: Bool = false,  // As the last packet's header said.
 
   // Whether the last packet that was applied left the feed with nothing more to send.
   pub readonly is_caught_up: Bool = false,
@@ -37,13 +38,15 @@ pub fn Mirror.station_count(self) -> Size { @stations.size }
 // Returns none if there's no such station, or it hasn't been heard of yet, or it has been dropped.
 pub fn Mirror.get(self, number: Int) -> Station? { from_values(try (try @stations.get(number))) }
 
-// Whether every station has been heard of. Some of them may have changed since.
+// Whether it holds every station that was listed as its last packet was filled. Some of them may
+// have changed since.
 pub fn Mirror.has_full_picture(self) -> Bool {
   claim result
-    == (@next_sequence is not none
-      and every number in 0..@station_count() { @get(number) is not none })
+    == (covers_list(self)
+      or (@next_sequence is not none
+        and every number in 0..@station_count() { @get(number) is not none }))
 
-  @next_sequence is not none and @stations.all(values => values is not none)
+  @covers_list or (@next_sequence is not none and @stations.all(values => values is not none))
 }
 
 // Applies a packet, and returns the numbers of its stations in the order that they were sent,
@@ -53,6 +56,7 @@ pub fn Mirror.apply(edit self, packet: [u8]) -> List<u16> fails Malformed | OutO
   claim if wire.read_header(packet) returns header {
     (fails OutOfSequence) == (not may_come_next(old self, header))
       and (fails or (is_next(self, header.sequence +% 1) and @is_caught_up == header.is_drained))
+      and (fails or covers_list(self) == header.covers_list)
   }
 
   // A good packet is accepted, and does just what its records say.
@@ -86,6 +90,7 @@ pub fn Mirror.apply(edit self, packet: [u8]) -> List<u16> fails Malformed | OutO
   merge_all(edit @stations, records)
   @next_sequence = header.sequence +% 1
   @is_caught_up = header.is_drained
+  @covers_list = header.covers_list
   records.map(record => record.station)
 }
 
@@ -168,6 +173,8 @@ fn merge(edit known: Values?, record: Record) {
 // The claims use these definitions, which are never compiled.
 
 pub spec fn known_stations(mirror: Mirror) -> [Values?] { mirror.stations }
+
+pub spec fn covers_list(mirror: Mirror) -> Bool { mirror.covers_list }
 
 pub spec fn is_next(mirror: Mirror, sequence: u16) -> Bool { mirror.next_sequence == sequence }
 

@@ -87,3 +87,11 @@ test "a notice for no station, or part of a station after its notice, refuses th
   expect mirror.apply([0, 10, 0, 1, 0, 0x80, 1, 0, 0b1, 7]) fails Malformed { offset: 6 }
   expect mirror == started()
 }
+
+test "a mirror that lacks some stations has the full picture just when its last packet said so" {
+  var mirror = started()
+  _ = mirror.apply([0b100, 10, 0])
+  expect mirror.has_full_picture() and not mirror.is_caught_up
+  _ = mirror.apply([0, 11, 0])
+  expect not mirror.has_full_picture()
+}

@@ -2,7 +2,8 @@
 // little-endian.
 //
 // Header:
-//   1 byte    flags. Bit 0: a full picture starts here. Bit 1: this packet drained the queue
+//   1 byte    flags. Bit 0: a full picture starts here. Bit 1: this packet drained the queue.
+//             Bit 2: only some stations are listed, and with this packet the mirror has them all
 //   2 bytes   sequence number, which goes up by one for each packet and wraps around
 //   2 bytes   how many stations there are, only if a full picture starts here
 //
@@ -21,6 +22,7 @@ import ./station { Mask, Values, all_fields, field_count, fields_where, has_fiel
 
 const starts_picture_flag: u8 = 0b01
 const drained_flag: u8 = 0b10
+const covers_list_flag: u8 = 0b100
 const wide_flag: u8 = 0b100_0000
 const notice_flag: u8 = 0b1000_0000
 
@@ -30,8 +32,9 @@ pub const min_packet_size = 5 + 3 + 2 * field_count
 // A record with one field. Only a notice is shorter.
 pub const min_record_size = 3 + 1
 
-// station_count is there only in the packet that starts a full picture.
-pub data Header { sequence: u16, station_count: u16?, is_drained: Bool }
+// station_count is there only in the packet that starts a full picture. covers_list is never set
+// when every station is listed, since a mirror can then see for itself whether it has them all.
+pub data Header { sequence: u16, station_count: u16?, is_drained: Bool, covers_list: Bool = false }
 
 // Only the values that the mask picks out are sent. The others are read back as 0. A notice's mask
 // is 0.
@@ -54,6 +57,7 @@ pub fn Header.write(self, edit packet: [u8]) {
   claim packet == @bytes() + (old packet)[@size()..]
 
   packet[0] = if @is_drained { drained_flag } else { 0 }
+  if @covers_list { packet[0] |= covers_list_flag }
   packet.store_le16(1, @sequence)
   if @station_count is some(count) {
     packet[0] |= starts_picture_flag
@@ -72,9 +76,17 @@ pub fn read_header(packet: [u8]) -> Header fails Malformed {
 
   sequence = packet.le16(1) else fail Malformed { offset: 0 }
   flags = packet[0]
-  if flags & ~(starts_picture_flag | drained_flag) != 0 { fail Malformed { offset: 0 } }
+  if flags & ~(starts_picture_flag | drained_flag | covers_list_flag) != 0 {
+    fail Malformed { offset: 0 }
+  }
 
-  var header = Header { sequence, station_count: none, is_drained: flags & drained_flag != 0 }
+  var header = Header {
+    sequence,
+    station_count: none,
+    is_drained: flags & drained_flag != 0,
+    covers_list: flags & covers_list_flag != 0,
+  }
+
   if flags & starts_picture_flag != 0 {
     header.station_count = packet.le16(3) else fail Malformed { offset: 0 }
   }
@@ -177,8 +189,9 @@ spec fn two_bytes(number: u16) -> [u8] { [u8(number % 256), u8(number / 256)] }
 
 pub spec fn Header.bytes(self) -> [u8] {
   drained: u8 = if @is_drained { 2 } else { 0 }
-  count = @station_count else return [drained] + two_bytes(@sequence)
-  [drained + 1] + two_bytes(@sequence) + two_bytes(count)
+  flags = if @covers_list { drained + 4 } else { drained }
+  count = @station_count else return [flags] + two_bytes(@sequence)
+  [flags + 1] + two_bytes(@sequence) + two_bytes(count)
 }
 
 pub spec fn Record.bytes(self) -> [u8] {

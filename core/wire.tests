@@ -12,6 +12,10 @@ test "headers, worked by hand" {
   expect packet == [0b10, 2, 1, 0, 0]
   Header { sequence: 7, station_count: 520, is_drained: false }.write(edit packet)
   expect packet == [0b01, 7, 0, 8, 2]
+  Header { sequence: 7, station_count: 520, is_drained: false, covers_list: true }.write(
+    edit packet
+  )
+  expect packet == [0b101, 7, 0, 8, 2]
 }
 
 test "a record is wide only if a value that it sends needs two bytes" {
@@ -51,7 +55,7 @@ test "the smallest packet has just enough room for the longest header and record
 }
 
 test "unknown flags, and an is_open that's neither 0 nor 1, are refused" {
-  expect read_header([0b100, 0, 0]) fails Malformed { offset: 0 }
+  expect read_header([0b1000, 0, 0]) fails Malformed { offset: 0 }
   expect read_record([9, 0, 0, 0b1000_0001, 5], 1) fails Malformed { offset: 1 }
   expect read_record([0, 0, 0b10_0000, 2], 0) fails Malformed { offset: 0 }
 }

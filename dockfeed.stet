@@ -72,11 +72,11 @@ pub type Feed {
     every i in 0..j { @vacant_slots[i] != @vacant_slots[j] }
   }
 
-  // No slot is lost, and only subscribe makes more of them.
+  // No slot is lost, and only subscribing makes more of them.
   claim every slot in 0..@generations.size {
     @groups[slot / lane_count].is_open(slot % lane_count) or @vacant_slots.has(slot)
   }
-  claim every pub method except [subscribe] { @groups.size == old @groups.size }
+  claim every pub method except [subscribe, subscribe_to] { @groups.size == old @groups.size }
 
   // A subscriber that has left stays out, however often its slot is reused.
   claim every pub method {
@@ -101,7 +101,7 @@ pub fn Feed.station_count(self) -> Size { @current.size }
 // Returns a station's current state, or none if there's no such station.
 pub fn Feed.get(self, number: Int) -> Station? { station.from_values(try @current.get(number)) }
 
-// Sets a station's state, and queues the fields that differ for every subscriber.
+// Sets a station's state, and queues the fields that differ for each subscriber that has listed it.
 pub fn Feed.publish(edit self, number: Int, state: Station) fails FeedError {
   claim fails == (not 0 <= number < old @current.size)
   claim if succeeds { @get(number) == state } else { identical(self, old self) }
@@ -134,18 +134,49 @@ pub fn Feed.publish(edit self, number: Int, state: Station) fails FeedError {
   }
 }
 
-// Adds a subscriber, and queues the full picture for it. Stations that become empty or full go
-// first in up to urgent_share percent of each packet's room for records.
+// Adds a subscriber to all stations, and queues the full picture for it. Stations that become empty
+// or full go first in up to urgent_share percent of each packet's room for records.
 pub fn Feed.subscribe(edit self, urgent_share: Percent = 50) -> Subscriber {
   claim @has(result) and not (old self).has(result)
-  claim @queue(result) == Queue.empty(@station_count(), urgent_share).with_picture()
-  claim @differs_only_for(result, old self)
-
-  // Memory grows only when every slot is taken, and then by one group.
-  claim @groups.size == old @groups.size
-    or (@groups.size == old @groups.size + 1 and (old self).has_every_slot_taken())
+  claim @queue(result) == Queue.empty(@station_count(), urgent_share).with_all_listed()
+  claim @differs_only_for(result, old self) and @grew_only_if_full(old self)
   claim never panics
   claim terminates
+
+  subscriber = @admit(urgent_share)
+  @groups[subscriber.group()].list_all(subscriber.lane())
+  subscriber
+}
+
+// Adds a subscriber to just these stations, and queues them in this order. A repeated number counts
+// once, at its first place.
+pub fn Feed.subscribe_to(edit self, numbers: [Int], urgent_share: Percent = 50) -> Subscriber
+    fails FeedError {
+  claim fails == (not (old self).has_stations(numbers))
+  claim if succeeds {
+    @has(result)
+      and not (old self).has(result)
+      and @queue(result) == Queue.empty(@station_count(), urgent_share).with_each_listed(numbers)
+      and @differs_only_for(result, old self)
+  } else {
+    identical(self, old self)
+  }
+
+  claim @grew_only_if_full(old self)
+  claim never panics
+  claim terminates
+
+  @check_stations(numbers)
+  subscriber = @admit(urgent_share)
+  @groups[subscriber.group()].list_each(subscriber.lane(), numbers)
+  subscriber
+}
+
+// Adds a subscriber with an empty list.
+fn Feed.admit(edit self, urgent_share: Percent) -> Subscriber {
+  claim @has(result) and not (old self).has(result)
+  claim @queue(result) == Queue.empty(@station_count(), urgent_share)
+  claim @differs_only_for(result, old self) and @grew_only_if_full(old self)
 
   if @vacant_slots.is_empty() { @add_group() }
   slot = @vacant_slots.pop() else panic("a new group's slots are vacant")
@@ -192,8 +223,8 @@ pub fn Feed.has(self, subscriber: Subscriber) -> Bool {
     and @groups[subscriber.group()].is_open(subscriber.lane())
 }
 
-// Queues the full picture again, for a subscriber that has lost a packet or its mirror. Stations
-// that are already waiting keep their places.
+// Queues every listed station again, for a subscriber that has lost a packet or its mirror.
+// Whatever is already waiting keeps its place.
 pub fn Feed.resync(edit self, subscriber: Subscriber) fails FeedError {
   claim fails == (not (old self).has(subscriber))
   claim if succeeds {
@@ -252,12 +283,30 @@ fn Feed.check(self, subscriber: Subscriber) fails FeedError {
   if not @has(subscriber) { fail :unknown_subscriber }
 }
 
+fn Feed.check_stations(self, numbers: [Int]) fails FeedError {
+  claim fails == (not @has_stations(numbers))
+
+  for number in numbers {
+    if not 0 <= number < @current.size { fail :unknown_station(number) }
+  }
+}
+
 // The claims use these definitions, which are never compiled.
 
 internal spec fn Feed.values(self) -> [Values] { @current }
 
 spec fn Feed.has_left(self, subscriber: Subscriber) -> Bool {
   @generations.get(subscriber.slot) is some(generation) and generation > subscriber.generation
+}
+
+internal spec fn Feed.has_stations(self, numbers: [Int]) -> Bool {
+  every number in numbers { 0 <= number < @current.size }
+}
+
+// Memory grows only when every slot is taken, and then by one group.
+spec fn Feed.grew_only_if_full(self, before: Feed) -> Bool {
+  @groups.size == before.groups.size
+    or (@groups.size == before.groups.size + 1 and before.has_every_slot_taken())
 }
 
 spec fn Feed.has_every_slot_taken(self) -> Bool {

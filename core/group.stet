@@ -2,7 +2,8 @@
 //
 // A queue holds no values. It only says which stations are waiting, and which of their fields.
 
-import ./queue { Queue, all_joined }
+import ./lists { Lists, Standing }
+import ./queue { Queue }
 import ./rings { Lane, Lanes, Rings, has_lane, lane_count, only, without_first, without_one }
 import ./station { Mask, Values, all_fields }
 import ./wire { Header, Record }
@@ -16,8 +17,10 @@ pub type Group {
   in_use: Lanes,
   streams: [Stream; lane_count],
 
-  // The unsent fields, by station and then by lane. In a lane that's in use, a station is waiting
-  // exactly when its mask isn't 0.
+  lists: Lists,
+
+  // The unsent fields, by station and then by lane. In a lane that's in use, a listed station is
+  // waiting exactly when its mask isn't 0. The other masks mean nothing.
   masks: List<[Mask; lane_count]>,
 
   // The stations, in the order that they began to wait.
@@ -28,10 +31,12 @@ pub type Group {
   urgent: Rings,
 }
   claim @waiting.station_count() == @masks.size and @urgent.station_count() == @masks.size
+  claim @lists.station_count() == @masks.size
   claim every lane in 0..lane_count {
     if has_lane(@in_use, lane) {
       every station in 0..@masks.size {
-        @waiting.order(lane).has(u16(station)) == (@masks[station][lane] != 0)
+        @waiting.order(lane).has(u16(station))
+          == (@lists.of(lane)[station].is_listed and @masks[station][lane] != 0)
       }
     } else {
       @waiting.order(lane).size == 0
@@ -48,6 +53,7 @@ pub fn Group.new(station_count: u16) -> Group {
   Group {
     in_use: 0,
     streams: [Stream {}; lane_count],
+    lists: Lists.new(station_count),
     masks: List.filled(station_count, [Mask(0); lane_count]),
     waiting: Rings.new(station_count),
     urgent: Rings.new(station_count),
@@ -60,16 +66,16 @@ pub fn Group.is_open(self, lane: Lane) -> Bool {
   @in_use & only(lane) != 0
 }
 
+// The lane starts with an empty list.
 pub fn Group.open(edit self, lane: Lane, urgent_share: Percent) {
   require not @is_open(lane)
 
-  claim @is_open(lane)
-    and @queue(lane) == Queue.empty(@station_count(), urgent_share).with_picture()
+  claim @is_open(lane) and @queue(lane) == Queue.empty(@station_count(), urgent_share)
   claim @differs_only_in(lane, old self)
 
+  for station in 0..@masks.size { @lists.set(u16(station), lane, Standing {}) }
   @in_use |= only(lane)
   @streams[lane] = Stream { urgent_share }
-  queue_every_field(edit @masks, edit @waiting, lane)
 }
 
 pub fn Group.close(edit self, lane: Lane) {
@@ -90,6 +96,40 @@ pub fn Group.close(edit self, lane: Lane) {
   }
 }
 
+pub fn Group.list_all(edit self, lane: Lane) {
+  require @is_open(lane)
+
+  claim @is_open(lane) and @differs_only_in(lane, old self)
+  claim @queue(lane) == (old self).queue(lane).with_all_listed()
+
+  for station in 0..@masks.size { @list(u16(station), lane) }
+}
+
+pub fn Group.list_each(edit self, lane: Lane, numbers: [Int]) {
+  require @is_open(lane) and numbers.all(number => 0 <= number < @masks.size)
+
+  claim @is_open(lane) and @differs_only_in(lane, old self)
+  claim @queue(lane) == (old self).queue(lane).with_each_listed(numbers)
+
+  for number in numbers { @list(u16(number), lane) }
+}
+
+inline fn Group.list(edit self, station: u16, lane: Lane) {
+  proved require @is_open(lane) and station < @station_count()
+
+  claim @is_open(lane) and @differs_only_in(lane, old self)
+  claim @queue(lane) == (old self).queue(lane).with_listed(station)
+
+  standing = @lists.get(station, lane)
+  if standing.is_listed { return }
+
+  @lists.set(station, lane, Standing { ..standing, is_listed: true })
+  @masks[station][lane] = all_fields
+  @waiting.join(station, only(lane))
+}
+
+// A full picture is just every field of every listed station waiting, so later changes merge into
+// it.
 pub fn Group.queue_picture(edit self, lane: Lane) {
   require @is_open(lane)
 
@@ -97,34 +137,13 @@ pub fn Group.queue_picture(edit self, lane: Lane) {
   claim @differs_only_in(lane, old self)
 
   @streams[lane].starts_picture = true
-  queue_every_field(edit @masks, edit @waiting, lane)
-}
-
-// A full picture is just every field of every station waiting, so later changes merge into it.
-fn queue_every_field(edit masks: [[Mask; lane_count]], edit waiting: Rings, lane: Lane) {
-  proved require waiting.station_count() == masks.size
-
-  claim waiting.station_count() == masks.size
-  claim every station in 0..masks.size {
-    every other in 0..lane_count {
-      masks[station][other] == if other == lane { all_fields } else { (old masks)[station][other] }
+  for station in 0..@masks.size {
+    standing = @lists.get(u16(station), lane)
+    @lists.set(u16(station), lane, Standing { ..standing, is_held: false })
+    if standing.is_listed {
+      @masks[station][lane] = all_fields
+      @waiting.join(u16(station), only(lane))
     }
-  }
-
-  claim every other in 0..lane_count {
-    before = (old waiting).order(other)
-    waiting.order(other) == if other == lane { all_joined(before, masks.size) } else { before }
-  }
-
-  for station in 0..masks.size {
-    invariant waiting.station_count() == masks.size
-    invariant every other in 0..lane_count {
-      before = (old waiting).order(other)
-      waiting.order(other) == if other == lane { all_joined(before, station) } else { before }
-    }
-
-    masks[station][lane] = all_fields
-    waiting.join(u16(station), only(lane))
   }
 }
 
@@ -134,18 +153,19 @@ pub fn Group.backlog(self, lane: Lane) -> Size {
   @waiting.size(lane)
 }
 
-// Queues a change for every subscriber.
+// Queues a change for every subscriber that has listed the station.
 pub fn Group.mark(edit self, station: u16, changed: Mask, is_urgent: Bool) {
   require station < @masks.size and changed != 0
 
   claim @is_marked(old self, station, changed, is_urgent)
 
   add_fields(edit @masks[station], changed)
-  @waiting.join(station, @in_use)
-  if is_urgent { @urgent.join(station, @in_use) }
+  lanes = @in_use & @lists.lanes(station)
+  @waiting.join(station, lanes)
+  if is_urgent { @urgent.join(station, lanes) }
 }
 
-// This includes the lanes that aren't in use, so that it's a few vector instructions.
+// This includes the lanes whose masks mean nothing, so that it's a few vector instructions.
 inline fn add_fields(edit masks: [Mask; lane_count], changed: Mask) {
   claim every lane in 0..lane_count { masks[lane] == (old masks)[lane] | changed }
 
@@ -189,6 +209,7 @@ pub fn Group.fill(edit self, lane: Lane, current: [Values], edit packet: [u8]) -
   prove sent == before.sent(current, packet.size)
 
   header.is_drained = @backlog(lane) == 0
+  header.covers_list = @lists.is_covered(lane)
   header.write(edit packet)
   @streams[lane] = Stream { ..stream, sequence: header.sequence +% 1, starts_picture: false }
   size
@@ -309,6 +330,8 @@ inline fn Group.send(
   }
 
   end = try @record(station, lane, current).write(edit packet, offset)
+  standing = @lists.get(station, lane)
+  if standing != standing.after_record() { @lists.set(station, lane, standing.after_record()) }
   @masks[station][lane] = 0
   @waiting.leave(station, lane)
   @urgent.leave(station, lane)
@@ -327,7 +350,12 @@ pub spec fn Group.queue(self, lane: Lane) -> Queue {
   Queue {
     waiting: @waiting.order(lane),
     urgent: @urgent.order(lane),
-    masks: @masks.map(row => row[lane]),
+    masks: range_list(0, @masks.size).map(station => if @lists.of(lane)[station].is_listed {
+      @masks[station][lane]
+    } else {
+      Mask(0)
+    }),
+    standings: @lists.of(lane),
     urgent_share: stream.urgent_share,
     sequence: stream.sequence,
     starts_picture: stream.starts_picture,

@@ -15,6 +15,11 @@ pub data Standing {
 
 pub fn Standing.is_missing(self) -> Bool { @is_listed and not @is_held }
 
+// How a station stands once its record has gone into a packet.
+pub fn Standing.after_record(self) -> Standing {
+  Standing { ..self, is_sent: @is_listed, is_held: @is_listed }
+}
+
 // A station's standings, as bits.
 type Row { listed: Lanes = 0, sent: Lanes = 0, held: Lanes = 0 }
 

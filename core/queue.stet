@@ -1,6 +1,7 @@
 // One subscriber's queue as plain lists, and what each event does to it. The claims on Group and
 // Feed say that the real queues behave like this. None of it is compiled.
 
+import ./lists { Standing, is_covered }
 import ./rings { has_no_repeats, joined, without, without_twice }
 import ./station { Mask, Station, Values, all_fields, changed_fields }
 import ./wire { Header, Record }
@@ -9,6 +10,7 @@ pub spec data Queue {
   waiting: List<u16>,  // In the order that they began to wait.
   urgent: List<u16>,   // In the order that they became empty or full.
   masks: List<Mask>,   // Each station's unsent fields.
+  standings: List<Standing>,
   urgent_share: Int,
   sequence: u16,
   starts_picture: Bool,
@@ -16,19 +18,29 @@ pub spec data Queue {
 
 // A station waits exactly when it has unsent fields, and then has just one place.
 pub spec fn Queue.is_sound(self) -> Bool {
-  @masks.size <= 65_535
+  @standings.size == @masks.size <= 65_535
     and has_no_repeats(@waiting)
     and has_no_repeats(@urgent)
     and (every station in @waiting { station < @masks.size })
     and (every station in @urgent { @waiting.has(station) })
-    and every station in 0..@masks.size { @waiting.has(u16(station)) == (@masks[station] != 0) }
+    and every station in 0..@masks.size {
+      @waiting.has(u16(station)) == (@masks[station] != 0)
+        and (@is_listed(station) or @masks[station] == 0)
+    }
 }
+
+pub spec fn Queue.standing(self, station: Int) -> Standing {
+  @standings.get(station) else Standing {}
+}
+
+pub spec fn Queue.is_listed(self, station: Int) -> Bool { @standing(station).is_listed }
 
 pub spec fn Queue.empty(station_count: Int, urgent_share: Int) -> Queue {
   Queue {
     waiting: [],
     urgent: [],
     masks: range_list(0, station_count).map(_ => Mask(0)),
+    standings: range_list(0, station_count).map(_ => Standing {}),
     urgent_share,
     sequence: 0,
     starts_picture: true,
@@ -48,6 +60,7 @@ pub spec fn Queue.with_report(self, station: u16, before: Station, after: Statio
 pub spec fn Queue.with_change(self, station: u16, changed: Mask, is_urgent: Bool) -> Queue {
   require station < @masks.size
 
+  if not @is_listed(station) { return self }
   Queue {
     ..self,
     waiting: joined(@waiting, station),
@@ -57,26 +70,53 @@ pub spec fn Queue.with_change(self, station: u16, changed: Mask, is_urgent: Bool
 }
 
 pub spec fn Queue.with_picture(self) -> Queue {
-  require @masks.size <= 65_535
+  require @standings.size <= 65_535
 
   Queue {
     ..self,
-    waiting: all_joined(@waiting, @masks.size),
-    masks: @masks.map(_ => all_fields),
+    waiting: all_joined(@waiting, @standings, @standings.size),
+    masks: @standings.map(standing => if standing.is_listed { all_fields } else { Mask(0) }),
+    standings: @standings.map(standing => Standing { ..standing, is_held: false }),
     starts_picture: true,
   }
 }
 
-// The order once the stations below count have joined it, from the lowest up.
-pub spec fn all_joined(order: [u16], count: Int) -> [u16] {
-  require 0 <= count <= 65_535
+// The order once the listed stations below count have joined it, from the lowest up.
+pub spec fn all_joined(order: [u16], standings: [Standing], count: Int) -> [u16] {
+  require 0 <= count <= standings.size <= 65_535
 
   claim order.is_prefix_of(result)
   claim every station: u16 {
-    result.has(station) == (order.has(station) or station < count)
+    result.has(station)
+      == (order.has(station) or (station < count and standings[station].is_listed))
   }
 
-  if count == 0 { order } else { joined(all_joined(order, count - 1), u16(count - 1)) }
+  if count == 0 { return order }
+  earlier = all_joined(order, standings, count - 1)
+  if standings[count - 1].is_listed { joined(earlier, u16(count - 1)) } else { earlier }
+}
+
+// What a list does to the queue.
+
+pub spec fn Queue.with_all_listed(self) -> Queue { @with_each_listed(range_list(0, @masks.size)) }
+
+pub spec fn Queue.with_each_listed(self, numbers: [Int]) -> Queue {
+  last = numbers.last() else return self
+  @with_each_listed(numbers[..numbers.size - 1]).with_listed(last)
+}
+
+pub spec fn Queue.with_listed(self, station: Int) -> Queue {
+  if not @has_station(station) or @is_listed(station) { return self }
+  Queue {
+    ..self,
+    waiting: joined(@waiting, u16(station)),
+    masks: @masks.with_item_at(station, all_fields),
+    standings: @standings.with_item_at(station, Standing { ..@standing(station), is_listed: true }),
+  }
+}
+
+pub spec fn Queue.has_station(self, station: Int) -> Bool {
+  0 <= station < @masks.size <= 65_535 and @standings.size == @masks.size
 }
 
 // What a packet of some size takes from the queue.
@@ -180,6 +220,7 @@ pub spec fn Queue.header(self, sent: [u16]) -> Header {
     sequence: @sequence,
     station_count: if @starts_picture { some(u16(@masks.size)) } else { none },
     is_drained: without(@waiting, sent).size == 0,
+    covers_list: is_covered(@without(sent).standings),
   }
 }
 
@@ -202,6 +243,10 @@ pub spec fn Queue.without(self, sent: [u16]) -> Queue {
     urgent: without(@urgent, sent),
     masks: range_list(0, @masks.size)
       .map(station => if sent.any(other => other == station) { Mask(0) } else { @masks[station] }),
+    standings: range_list(0, @standings.size).map(station => {
+      standing = @standings[station]
+      if sent.any(other => other == station) { standing.after_record() } else { standing }
+    }),
   }
 }
 

@@ -223,6 +223,46 @@ pub fn Feed.has(self, subscriber: Subscriber) -> Bool {
     and @groups[subscriber.group()].is_open(subscriber.lane())
 }
 
+// Replaces a subscriber's list. A station that's on both lists is untouched, and the new ones are
+// queued in this order. One that's dropped after it was sent waits as a notice, which makes the
+// mirror forget it.
+pub fn Feed.choose_stations(edit self, subscriber: Subscriber, numbers: [Int]) fails FeedError {
+  claim fails == (not (old self).has(subscriber) or not (old self).has_stations(numbers))
+  claim if succeeds {
+    @has(subscriber) and @queue(subscriber) == (old self).queue(subscriber).with_list(numbers)
+  } else {
+    identical(self, old self)
+  }
+
+  claim @differs_only_for(subscriber, old self)
+  claim never allocates
+  claim never panics
+  claim terminates
+
+  @check(subscriber)
+  @check_stations(numbers)
+  @groups[subscriber.group()].list_each(subscriber.lane(), numbers)
+  @groups[subscriber.group()].drop_others(subscriber.lane(), numbers)
+}
+
+// Replaces a subscriber's list with all stations, in order of number.
+pub fn Feed.choose_all_stations(edit self, subscriber: Subscriber) fails FeedError {
+  claim fails == (not (old self).has(subscriber))
+  claim if succeeds {
+    @has(subscriber) and @queue(subscriber) == (old self).queue(subscriber).with_all_listed()
+  } else {
+    identical(self, old self)
+  }
+
+  claim @differs_only_for(subscriber, old self)
+  claim never allocates
+  claim never panics
+  claim terminates
+
+  @check(subscriber)
+  @groups[subscriber.group()].list_all(subscriber.lane())
+}
+
 // Queues every listed station again, for a subscriber that has lost a packet or its mirror.
 // Whatever is already waiting keeps its place.
 pub fn Feed.resync(edit self, subscriber: Subscriber) fails FeedError {
@@ -242,7 +282,7 @@ pub fn Feed.resync(edit self, subscriber: Subscriber) fails FeedError {
   @groups[subscriber.group()].queue_picture(subscriber.lane())
 }
 
-// Returns how many stations are waiting to be sent to a subscriber.
+// Returns how many stations are waiting to be sent to a subscriber, as values or as notices.
 pub fn Feed.backlog(self, subscriber: Subscriber) -> Size fails FeedError {
   claim fails == (not @has(subscriber))
   claim if succeeds {
@@ -257,7 +297,8 @@ pub fn Feed.backlog(self, subscriber: Subscriber) -> Size fails FeedError {
 
 // Writes a subscriber's next packet at the start of the buffer, and returns its size, or 0 if
 // there's nothing to send. Its stations leave the queue, so call this only once the link is ready
-// for it. Until then, changes can still be merged.
+// for it. Until then, changes can still be merged. A new list can leave a packet to send though the
+// backlog is 0, so call this until it returns 0.
 pub fn Feed.fill_packet(edit self, subscriber: Subscriber, edit buffer: [u8]) -> Size
     fails FeedError {
   claim fails == (not (old self).has(subscriber) or buffer.size < min_packet_size)

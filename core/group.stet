@@ -11,7 +11,12 @@ import ./wire { Header, Record }
 pub type Percent = Int where 0 <= it <= 100
 
 // How a subscriber's next packet is to be made.
-type Stream { urgent_share: Percent = 0, sequence: u16 = 0, starts_picture: Bool = true }
+type Stream {
+  urgent_share: Percent = 0,
+  sequence: u16 = 0,
+  starts_picture: Bool = true,
+  promised_more: Bool = false,  // The last packet said that more was to come.
+}
 
 pub type Group {
   in_use: Lanes,
@@ -23,27 +28,33 @@ pub type Group {
   // waiting exactly when its mask isn't 0. The other masks mean nothing.
   masks: List<[Mask; lane_count]>,
 
-  // The stations, in the order that they began to wait.
+  // The stations, in the order that they began to wait. One that isn't listed waits as a notice.
   waiting: Rings,
 
   // Those of them that have become empty or full, in the order that they did. They stay in waiting
   // too, and go by whichever turn comes first.
   urgent: Rings,
+
+  // Room to note which stations are on a new list, so that replacing one allocates nothing.
+  on_new_list: List<Bool>,
 }
   claim @waiting.station_count() == @masks.size and @urgent.station_count() == @masks.size
-  claim @lists.station_count() == @masks.size
+  claim @lists.station_count() == @masks.size and @on_new_list.size == @masks.size
   claim every lane in 0..lane_count {
     if has_lane(@in_use, lane) {
       every station in 0..@masks.size {
+        standing = @lists.of(lane)[station]
         @waiting.order(lane).has(u16(station))
-          == (@lists.of(lane)[station].is_listed and @masks[station][lane] != 0)
+          == if standing.is_listed { @masks[station][lane] != 0 } else { standing.is_sent }
       }
     } else {
       @waiting.order(lane).size == 0
     }
   }
   claim every lane in 0..lane_count {
-    every station in @urgent.order(lane) { @waiting.order(lane).has(station) }
+    every station in @urgent.order(lane) {
+      @waiting.order(lane).has(station) and @lists.of(lane)[station].is_listed
+    }
   }
 
 pub fn Group.new(station_count: u16) -> Group {
@@ -57,6 +68,7 @@ pub fn Group.new(station_count: u16) -> Group {
     masks: List.filled(station_count, [Mask(0); lane_count]),
     waiting: Rings.new(station_count),
     urgent: Rings.new(station_count),
+    on_new_list: List.filled(station_count, false),
   }
 }
 
@@ -114,6 +126,27 @@ pub fn Group.list_each(edit self, lane: Lane, numbers: [Int]) {
   for number in numbers { @list(u16(number), lane) }
 }
 
+pub fn Group.drop_others(edit self, lane: Lane, numbers: [Int]) {
+  require @is_open(lane) and numbers.all(number => 0 <= number < @masks.size)
+
+  claim @is_open(lane) and @differs_only_in(lane, old self)
+  claim @queue(lane) == (old self).queue(lane).with_others_dropped(numbers, @station_count())
+
+  note_stations(edit @on_new_list, numbers)
+  for station in 0..@masks.size {
+    if not @on_new_list[station] { @drop(u16(station), lane) }
+  }
+}
+
+fn note_stations(edit is_noted: [Bool], numbers: [Int]) {
+  proved require every number in numbers { 0 <= number < is_noted.size }
+
+  claim every station in 0..is_noted.size { is_noted[station] == numbers.has(station) }
+
+  for edit flag in is_noted { flag = false }
+  for number in numbers { is_noted[number] = true }
+}
+
 inline fn Group.list(edit self, station: u16, lane: Lane) {
   proved require @is_open(lane) and station < @station_count()
 
@@ -126,6 +159,21 @@ inline fn Group.list(edit self, station: u16, lane: Lane) {
   @lists.set(station, lane, Standing { ..standing, is_listed: true })
   @masks[station][lane] = all_fields
   @waiting.join(station, only(lane))
+}
+
+inline fn Group.drop(edit self, station: u16, lane: Lane) {
+  proved require @is_open(lane) and station < @station_count()
+
+  claim @is_open(lane) and @differs_only_in(lane, old self)
+  claim @queue(lane) == (old self).queue(lane).with_dropped(station)
+  claim @on_new_list == old @on_new_list
+
+  standing = @lists.get(station, lane)
+  if not standing.is_listed { return }
+
+  @lists.set(station, lane, Standing { ..standing, is_listed: false })
+  @urgent.leave(station, lane)
+  if standing.is_sent { @waiting.join(station, only(lane)) } else { @waiting.leave(station, lane) }
 }
 
 // A full picture is just every field of every listed station waiting, so later changes merge into
@@ -183,7 +231,7 @@ pub fn Group.fill(edit self, lane: Lane, current: [Values], edit packet: [u8]) -
   claim @queue(lane) == before.after_packet(current, packet.size)
 
   stream = @streams[lane]
-  if @backlog(lane) == 0 and not stream.starts_picture { return 0 }
+  if @backlog(lane) == 0 and not stream.starts_picture and not stream.promised_more { return 0 }
 
   station_count = if stream.starts_picture { some(u16(current.size)) } else { none }
   var header = Header { sequence: stream.sequence, station_count, is_drained: false }
@@ -211,7 +259,13 @@ pub fn Group.fill(edit self, lane: Lane, current: [Values], edit packet: [u8]) -
   header.is_drained = @backlog(lane) == 0
   header.covers_list = @lists.is_covered(lane)
   header.write(edit packet)
-  @streams[lane] = Stream { ..stream, sequence: header.sequence +% 1, starts_picture: false }
+  @streams[lane] = Stream {
+    ..stream,
+    sequence: header.sequence +% 1,
+    starts_picture: false,
+    promised_more: not header.is_drained,
+  }
+
   size
 }
 
@@ -304,7 +358,8 @@ fn urgent_room(room: Size, share: Percent, reserved: Size) -> Size {
 }
 
 inline fn Group.record(self, station: u16, lane: Lane, current: [Values]) -> Record {
-  Record { station, mask: @masks[station][lane], values: current[station] }
+  mask: Mask = if @lists.get(station, lane).is_listed { @masks[station][lane] } else { 0 }
+  Record { station, mask, values: current[station], is_notice: mask == 0 }
 }
 
 // Moves a station from the queue to the packet if it fits, and returns where its record ends.
@@ -359,6 +414,7 @@ pub spec fn Group.queue(self, lane: Lane) -> Queue {
     urgent_share: stream.urgent_share,
     sequence: stream.sequence,
     starts_picture: stream.starts_picture,
+    promised_more: stream.promised_more,
   }
 }
 

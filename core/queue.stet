@@ -14,18 +14,22 @@ pub spec data Queue {
   urgent_share: Int,
   sequence: u16,
   starts_picture: Bool,
+  promised_more: Bool,
 }
 
-// A station waits exactly when it has unsent fields, and then has just one place.
+// A station waits exactly when it has unsent fields or needs a notice, and then has just one place.
 pub spec fn Queue.is_sound(self) -> Bool {
   @standings.size == @masks.size <= 65_535
     and has_no_repeats(@waiting)
     and has_no_repeats(@urgent)
     and (every station in @waiting { station < @masks.size })
-    and (every station in @urgent { @waiting.has(station) })
+    and (every station in @urgent { @waiting.has(station) and @is_listed(station) })
     and every station in 0..@masks.size {
-      @waiting.has(u16(station)) == (@masks[station] != 0)
-        and (@is_listed(station) or @masks[station] == 0)
+      if @is_listed(station) {
+        @waiting.has(u16(station)) == (@masks[station] != 0)
+      } else {
+        @waiting.has(u16(station)) == @standing(station).is_sent and @masks[station] == 0
+      }
     }
 }
 
@@ -44,6 +48,7 @@ pub spec fn Queue.empty(station_count: Int, urgent_share: Int) -> Queue {
     urgent_share,
     sequence: 0,
     starts_picture: true,
+    promised_more: false,
   }
 }
 
@@ -98,6 +103,10 @@ pub spec fn all_joined(order: [u16], standings: [Standing], count: Int) -> [u16]
 
 // What a list does to the queue.
 
+pub spec fn Queue.with_list(self, numbers: [Int]) -> Queue {
+  @with_each_listed(numbers).with_others_dropped(numbers, @masks.size)
+}
+
 pub spec fn Queue.with_all_listed(self) -> Queue { @with_each_listed(range_list(0, @masks.size)) }
 
 pub spec fn Queue.with_each_listed(self, numbers: [Int]) -> Queue {
@@ -115,13 +124,38 @@ pub spec fn Queue.with_listed(self, station: Int) -> Queue {
   }
 }
 
+// Drops the stations below count that aren't among the numbers, from the lowest up.
+pub spec fn Queue.with_others_dropped(self, numbers: [Int], count: Int) -> Queue {
+  if count <= 0 { return self }
+  earlier = @with_others_dropped(numbers, count - 1)
+  if numbers.has(count - 1) { earlier } else { earlier.with_dropped(count - 1) }
+}
+
+pub spec fn Queue.with_dropped(self, station: Int) -> Queue {
+  if not @has_station(station) or not @is_listed(station) { return self }
+  standing = @standing(station)
+  Queue {
+    ..self,
+    waiting: if standing.is_sent {
+      joined(@waiting, u16(station))
+    } else {
+      without(@waiting, [u16(station)])
+    },
+    urgent: without(@urgent, [u16(station)]),
+    masks: @masks.with_item_at(station, 0),
+    standings: @standings.with_item_at(station, Standing { ..standing, is_listed: false }),
+  }
+}
+
 pub spec fn Queue.has_station(self, station: Int) -> Bool {
   0 <= station < @masks.size <= 65_535 and @standings.size == @masks.size
 }
 
 // What a packet of some size takes from the queue.
 
-pub spec fn Queue.is_idle(self) -> Bool { @waiting.size == 0 and not @starts_picture }
+pub spec fn Queue.is_idle(self) -> Bool {
+  @waiting.size == 0 and not @starts_picture and not @promised_more
+}
 
 pub spec fn Queue.packet(self, current: [Values], size: Int) -> [u8] {
   require @masks.size <= 65_535
@@ -133,7 +167,13 @@ pub spec fn Queue.packet(self, current: [Values], size: Int) -> [u8] {
 
 pub spec fn Queue.after_packet(self, current: [Values], size: Int) -> Queue {
   if @is_idle() { return self }
-  Queue { ..@without(@sent(current, size)), sequence: @sequence +% 1, starts_picture: false }
+  left = @without(@sent(current, size))
+  Queue {
+    ..left,
+    sequence: @sequence +% 1,
+    starts_picture: false,
+    promised_more: left.waiting.size > 0,
+  }
 }
 
 // A packet's stations: urgent ones first, and then the others from the front of the queue.
@@ -225,7 +265,8 @@ pub spec fn Queue.header(self, sent: [u16]) -> Header {
 }
 
 pub spec fn Queue.record(self, station: u16, current: [Values]) -> Record {
-  Record { station, mask: @masks.get(station) else 0, values: current.get(station) else [0; 6] }
+  mask = @masks.get(station) else 0
+  Record { station, mask, values: current.get(station) else [0; 6], is_notice: mask == 0 }
 }
 
 pub spec fn Queue.records(self, stations: [u16], current: [Values]) -> [Record] {

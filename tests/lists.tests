@@ -7,6 +7,11 @@ const start = Station { bikes: 5, free_docks: 15 }
 
 fn stations(count: Size) -> Feed { Feed.new(List.filled(count, start)) }
 
+fn rent(edit feed: Feed, number: Int) {
+  before = feed.get(number) else panic("the number is in range")
+  feed.publish(number, Station { bikes: before.bikes - 1, free_docks: before.free_docks + 1 })
+}
+
 fn run_empty(edit feed: Feed, number: Int) { feed.publish(number, Station { free_docks: 20 }) }
 
 // Delivers one packet, and returns its size and its stations.
@@ -69,4 +74,124 @@ test "a newcomer's list with an unknown station subscribes nobody" {
   expect feed.subscribe_to([-1, 10]) fails :unknown_station(-1)
   expect feed.subscribe_to([65_537]) fails :unknown_station(65_537)
   expect feed.subscribe() == untouched.subscribe()
+}
+
+test "a new list keeps what's waiting, and then adds its new stations and its notices" {
+  var (feed, sign) = with_sign()
+  rent(edit feed, 4)
+  rent(edit feed, 7)
+  feed.choose_stations(sign.subscriber, [9, 7, 4])
+  expect feed.backlog(sign.subscriber) == 4
+  expect deliver(edit sign, edit feed) == (25, [4, 7, 9, 2])
+  expect_settled(sign, edit feed, [4, 7, 9])
+}
+
+test "a notice takes its station's ordinary place, and is never urgent" {
+  var (feed, sign) = with_sign()
+  rent(edit feed, 4)
+  run_empty(edit feed, 2)
+  run_empty(edit feed, 7)
+  feed.choose_stations(sign.subscriber, [4, 7])
+  expect sign.receive(edit feed, 100) == [7, 4, 2]
+  expect_settled(sign, edit feed, [4, 7])
+}
+
+test "a station that's listed again takes its notice's place, and is sent whole" {
+  var (feed, sign) = with_sign()
+  rent(edit feed, 4)
+  feed.choose_stations(sign.subscriber, [7, 4])
+  rent(edit feed, 7)
+  run_empty(edit feed, 2)
+  feed.choose_stations(sign.subscriber, [2, 7, 4])
+  expect feed.backlog(sign.subscriber) == 3
+  expect deliver(edit sign, edit feed) == (22, [4, 2, 7])
+  expect sign.mirror.get(2) == Station { bikes: 0, free_docks: 20 }
+  expect_settled(sign, edit feed, [2, 4, 7])
+}
+
+test "a station that's dropped, listed and dropped again still needs its notice" {
+  var (feed, sign) = with_sign()
+  feed.choose_stations(sign.subscriber, [7, 4])
+  feed.choose_all_stations(sign.subscriber)
+  feed.choose_stations(sign.subscriber, [7, 4])
+  expect deliver(edit sign, edit feed) == (6, [2])
+  expect_settled(sign, edit feed, [4, 7])
+}
+
+test "a resync makes up for a lost notice" {
+  var (feed, sign) = with_sign()
+  feed.choose_stations(sign.subscriber, [7, 4])
+  expect next_packet(edit feed, sign.subscriber, 100) == [0b110, 1, 0, 2, 0, 0x80]
+  feed.resync(sign.subscriber)
+  expect deliver(edit sign, edit feed) == (23, [4, 7])
+  expect_settled(sign, edit feed, [4, 7])
+}
+
+test "a notice keeps its place through a resync" {
+  var (feed, sign) = with_sign()
+  feed.choose_stations(sign.subscriber, [4, 2])
+  feed.resync(sign.subscriber)
+  expect deliver(edit sign, edit feed) == (26, [7, 2, 4])
+  expect_settled(sign, edit feed, [2, 4])
+}
+
+test "a station that was sent before a resync still gets a notice when it's dropped" {
+  var (feed, sign) = with_sign()
+  feed.resync(sign.subscriber)
+  if each(false, true) { expect sign.receive(edit feed, 20) == [2] }
+  feed.choose_stations(sign.subscriber, [])
+  expect feed.backlog(sign.subscriber) == 3
+  expect sign.receive(edit feed).sorted() == [2, 4, 7]
+  expect_settled(sign, edit feed, [])
+}
+
+test "a bad list, then the empty list, and then all stations" {
+  var (feed, sign) = with_sign()
+  expect feed.choose_stations(sign.subscriber, [1, 10, -1]) fails :unknown_station(10)
+  expect_settled(sign, edit feed, [2, 4, 7])
+
+  feed.choose_stations(sign.subscriber, [])
+  expect deliver(edit sign, edit feed) == (12, [2, 4, 7])
+  expect_settled(sign, edit feed, [])
+
+  feed.choose_all_stations(sign.subscriber)
+  expect deliver(edit sign, edit feed) == (93, List.filled_by(10, number => u16(number)))
+  expect_settled(sign, edit feed, List.filled_by(10, number => number))
+}
+
+test "a list that leaves nothing waiting brings one packet, to say that the mirror has caught up" {
+  var feed = stations(10), van = Client { subscriber: feed.subscribe_to([3, 1]) }
+  expect van.receive(edit feed, 20) == [3]
+  expect not van.mirror.is_caught_up and not van.mirror.has_full_picture()
+  feed.choose_stations(van.subscriber, [3])
+  expect feed.backlog(van.subscriber) == 0
+  expect deliver(edit van, edit feed, 20) == (3, [])
+  expect_settled(van, edit feed, [3])
+
+  // It isn't told again.
+  feed.choose_stations(van.subscriber, [3, 1])
+  feed.choose_stations(van.subscriber, [3])
+  expect_settled(van, edit feed, [3])
+}
+
+test "a list that's given before the first packet leaves its stations in their places" {
+  var feed = stations(500), sign = Client { subscriber: feed.subscribe() }
+  feed.choose_stations(sign.subscriber, [499, 498, 497, 496, 495])
+  expect feed.backlog(sign.subscriber) == 5
+  expect deliver(edit sign, edit feed, 51) == (50, [495, 496, 497, 498, 499])
+  expect_settled(sign, edit feed, [495, 496, 497, 498, 499])
+}
+
+test "one that has left can't choose, and passes nothing on to the one that takes its place" {
+  var (feed, gone) = with_sign()
+  feed.choose_stations(gone.subscriber, [7, 4])
+  feed.unsubscribe(gone.subscriber)
+  var van = Client { subscriber: feed.subscribe_to([4, 1]) }
+  expect feed.choose_stations(gone.subscriber, [3]) fails :unknown_subscriber
+  expect feed.choose_stations(gone.subscriber, [10]) fails :unknown_subscriber
+  expect feed.choose_all_stations(gone.subscriber) fails :unknown_subscriber
+
+  feed.choose_stations(van.subscriber, [1])
+  expect van.receive(edit feed) == [1]
+  expect_settled(van, edit feed, [1])
 }

@@ -4,14 +4,19 @@
 import dockfeed { Feed, Mirror, Percent, Station, Subscriber }
 import random
 
+// An entry with no fields is a notice.
 type Entry { station: Int, fields: Set<Int> = Set() }
 
 type PlainQueue {
   share: Int,
+  list: List<Int> = [],
+  sent: Set<Int> = Set(),  // Those whose values have been sent, and no notice since.
+  held: Set<Int> = Set(),  // Those of them that have been sent since the last picture began.
   waiting: List<Entry> = [],
   urgent: List<Int> = [],
   packets_sent: Int = 0,
   starts_picture: Bool = true,
+  said_more: Bool = false,
 }
 
 fn numbers(s: Station) -> List<Int> {
@@ -27,14 +32,35 @@ fn PlainQueue.add(edit self, station: Int, field: Int) {
   }
 }
 
-fn PlainQueue.add_picture(edit self, station_count: Int) {
+fn PlainQueue.add_whole(edit self, station: Int) {
+  for field in 0..6 { @add(station, field) }
+}
+
+fn PlainQueue.add_picture(edit self) {
   @starts_picture = true
-  for station in 0..station_count {
-    for field in 0..6 { @add(station, field) }
+  for station in @list.sorted() { @add_whole(station) }
+}
+
+fn PlainQueue.replace_list(edit self, list: [Int]) {
+  dropped = @list.filter(station => not list.has(station)).sorted()
+  for station in list.filter(station => not @list.has(station)) { @add_whole(station) }
+  @list = []
+  for station in list { @list.push_unique(station) }
+
+  for station in dropped {
+    @urgent.retain(other => other != station)
+    if not @sent.has(station) {
+      @waiting.retain(entry => entry.station != station)
+    } else if @waiting.find_where(entry => entry.station == station) is some(place) {
+      @waiting[place] = Entry { station }
+    } else {
+      @waiting.push(Entry { station })
+    }
   }
 }
 
 fn PlainQueue.add_change(edit self, station: Int, before: Station, after: Station) {
+  if not @list.has(station) { return }
   (was, now) = (numbers(before), numbers(after))
   for field in 0..6 {
     if was[field] != now[field] { @add(station, field) }
@@ -46,6 +72,7 @@ fn PlainQueue.add_change(edit self, station: Int, before: Station, after: Statio
 
 fn PlainQueue.record(self, station: Int, stations: [Station]) -> List<u8> {
   entry = @waiting.first_where(entry => entry.station == station) else panic("it isn't waiting")
+  if entry.fields.is_empty() { return two_bytes(station) + [128] }
   fields = entry.fields.keys().sorted()
   values = fields.map(field => numbers(stations[station])[field])
   is_wide = values.any(value => value > 255)
@@ -56,6 +83,14 @@ fn PlainQueue.record(self, station: Int, stations: [Station]) -> List<u8> {
 }
 
 fn PlainQueue.remove(edit self, station: Int) {
+  if @list.has(station) {
+    @sent.add(station)
+    @held.add(station)
+  } else {
+    _ = @sent.swap_remove(station)
+    _ = @held.swap_remove(station)
+  }
+
   @waiting.retain(entry => entry.station != station)
   @urgent.retain(other => other != station)
 }
@@ -69,7 +104,8 @@ fn PlainQueue.may_go_first(self, first: [Int], stations: [Station], room: Int) -
 }
 
 fn PlainQueue.packet(edit self, stations: [Station], size: Int) -> List<u8> {
-  if @waiting.is_empty() and not @starts_picture { return [] }
+  if @waiting.is_empty() and not @starts_picture and not @said_more { return [] }
+  if @starts_picture { @held = Set() }
 
   var header = [u8(Int(@starts_picture))] + two_bytes(@packets_sent), body = List<u8>()
   if @starts_picture { header += two_bytes(stations.size) }
@@ -94,6 +130,8 @@ fn PlainQueue.packet(edit self, stations: [Station], size: Int) -> List<u8> {
   }
 
   if @waiting.is_empty() { header[0] += 2 }
+  if @list.size < stations.size and @list.all(station => @held.has(station)) { header[0] += 4 }
+  @said_more = not @waiting.is_empty()
   @packets_sent += 1
   @starts_picture = false
   header + body
@@ -109,6 +147,9 @@ type Step =
   | publish(u8, Station)
   | move_bikes(u8, Small, Small)
   | join(Percent)
+  | join_with(Percent, List<u8>)
+  | choose(u8, List<u8>)
+  | choose_all(u8)
   | leave(u8)
   | resync(u8)
   | receive(u8, PacketSize)
@@ -116,6 +157,16 @@ type Step =
 fn World.new(station_count: Size) -> World {
   stations = List.filled(station_count, Station { bikes: 1, free_docks: 1 })
   World { feed: Feed.new(stations), stations }
+}
+
+fn World.all(self) -> List<Int> { List.filled_by(@stations.size, station => station) }
+
+fn World.picked(self, picks: [u8]) -> List<Int> { picks.map(pick => Int(pick) % @stations.size) }
+
+fn World.add(edit self, subscriber: Subscriber, share: Int, list: [Int]) {
+  var plain = PlainQueue { share }
+  plain.replace_list(list)
+  @clients.push(Client { subscriber, plain })
 }
 
 fn World.publish(edit self, station: Int, state: Station) {
@@ -130,16 +181,22 @@ fn World.receive(edit self, index: Int, size: Size) {
   packet.truncate(@feed.fill_packet(client.subscriber, edit packet))
   expect packet == client.plain.packet(@stations, size)
 
-  // These two hold whatever the plain version says: no value is old, and a drained queue is exact.
+  // These hold whatever the plain version says: no value is old or unasked for, a full picture has
+  // all of the list, and a drained queue is exact.
+  var wanted = List<Station?>.filled(@stations.size, none)
+  for station in client.plain.list { wanted[station] = @stations[station] }
   if not packet.is_empty() {
     for station in client.mirror.apply(packet) {
-      expect client.mirror.get(station) == @stations[station]
+      expect client.mirror.get(station) == wanted[station]
     }
+
+    expect client.mirror.has_full_picture()
+      == client.plain.list.all(station => client.mirror.get(station) is not none)
   }
 
   expect client.mirror.is_caught_up == (@feed.backlog(client.subscriber) == 0)
   if client.mirror.is_caught_up {
-    for station, state in @stations { expect client.mirror.get(station) == state }
+    for station, state in wanted { expect client.mirror.get(station) == state }
   }
 }
 
@@ -151,9 +208,24 @@ fn World.step(edit self, step: Step) {
       @publish(station, Station { ..@stations[station], bikes: u16(bikes), free_docks: u16(docks) })
     }
     :join(share) => {
-      var plain = PlainQueue { share }
-      plain.add_picture(@stations.size)
-      @clients.push(Client { subscriber: @feed.subscribe(share), plain })
+      subscriber = @feed.subscribe(share)
+      @add(subscriber, share, @all())
+    }
+    :join_with(share, picks) => {
+      subscriber = @feed.subscribe_to(@picked(picks), share)
+      @add(subscriber, share, @picked(picks))
+    }
+    :choose(pick, picks) => {
+      list = @picked(picks)
+      edit client = @clients[Int(pick) % @clients.size]
+      @feed.choose_stations(client.subscriber, list)
+      client.plain.replace_list(list)
+    }
+    :choose_all(pick) => {
+      list = @all()
+      edit client = @clients[Int(pick) % @clients.size]
+      @feed.choose_all_stations(client.subscriber)
+      client.plain.replace_list(list)
     }
     :leave(pick) => if @clients.size > 1 {
       @feed.unsubscribe(@clients.remove(Int(pick) % @clients.size).subscriber)
@@ -161,7 +233,7 @@ fn World.step(edit self, step: Step) {
     :resync(pick) => {
       edit client = @clients[Int(pick) % @clients.size]
       @feed.resync(client.subscriber)
-      client.plain.add_picture(@stations.size)
+      client.plain.add_picture()
     }
     :receive(pick, size) => @receive(Int(pick) % @clients.size, size)
   }
@@ -174,6 +246,9 @@ fn World.step(edit self, step: Step) {
 fn World.drain(edit self) {
   for index in 0..@clients.size {
     while @feed.backlog(@clients[index].subscriber) > 0 { @receive(index, 64) }
+
+    // A new list may have left a packet without records.
+    @receive(index, 64)
   }
 }
 
@@ -207,6 +282,28 @@ test "a long run, with many subscribers taking turns" {
         is_open: rng.chance(0.5),
       })
       7..=49 => :move_bikes(pick, rng.below(3), rng.below(3))
+      else => :receive(pick, 20 + rng.below(40))
+    })
+  }
+
+  world.drain()
+}
+
+test "a long run, with lists that keep changing" {
+  (client_count, seed) = each((1, 1), (3, 2), (70, 3))
+  var world = World.new(12), rng = random.new(seed)
+  for _ in 0..client_count { world.step(:join(rng.below(101))) }
+
+  for _ in 0..3000 {
+    pick = u8(rng.below(256))
+    list = List.filled_by(rng.below(16), _ => u8(rng.below(12)))
+    world.step(match rng.below(100) {
+      0 => :join_with(rng.below(101), list)
+      1 => :leave(pick)
+      2..=5 => :resync(pick)
+      6..=8 => :choose_all(pick)
+      9..=29 => :choose(pick, list)
+      30..=59 => :move_bikes(pick, rng.below(3), rng.below(3))
       else => :receive(pick, 20 + rng.below(40))
     })
   }

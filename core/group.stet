@@ -85,7 +85,7 @@ pub fn Group.open(edit self, lane: Lane, urgent_share: Percent) {
   claim @is_open(lane) and @queue(lane) == Queue.empty(@station_count(), urgent_share)
   claim @differs_only_in(lane, old self)
 
-  for station in 0..@masks.size { @lists.set(u16(station), lane, Standing {}) }
+  @lists.clear(lane)
   @in_use |= only(lane)
   @streams[lane] = Stream { urgent_share }
 }
@@ -358,7 +358,9 @@ fn urgent_room(room: Size, share: Percent, reserved: Size) -> Size {
 }
 
 inline fn Group.record(self, station: u16, lane: Lane, current: [Values]) -> Record {
-  mask: Mask = if @lists.get(station, lane).is_listed { @masks[station][lane] } else { 0 }
+  proved require station < @station_count()
+
+  mask: Mask = if @lists.is_listed(station, lane) { @masks[station][lane] } else { 0 }
   Record { station, mask, values: current[station], is_notice: mask == 0 }
 }
 
@@ -385,8 +387,7 @@ inline fn Group.send(
   }
 
   end = try @record(station, lane, current).write(edit packet, offset)
-  standing = @lists.get(station, lane)
-  if standing != standing.after_record() { @lists.set(station, lane, standing.after_record()) }
+  @lists.note_record(station, lane)
   @masks[station][lane] = 0
   @waiting.leave(station, lane)
   @urgent.leave(station, lane)

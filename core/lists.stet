@@ -11,17 +11,25 @@ pub data Standing {
 
   // The same, but since the last resync. So it's in the mirror's picture.
   is_held: Bool = false,
-}
+} where is_sent or not is_held
 
 pub fn Standing.is_missing(self) -> Bool { @is_listed and not @is_held }
 
 // How a station stands once its record has gone into a packet.
-pub fn Standing.after_record(self) -> Standing {
+pub spec fn Standing.after_record(self) -> Standing {
   Standing { ..self, is_sent: @is_listed, is_held: @is_listed }
 }
 
 // A station's standings, as bits.
-type Row { listed: Lanes = 0, sent: Lanes = 0, held: Lanes = 0 }
+type Row { listed: Lanes = 0, sent: Lanes = 0, held: Lanes = 0 } where held & ~sent == 0
+
+inline fn Row.standing(self, lane: Lane) -> Standing {
+  Standing {
+    is_listed: @listed & only(lane) != 0,
+    is_sent: @sent & only(lane) != 0,
+    is_held: @held & only(lane) != 0,
+  }
+}
 
 pub type Lists {
   rows: List<Row>,
@@ -56,12 +64,7 @@ pub fn Lists.lanes(self, station: u16) -> Lanes {
 pub inline fn Lists.get(self, station: u16, lane: Lane) -> Standing {
   claim result == @of(lane)[station]
 
-  row = @rows[station]
-  Standing {
-    is_listed: row.listed & only(lane) != 0,
-    is_sent: row.sent & only(lane) != 0,
-    is_held: row.held & only(lane) != 0,
-  }
+  @rows[station].standing(lane)
 }
 
 pub inline fn Lists.set(edit self, station: u16, lane: Lane, standing: Standing) {
@@ -69,16 +72,60 @@ pub inline fn Lists.set(edit self, station: u16, lane: Lane, standing: Standing)
   claim @of(lane) == (old self).of(lane).with_item_at(station, standing)
   claim every other in 0..lane_count { other == lane or @of(other) == (old self).of(other) }
 
-  before = @get(station, lane)
+  row = @rows[station]
+  before = row.standing(lane)
   @listed_counts[lane] = recounted(@listed_counts[lane], before.is_listed, standing.is_listed)
   @missing_counts[lane] =
     recounted(@missing_counts[lane], before.is_missing(), standing.is_missing())
-  row = @rows[station]
   @rows[station] = Row {
     listed: with_lane(row.listed, lane, standing.is_listed),
     sent: with_lane(row.sent, lane, standing.is_sent),
     held: with_lane(row.held, lane, standing.is_held),
   }
+}
+
+// The next two run for each record. For a subscriber to the whole city they go by the counts, and
+// so save a cache miss.
+
+pub inline fn Lists.is_listed(self, station: u16, lane: Lane) -> Bool {
+  proved require station < @station_count()
+
+  claim result == @of(lane)[station].is_listed
+
+  @listed_counts[lane] == @rows.size or @get(station, lane).is_listed
+}
+
+pub inline fn Lists.note_record(edit self, station: u16, lane: Lane) {
+  proved require station < @station_count()
+
+  spec before = (old self).of(lane)
+  claim @station_count() == (old self).station_count()
+  claim @of(lane) == before.with_item_at(station, before[station].after_record())
+  claim every other in 0..lane_count { other == lane or @of(other) == (old self).of(other) }
+
+  if @listed_counts[lane] == @rows.size and @missing_counts[lane] == 0 { return }
+
+  edit row = @rows[station]
+  if row.listed & only(lane) == 0 {
+    row = Row { ..row, sent: row.sent & ~only(lane), held: row.held & ~only(lane) }
+  } else if row.held & only(lane) == 0 {
+    row = Row { ..row, sent: row.sent | only(lane), held: row.held | only(lane) }
+    @missing_counts[lane] -= 1
+  }
+}
+
+pub fn Lists.clear(edit self, lane: Lane) {
+  claim @station_count() == (old self).station_count()
+  claim every standing in @of(lane) { standing == Standing {} }
+  claim every other in 0..lane_count { other == lane or @of(other) == (old self).of(other) }
+
+  others = ~only(lane)
+  for edit row in @rows {
+    row = Row { listed: row.listed & others, sent: row.sent & others, held: row.held & others }
+  }
+
+  @listed_counts[lane] = 0
+  @missing_counts[lane] = 0
 }
 
 fn recounted(count: u16, counted: Bool, counts: Bool) -> u16 {

@@ -1,22 +1,46 @@
 type Number = u16 where it < 3
 type Pick = Int where 0 <= it < 3
+type Step = set(Number, Standing) | list_all | note_record(Number) | clear
 
 const used_lanes: [Lane; 3] = [0, 31, 63]
 
-test "each lane behaves like a list of standings" (steps: List<(Number, Pick, Standing)>) {
+test "each lane behaves like a list of standings" (steps: List<(Pick, Step)>) {
   var lists = Lists.new(3), model = [[Standing {}; 3]; 3]
-  for (changed, picked, new_standing) in steps {
-    lists.set(changed, used_lanes[picked], new_standing)
-    model[picked][changed] = new_standing
-    for pick, lane in used_lanes {
-      for station, standing in model[pick] {
-        expect lists.get(u16(station), lane) == standing
-        expect (lists.lanes(u16(station)) & only(lane) != 0) == standing.is_listed
-      }
+  for (pick, step) in steps {
+    take_step(edit lists, used_lanes[pick], edit model[pick], step)
+    for other, lane in used_lanes { expect_same(lists, lane, model[other]) }
+  }
+}
 
-      listed = model[pick].filter(standing => standing.is_listed)
-      expect lists.is_covered(lane)
-        == (listed.size < 3 and listed.all(standing => standing.is_held))
+fn take_step(edit lists: Lists, lane: Lane, edit model: [Standing; 3], step: Step) {
+  match step {
+    :set(station, standing) => {
+      lists.set(station, lane, standing)
+      model[station] = standing
+    }
+    :list_all => for station, edit standing in model {
+      standing = Standing { ..standing, is_listed: true }
+      lists.set(u16(station), lane, standing)
+    }
+    :note_record(station) => {
+      lists.note_record(station, lane)
+      is_listed = model[station].is_listed
+      model[station] = Standing { is_listed, is_sent: is_listed, is_held: is_listed }
+    }
+    :clear => {
+      lists.clear(lane)
+      model = [Standing {}; 3]
     }
   }
+}
+
+fn expect_same(lists: Lists, lane: Lane, model: [Standing; 3]) {
+  for station, standing in model {
+    expect lists.get(u16(station), lane) == standing
+    expect lists.is_listed(u16(station), lane) == standing.is_listed
+    expect (lists.lanes(u16(station)) & only(lane) != 0) == standing.is_listed
+  }
+
+  listed = model.filter(standing => standing.is_listed)
+  expect lists.is_covered(lane) == (listed.size < 3 and listed.all(standing => standing.is_held))
 }

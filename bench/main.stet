@@ -6,8 +6,9 @@ import random
 const docks = 24
 const usage = "usage: bench STATIONS SUBSCRIBERS ROUNDS, each at least 1"
 
-// Only a few subscribers have mirrors, so that the times are the sender's.
-type Client { subscriber: Subscriber, mirror: Mirror? }
+// Only a few subscribers have mirrors, so that the times are the sender's. Those keep their lists
+// too, where none stands for all stations.
+type Client { subscriber: Subscriber, mirror: Mirror?, list: Set<Int>? = none }
 
 type Bench { feed: Feed, clients: List<Client> = [], rng: random.Rng }
 
@@ -43,7 +44,9 @@ fn Bench.drain(edit self) {
   for client in @clients {
     mirror = client.mirror else continue
     for number in 0..@feed.station_count() {
-      if mirror.get(number) != @feed.get(number) { panic("a drained mirror is out of date") }
+      is_listed = client.list is none or (client.list is some(list) and list.has(number))
+      expected = if is_listed { @feed.get(number) } else { none }
+      if mirror.get(number) != expected { panic("a drained mirror is out of date") }
     }
   }
 }
@@ -62,6 +65,22 @@ fn Bench.time(edit self, name: Str, rounds: Int, changes: Int, packet_size: Size
   per_change = nanoseconds(publishing, rounds * changes * @clients.size)
   per_record = nanoseconds(serving, records)
   Console.print("{name}: {per_change} ns a change for each subscriber, {per_record} ns a record")
+  @drain()
+}
+
+// Gives each subscriber a new list of random numbers, which may repeat.
+fn Bench.time_lists(edit self, list_size: Size) {
+  var choosing = 0s
+  for edit client in @clients {
+    var list = List<Int>()
+    for _ in 0..list_size { list.push(@rng.below(@feed.station_count())) }
+    start = Clock.monotonic()
+    @feed.choose_stations(client.subscriber, list)
+    choosing += Clock.monotonic() - start
+    if client.mirror is not none { client.list = Set.of(list) }
+  }
+
+  Console.print("lists of {list_size}: {nanoseconds(choosing, @clients.size)} ns to replace one")
   @drain()
 }
 
@@ -105,5 +124,7 @@ fn main() -> u8 {
   bench.rng.shuffle(edit bench.clients)
   bench.publish(4 * stations)
   bench.time("slow links, served in random order", rounds, changes: 100, packet_size: 51)
+  for list_size in [stations, 5, 5] { bench.time_lists(list_size) }
+  bench.time("slow links, short lists", rounds, changes: 100, packet_size: 51)
   0
 }

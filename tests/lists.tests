@@ -1,6 +1,6 @@
 // Subscribers that choose their stations.
 
-import dockfeed { Feed, Station }
+import dockfeed { Feed, Station, max_stations }
 import ./helpers { Client, next_packet }
 
 const start = Station { bikes: 5, free_docks: 15 }
@@ -194,4 +194,16 @@ test "one that has left can't choose, and passes nothing on to the one that take
   feed.choose_stations(van.subscriber, [1])
   expect van.receive(edit feed) == [1]
   expect_settled(van, edit feed, [1])
+}
+
+test "the longest list, and the most notices" {
+  var feed = stations(max_stations)
+  backward = List.filled_by(max_stations, place => max_stations - 1 - place)
+  var van = Client { subscriber: feed.subscribe_to(backward + backward) }
+  expect van.receive(edit feed, 600_000) == backward.map(number => u16(number))
+  expect van.mirror.is_caught_up and van.mirror.has_full_picture()
+
+  feed.choose_stations(van.subscriber, [65_534])
+  expect van.receive(edit feed, 600_000) == List.filled_by(65_534, number => u16(number))
+  expect_settled(van, edit feed, [65_534])
 }

@@ -1,43 +1,118 @@
 // The feed's promises, proved of a real Feed and a real Mirror through any run of events. This file
 // is only here for its proofs, and the package's users can't import it.
 
-part proofs/in_step, proofs/turns
+part proofs/in_step, proofs/lists, proofs/turns
 
 import ./dockfeed { Feed, Mirror, Percent, Station, Subscriber, min_packet_size }
+import ./core/lists { Standing, is_covered }
 import ./core/mirror as mirrors {
-  are_usable, is_next, is_update, known_stations, starting_point, takes_picture, may_come_next,
+  are_usable, covers_list, is_next, is_update, known_stations, starting_point, takes_picture,
+  may_come_next,
 }
 import ./core/queue { Queue }
 import ./core/rings { has_no_repeats, joined, without, without_first }
 import ./core/station {
   Mask, Values, all_fields, field_count, from_values, has_field, is_open_field,
 }
-import ./core/wire { records_bytes }
+import ./core/wire { Header, Record, records_bytes }
 
 pub type PacketSize = Size where it >= min_packet_size
+
+// A list of stations, which the feed may refuse.
+pub type Choice = all | only(List<Int>)
+
+spec fn Choice.has(self, number: Int) -> Bool {
+  :only(numbers) = self else return true
+  numbers.has(number)
+}
+
+spec fn Choice.is_valid(self, station_count: Int) -> Bool {
+  :only(numbers) = self else return true
+  every number in numbers { 0 <= number < station_count }
+}
 
 // All that can happen to a feed while I'm subscribed to it, including calls that it refuses.
 pub type Event =
   | publish(Int, Station)
-  | subscribe(Percent)
+  | subscribe(Choice, Percent)
+  | choose(Choice)
+  | choose_for_other(Subscriber, Choice)
   | unsubscribe_other(Subscriber)
   | resync(Subscriber)
   | fill_for_other(Subscriber, Size)
   | receive(PacketSize)
 
-// I join any feed, at any time. My mirror accepts each packet, and once my queue has drained, it
-// holds exactly the current state.
+// My list is the last one that I gave with no unknown station in it, or else all stations.
+spec fn my_list(first: Choice, events: [Event], station_count: Int) -> Choice {
+  last = events.last() else return if first.is_valid(station_count) { first } else { :all }
+  if last is :choose(choice) and choice.is_valid(station_count) { return choice }
+  my_list(first, events[..events.size - 1], station_count)
+}
+
+// I join any feed, at any time. My mirror accepts each packet, and once my backlog is 0, it holds
+// exactly the current state of the stations on my list, and no other station.
 pub fn drained_mirror_is_exact(
   edit feed: Feed,
+  choice: Choice,
   share: Percent,
   events: [Event],
 ) -> ProofOnly<Bool> {
   claim succeeds and result
 
   var mirror = Mirror.new()
-  me = join_and_play(edit feed, share, edit mirror, events)
+  me = join_and_play(edit feed, choice, share, edit mirror, events)
+  spec list = my_list(choice, events, feed.station_count())
   if feed.backlog(me) > 0 { return proof_only(true) }
-  proof_only(every number: Int { mirror.get(number) == feed.get(number) })
+  proof_only(every number: Int { mirror.get(number) == wanted(feed, list, number) })
+}
+
+spec fn wanted(feed: Feed, list: Choice, number: Int) -> Station? {
+  if list.has(number) { feed.get(number) } else { none }
+}
+
+// A packet gives me the current values of stations on my list, and only makes me forget any others.
+pub fn only_my_stations_are_sent(
+  edit feed: Feed,
+  choice: Choice,
+  share: Percent,
+  events: [Event],
+  size: PacketSize,
+) -> ProofOnly<Bool> {
+  claim succeeds and result
+
+  var mirror = Mirror.new()
+  me = join_and_play(edit feed, choice, share, edit mirror, events)
+  spec list = my_list(choice, events, feed.station_count())
+  sent = receive(edit feed, me, edit mirror, size)
+  proof_only(every number in sent { mirror.get(number) == wanted(feed, list, number) })
+}
+
+// After a packet, my mirror has the full picture just if it holds every station on my list. Whether
+// or not there was one to send, it's caught up just if my backlog is 0.
+pub fn my_mirror_knows_how_it_stands(
+  edit feed: Feed,
+  choice: Choice,
+  share: Percent,
+  events: [Event],
+  size: PacketSize,
+) -> ProofOnly<Bool> {
+  claim succeeds and result
+
+  var mirror = Mirror.new()
+  me = join_and_play(edit feed, choice, share, edit mirror, events)
+  spec list = my_list(choice, events, feed.station_count())
+  spec has_packet = not feed.queue(me).is_idle()
+  _ = receive(edit feed, me, edit mirror, size)
+  backlog = feed.backlog(me)
+  spec holds_list = every number in 0..feed.station_count() {
+    not list.has(number) or mirror.get(number) is not none
+  }
+
+  proof_only(
+    mirror.is_caught_up == (backlog == 0)
+      and mirror.station_count() == feed.station_count()
+      and (not has_packet or mirror.has_full_picture() == holds_list)
+  )
 }
 
 // When a station changes, even for the hundredth time, everything in my queue stays where it is.
@@ -51,9 +126,46 @@ pub fn change_moves_nothing(edit feed: Feed, me: Subscriber, number: Int, state:
   feed.publish(number, state)
 }
 
-// A station with n others ahead of it reaches me within n + 1 packets, whatever happens meanwhile.
+// A new list leaves what's waiting in order, and ahead of all that it adds, apart from stations
+// that it drops before they were sent. A station on both lists has the same fields waiting, if any.
+// A new one waits whole, and the urgent order only loses those that were dropped.
+pub fn new_list_keeps_places(edit feed: Feed, me: Subscriber, choice: Choice) {
+  claim if succeeds {
+    (old feed).has(me)
+      and feed.has(me)
+      and is_relisted(feed.queue(me), (old feed).queue(me), choice)
+      and keeps_places(feed.queue(me), (old feed).queue(me), choice)
+  }
+
+  choose(edit feed, me, choice)
+  proof choice_relists((old feed).queue(me), choice)
+  proof choice_keeps_places((old feed).queue(me), choice)
+}
+
+// Whether just the chosen stations are listed, the new ones wait whole, and the rest of them have
+// the same fields waiting as before.
+spec fn is_relisted(after: Queue, before: Queue, choice: Choice) -> Bool {
+  has_same_stream(after, before) and every station in 0..before.masks.size {
+    was = before.standing(station)
+    after.standing(station) == Standing { ..was, is_listed: choice.has(station) }
+      and if choice.has(station) {
+        after.masks[station] == if was.is_listed { before.masks[station] } else { all_fields }
+      }
+  }
+}
+
+spec fn keeps_places(after: Queue, before: Queue, choice: Choice) -> Bool {
+  staying =
+    before.waiting.filter(station => choice.has(station) or before.standing(station).is_sent)
+  staying.is_prefix_of(after.waiting)
+    and after.urgent == before.urgent.filter(station => choice.has(station))
+}
+
+// A station with n others ahead of it reaches me within n + 1 packets, whatever happens meanwhile,
+// unless I drop it before it was ever sent. That goes for a notice too.
 pub fn no_station_waits_for_ever(
   edit feed: Feed,
+  choice: Choice,
   share: Percent,
   earlier: [Event],
   station: u16,
@@ -62,10 +174,11 @@ pub fn no_station_waits_for_ever(
   claim succeeds and result
 
   var mirror = Mirror.new(), packets_without_it = 0
-  me = join_and_play(edit feed, share, edit mirror, earlier)
+  me = join_and_play(edit feed, choice, share, edit mirror, earlier)
   spec waiting = feed.queue(me).waiting
+  spec var is_withdrawn = false
   for event in later {
-    invariant if waiting.has(station) {
+    invariant if waiting.has(station) and not is_withdrawn {
       feed.queue(me).waiting.has(station)
         and ahead_of(station, feed.queue(me).waiting) + packets_without_it
           <= ahead_of(station, waiting)
@@ -78,9 +191,21 @@ pub fn no_station_waits_for_ever(
       proof packet_moves_it_up(before, current, size, station)
       packets_without_it += 1
     }
+
+    proof choice_event_moves_nothing_back(before, event, station)
+    spec is_withdrawn = is_withdrawn or withdraws(event, before, station)
   }
 
-  proof_only(not waiting.has(station) or packets_without_it <= ahead_of(station, waiting))
+  proof_only(
+    not waiting.has(station) or is_withdrawn or packets_without_it <= ahead_of(station, waiting)
+  )
+}
+
+spec fn withdraws(event: Event, queue: Queue, station: u16) -> Bool {
+  event is :choose(choice)
+    and choice.is_valid(queue.masks.size)
+    and not choice.has(station)
+    and not queue.standing(station).is_sent
 }
 
 spec fn ahead_of(station: u16, waiting: [u16]) -> Int { waiting.find(station) else waiting.size }
@@ -90,6 +215,7 @@ spec fn ahead_of(station: u16, waiting: [u16]) -> Int { waiting.find(station) el
 // back none of the others. The rest of the packet goes strictly by waiting order.
 pub fn urgent_go_first_within_their_share(
   edit feed: Feed,
+  choice: Choice,
   share: Percent,
   events: [Event],
   size: PacketSize,
@@ -97,7 +223,7 @@ pub fn urgent_go_first_within_their_share(
   claim succeeds and result
 
   var mirror = Mirror.new()
-  me = join_and_play(edit feed, share, edit mirror, events)
+  me = join_and_play(edit feed, choice, share, edit mirror, events)
   spec queue = feed.queue(me)
   spec current = feed.values()
   spec first = queue.sent_first(current, size)
@@ -136,6 +262,7 @@ spec fn is_too_much(
 
 fn join_and_play(
   edit feed: Feed,
+  choice: Choice,
   share: Percent,
   edit mirror: Mirror,
   events: [Event],
@@ -144,16 +271,49 @@ fn join_and_play(
 
   claim succeeds and feed.has(result) and is_in_step(mirror, feed.queue(result), feed.values())
   claim succeeds and feed.queue(result).urgent_share == share
+  claim succeeds and lists_just(feed.queue(result), my_list(choice, events, feed.station_count()))
 
-  me = feed.subscribe(share)
-  for event in events {
+  me = join(edit feed, choice, share, mirror)
+  spec station_count = feed.station_count()
+  for done, event in events {
     // Whatever my mirror lacks is still queued, so once the queue is empty it lacks nothing.
     invariant feed.has(me) and is_in_step(mirror, feed.queue(me), feed.values())
+    invariant feed.station_count() == station_count
+    invariant lists_just(feed.queue(me), my_list(choice, events[..done], station_count))
 
+    prove events[..done + 1][..done] == events[..done]
     _ = play(edit feed, me, edit mirror, event)
   }
 
   me
+}
+
+// If my list is refused, I join without one.
+fn join(edit feed: Feed, choice: Choice, share: Percent, mirror: Mirror) -> Subscriber {
+  proved require mirror == Mirror.new()
+
+  claim feed.has(result) and is_in_step(mirror, feed.queue(result), feed.values())
+  claim feed.queue(result).urgent_share == share
+  claim lists_just(feed.queue(result), my_list(choice, [], feed.station_count()))
+
+  spec empty = Queue.empty(feed.station_count(), share)
+  proof listing_each(empty, range_list(0, feed.station_count()))
+  :only(numbers) = choice else return feed.subscribe(share)
+  proof listing_each(empty, numbers)
+  feed.subscribe_to(numbers, share) catch _ { feed.subscribe(share) }
+}
+
+spec fn lists_just(queue: Queue, list: Choice) -> Bool {
+  every number in 0..queue.masks.size { queue.is_listed(number) == list.has(number) }
+}
+
+spec fn has_same_list(after: Queue, before: Queue) -> Bool {
+  every number in 0..before.masks.size { after.is_listed(number) == before.is_listed(number) }
+}
+
+spec fn with_choice(queue: Queue, choice: Choice) -> Queue {
+  :only(numbers) = choice else return queue.with_all_listed()
+  queue.with_list(numbers)
 }
 
 // Returns the stations that I was sent.
@@ -163,17 +323,35 @@ fn play(edit feed: Feed, me: Subscriber, edit mirror: Mirror, event: Event) -> L
   spec before = (old feed).queue(me)
   claim succeeds and feed.has(me) and is_in_step(mirror, feed.queue(me), feed.values())
   claim feed.queue(me).urgent_share == before.urgent_share
+  claim feed.station_count() == (old feed).station_count()
+  claim if event is :choose(choice) and choice.is_valid(feed.station_count()) {
+    lists_just(feed.queue(me), choice)
+  } else {
+    has_same_list(feed.queue(me), before)
+  }
+
   claim succeeds
     and if event is :receive(size) {
       result == before.sent((old feed).values(), size)
         and feed.queue(me).waiting == without(before.waiting, result)
+    } else if event is :choose(choice) and choice.is_valid(feed.station_count()) {
+      feed.queue(me) == with_choice(before, choice)
     } else {
       before.waiting.is_prefix_of(feed.queue(me).waiting)
     }
 
   match event {
     :publish(number, state) => publish(edit feed, me, mirror, number, state)
-    :subscribe(share) => _ = feed.subscribe(share)
+    :subscribe(:all, share) => _ = feed.subscribe(share)
+    :subscribe(:only(numbers), share) => _ = feed.subscribe_to(numbers, share) catch _ { me }
+    :choose(choice) => {
+      choose(edit feed, me, choice) catch _ { return [] }
+      proof choice_relists(before, choice)
+      proof choice_keeps_step(mirror, before, feed.queue(me), feed.values(), choice)
+    }
+    :choose_for_other(other, choice) => if other != me {
+      choose(edit feed, other, choice) catch _ {}
+    }
     :unsubscribe_other(other) => if other != me {
       feed.unsubscribe(other) catch _ {}
     }
@@ -188,12 +366,31 @@ fn play(edit feed: Feed, me: Subscriber, edit mirror: Mirror, event: Event) -> L
   []
 }
 
+fn choose(edit feed: Feed, subscriber: Subscriber, choice: Choice) {
+  claim fails == (not (old feed).has(subscriber) or not choice.is_valid((old feed).station_count()))
+  claim if succeeds {
+    feed.has(subscriber)
+      and feed.queue(subscriber) == with_choice((old feed).queue(subscriber), choice)
+  } else {
+    identical(feed, old feed)
+  }
+
+  claim feed.differs_only_for(subscriber, old feed)
+
+  match choice {
+    :all => feed.choose_all_stations(subscriber)
+    :only(numbers) => feed.choose_stations(subscriber, numbers)
+  }
+}
+
 fn publish(edit feed: Feed, me: Subscriber, mirror: Mirror, number: Int, state: Station) {
   proved require feed.has(me) and is_in_step(mirror, feed.queue(me), feed.values())
 
   claim feed.has(me) and is_in_step(mirror, feed.queue(me), feed.values())
   claim (old feed).queue(me).waiting.is_prefix_of(feed.queue(me).waiting)
   claim feed.queue(me).urgent_share == (old feed).queue(me).urgent_share
+  claim feed.station_count() == (old feed).station_count()
+  claim feed.queue(me).standings == (old feed).queue(me).standings
 
   feed.publish(number, state) catch _ { return }
   prove feed.values() == (old feed).values().with_item_at(number, state.values())
@@ -214,12 +411,20 @@ fn receive(edit feed: Feed, me: Subscriber, edit mirror: Mirror, size: PacketSiz
   spec before = (old feed).queue(me)
   spec current = (old feed).values()
   claim succeeds and result == before.sent(current, size)
-  claim succeeds and every number in result { mirror.get(number) == feed.get(number) }
-  claim if not before.is_idle() { mirror.is_caught_up == (feed.queue(me).waiting.size == 0) }
-  claim if not before.is_idle() {
-    mirror.station_count() == feed.station_count()
-      and (mirror.has_full_picture() or not mirror.is_caught_up)
+  claim succeeds and every number in result {
+    mirror.get(number) == if before.is_listed(number) { feed.get(number) } else { none }
   }
+
+  claim mirror.is_caught_up == (feed.queue(me).waiting.size == 0)
+  claim mirror.station_count() == feed.station_count()
+  claim if not before.is_idle() {
+    mirror.has_full_picture() == every number in 0..feed.station_count() {
+      not before.is_listed(number) or mirror.get(number) is not none
+    }
+  }
+
+  claim if not before.is_idle() { mirror.has_full_picture() or not mirror.is_caught_up }
+  claim has_same_list(feed.queue(me), before)
 
   claim feed.has(me)
     and feed.values() == current
@@ -235,8 +440,27 @@ fn receive(edit feed: Feed, me: Subscriber, edit mirror: Mirror, size: PacketSiz
   spec records = before.records(sent, current)
   proof is_acceptable(mirror, before, current, size)
   prove buffer[..used] == header.bytes() + records_bytes(records)
-  prove wire.read_header(buffer[..used]) == header
-  stations = mirror.apply(buffer[..used])
+  stations = accept(edit mirror, buffer[..used], proof_only(header), proof_only(records))
   proof stays_in_step(old mirror, mirror, before, current, sent)
+  proof flag_is_right(mirror, feed.queue(me), current)
   stations
+}
+
+fn accept(
+  edit mirror: Mirror,
+  packet: [u8],
+  header: ProofOnly<Header>,
+  records: ProofOnly<List<Record>>,
+) -> List<u16> {
+  proved require packet == header.bytes() + records_bytes(records) and records.size <= 65_535
+  proved require may_come_next(mirror, header)
+    and are_usable(records, starting_point(mirror, header))
+
+  claim succeeds and result == records.map(record => record.station)
+  claim is_update(starting_point(old mirror, header), known_stations(mirror), records)
+  claim is_next(mirror, header.sequence +% 1)
+  claim mirror.is_caught_up == header.is_drained and covers_list(mirror) == header.covers_list
+
+  prove wire.read_header(packet) == header
+  mirror.apply(packet)
 }

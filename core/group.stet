@@ -3,7 +3,7 @@
 // A queue holds no values. It only says which stations are waiting, and which of their fields.
 
 import ./lists { Lists, Standing }
-import ./queue { Queue }
+import ./queue { Queue, all_joined }
 import ./rings { Lane, Lanes, Rings, has_lane, lane_count, only, without_first, without_one }
 import ./station { Mask, Values, all_fields }
 import ./wire { Header, Record }
@@ -114,7 +114,13 @@ pub fn Group.list_all(edit self, lane: Lane) {
   claim @is_open(lane) and @differs_only_in(lane, old self)
   claim @queue(lane) == (old self).queue(lane).with_all_listed()
 
-  for station in 0..@masks.size { @list(u16(station), lane) }
+  for station in 0..@masks.size {
+    invariant @is_open(lane) and @differs_only_in(lane, old self)
+    invariant @queue(lane) == (old self).queue(lane).with_each_listed(range_list(0, station))
+
+    prove range_list(0, station + 1)[..station] == range_list(0, station)
+    @list(u16(station), lane)
+  }
 }
 
 pub fn Group.list_each(edit self, lane: Lane, numbers: [Int]) {
@@ -123,7 +129,13 @@ pub fn Group.list_each(edit self, lane: Lane, numbers: [Int]) {
   claim @is_open(lane) and @differs_only_in(lane, old self)
   claim @queue(lane) == (old self).queue(lane).with_each_listed(numbers)
 
-  for number in numbers { @list(u16(number), lane) }
+  for done, number in numbers {
+    invariant @is_open(lane) and @differs_only_in(lane, old self)
+    invariant @queue(lane) == (old self).queue(lane).with_each_listed(numbers[..done])
+
+    prove numbers[..done + 1][..done] == numbers[..done]
+    @list(u16(number), lane)
+  }
 }
 
 pub fn Group.drop_others(edit self, lane: Lane, numbers: [Int]) {
@@ -134,6 +146,10 @@ pub fn Group.drop_others(edit self, lane: Lane, numbers: [Int]) {
 
   note_stations(edit @on_new_list, numbers)
   for station in 0..@masks.size {
+    invariant @is_open(lane) and @differs_only_in(lane, old self)
+    invariant every number in 0..@masks.size { @on_new_list[number] == numbers.has(number) }
+    invariant @queue(lane) == (old self).queue(lane).with_others_dropped(numbers, station)
+
     if not @on_new_list[station] { @drop(u16(station), lane) }
   }
 }
@@ -185,13 +201,41 @@ pub fn Group.queue_picture(edit self, lane: Lane) {
   claim @differs_only_in(lane, old self)
 
   @streams[lane].starts_picture = true
-  for station in 0..@masks.size {
-    standing = @lists.get(u16(station), lane)
-    @lists.set(u16(station), lane, Standing { ..standing, is_held: false })
-    if standing.is_listed {
-      @masks[station][lane] = all_fields
-      @waiting.join(u16(station), only(lane))
+  queue_every_field(edit @masks, edit @waiting, @lists, lane)
+  @lists.start_picture(lane)
+}
+
+fn queue_every_field(
+  edit masks: [[Mask; lane_count]],
+  edit waiting: Rings,
+  lists: Lists,
+  lane: Lane,
+) {
+  proved require waiting.station_count() == masks.size == lists.station_count()
+
+  claim waiting.station_count() == masks.size
+  claim every station in 0..masks.size {
+    every other in 0..lane_count {
+      masks[station][other] == if other == lane { all_fields } else { (old masks)[station][other] }
     }
+  }
+
+  claim every other in 0..lane_count {
+    before = (old waiting).order(other)
+    waiting.order(other)
+      == if other == lane { all_joined(before, lists.of(lane), masks.size) } else { before }
+  }
+
+  for station in 0..masks.size {
+    invariant waiting.station_count() == masks.size
+    invariant every other in 0..lane_count {
+      before = (old waiting).order(other)
+      waiting.order(other)
+        == if other == lane { all_joined(before, lists.of(lane), station) } else { before }
+    }
+
+    masks[station][lane] = all_fields
+    if lists.is_listed(u16(station), lane) { waiting.join(u16(station), only(lane)) }
   }
 }
 
@@ -321,9 +365,7 @@ inline fn Group.send_urgent(
 
     prove @urgent.order(lane)[passed.size] == station
     prove @queue(lane).record(station, current) == before.record(station, current)
-    prove before.each_fitting(left, current, without_oldest, with_oldest)
-      == before.each_fitting([station], current, without_oldest, with_oldest)
-        + before.each_fitting(left[1..], current, without_oldest, with_oldest)
+    proof before.each_fitting_splits(left, current, without_oldest, with_oldest)
     next = @urgent.after(station, lane)
 
     // A record that's too big even by itself would hold back all the others, packet after packet.

@@ -114,18 +114,46 @@ pub inline fn Lists.note_record(edit self, station: u16, lane: Lane) {
   }
 }
 
+// A picture's first packet makes the mirror forget all that it holds.
+pub fn Lists.start_picture(edit self, lane: Lane) {
+  claim @station_count() == (old self).station_count()
+  claim @of(lane) == (old self).of(lane).map(standing => Standing { ..standing, is_held: false })
+  claim every other in 0..lane_count { other == lane or @of(other) == (old self).of(other) }
+
+  clear_held(edit @rows, lane)
+  @missing_counts[lane] = @listed_counts[lane]
+}
+
+fn clear_held(edit rows: [Row], lane: Lane) {
+  claim standings(rows, lane)
+    == standings(old rows, lane).map(standing => Standing { ..standing, is_held: false })
+  claim every other in 0..lane_count {
+    other == lane or standings(rows, other) == standings(old rows, other)
+  }
+
+  for edit row in rows { row = Row { ..row, held: row.held & ~only(lane) } }
+}
+
 pub fn Lists.clear(edit self, lane: Lane) {
   claim @station_count() == (old self).station_count()
   claim every standing in @of(lane) { standing == Standing {} }
   claim every other in 0..lane_count { other == lane or @of(other) == (old self).of(other) }
 
-  others = ~only(lane)
-  for edit row in @rows {
-    row = Row { listed: row.listed & others, sent: row.sent & others, held: row.held & others }
-  }
-
+  clear_lane(edit @rows, lane)
   @listed_counts[lane] = 0
   @missing_counts[lane] = 0
+}
+
+fn clear_lane(edit rows: [Row], lane: Lane) {
+  claim every standing in standings(rows, lane) { standing == Standing {} }
+  claim every other in 0..lane_count {
+    other == lane or standings(rows, other) == standings(old rows, other)
+  }
+
+  others = ~only(lane)
+  for edit row in rows {
+    row = Row { listed: row.listed & others, sent: row.sent & others, held: row.held & others }
+  }
 }
 
 fn recounted(count: u16, counted: Bool, counts: Bool) -> u16 {

@@ -1,6 +1,6 @@
 type Number = u16 where it < 3
 type Pick = Int where 0 <= it < 3
-type Step = set(Number, Standing) | list_all | note_record(Number) | clear
+type Step = set(Number, Standing) | list_all | note_record(Number) | start_picture | clear
 
 const used_lanes: [Lane; 3] = [0, 31, 63]
 
@@ -26,6 +26,10 @@ fn take_step(edit lists: Lists, lane: Lane, edit model: [Standing; 3], step: Ste
       lists.note_record(station, lane)
       is_listed = model[station].is_listed
       model[station] = Standing { is_listed, is_sent: is_listed, is_held: is_listed }
+    }
+    :start_picture => {
+      lists.start_picture(lane)
+      for edit standing in model { standing = Standing { ..standing, is_held: false } }
     }
     :clear => {
       lists.clear(lane)

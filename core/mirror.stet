@@ -128,6 +128,12 @@ fn read_records(packet: [u8], start: Size, stations: [Values?]) -> List<Record> 
       }
     }
 
+    invariant every station: u16 {
+      if dropped.has(station) {
+        any earlier in records { earlier.station == station }
+      }
+    }
+
     (record, end) = wire.read_record(packet, offset)
     if record.station >= stations.size { fail Malformed { offset } }
 

@@ -300,3 +300,19 @@ pub proof fn Queue.without_one_more(self, sent: [u16], station: u16) {
   without_twice(@waiting, sent, [station])
   without_twice(@urgent, sent, [station])
 }
+
+pub proof fn Queue.each_fitting_splits(
+  self,
+  order: [u16],
+  current: [Values],
+  without_oldest: Int,
+  with_oldest: Int,
+) {
+  require order.size > 0
+
+  claim @each_fitting(order, current, without_oldest, with_oldest)
+    == @each_fitting([order[0]], current, without_oldest, with_oldest)
+      + @each_fitting(order[1..], current, without_oldest, with_oldest)
+
+  prove order == [order[0]] + order[1..]
+}

@@ -8,23 +8,54 @@ spec fn is_in_step(mirror: Mirror, queue: Queue, current: [Values]) -> Bool {
     takes_picture(mirror, queue.sequence)
       and (known.size == 0 or known.size == current.size)
       and queue.masks.size == current.size
-      and every mask in queue.masks { mask == all_fields }
+      and every station in 0..current.size {
+        standing = queue.standing(station)
+        not standing.is_held
+          and (not standing.is_listed or queue.masks[station] == all_fields)
+          and (known.size == 0 or known[station] is none or standing.is_sent)
+      }
   } else {
-    is_next(mirror, queue.sequence) and covers_differences(queue.masks, known, current)
+    is_next(mirror, queue.sequence)
+      and mirror.is_caught_up == (not queue.promised_more)
+      and covers_differences(queue, known, current)
   }
 }
 
-// Whether every field that a mirror lacks, or has wrong, is waiting to be sent.
-spec fn covers_differences(masks: [Mask], known: [Values?], current: [Values]) -> Bool {
-  masks.size == known.size == current.size and every station in 0..current.size {
-    if known[station] is some(values) {
-      every field in 0..field_count {
-        has_field(masks[station], field) or values[field] == current[station][field]
-      }
-    } else {
-      masks[station] == all_fields
-    }
+// Whether the feed knows which stations a mirror holds, and every field of a listed station that
+// the mirror lacks, or has wrong, is waiting to be sent.
+spec fn covers_differences(queue: Queue, known: [Values?], current: [Values]) -> Bool {
+  queue.masks.size == known.size == current.size and every station in 0..current.size {
+    queue.standing(station).is_held == (known[station] is not none)
+      and (not queue.is_listed(station)
+        or covers(queue.masks[station], known[station], current[station]))
   }
+}
+
+spec fn covers(mask: Mask, known: Values?, current: Values) -> Bool {
+  values = known else return mask == all_fields
+  every field in 0..field_count { has_field(mask, field) or values[field] == current[field] }
+}
+
+proof fn choice_keeps_step(
+  mirror: Mirror,
+  before: Queue,
+  after: Queue,
+  current: [Values],
+  choice: Choice,
+) {
+  require is_in_step(mirror, before, current), is_relisted(after, before, choice)
+
+  claim is_in_step(mirror, after, current)
+}
+
+// The header's flag, or else the mirror's own count, says whether it holds all of the list.
+proof fn flag_is_right(mirror: Mirror, queue: Queue, current: [Values]) {
+  require queue.is_sound(), is_in_step(mirror, queue, current), not queue.starts_picture
+  require covers_list(mirror) == is_covered(queue.standings)
+
+  spec known = known_stations(mirror)
+  claim (covers_list(mirror) or every station in 0..known.size { known[station] is not none })
+    == every station in 0..known.size { not queue.is_listed(station) or known[station] is not none }
 }
 
 proof fn report_keeps_step(
@@ -55,8 +86,9 @@ proof fn is_acceptable(mirror: Mirror, queue: Queue, current: [Values], size: In
   spec records = queue.records(sent, current)
   claim queue.packet(current, size) == header.bytes() + records_bytes(records)
   claim may_come_next(mirror, header) and are_usable(records, starting_point(mirror, header))
-  claim records.map(record => record.station) == sent
+  claim records.map(record => record.station) == sent and records.size <= 65_535
 
+  pigeonhole_in_range(sent, station => Int(station), 0, queue.masks.size)
   flat_map_same(
     sent,
     station => queue.record(station, current).bytes(),
@@ -78,7 +110,12 @@ proof fn stays_in_step(
     known_stations(after),
     queue.records(sent, current),
   )
+  require every station in sent { queue.waiting.has(station) }
 
-  claim every station in sent { known_stations(after)[station] == current[station] }
-  claim covers_differences(queue.without(sent).masks, known_stations(after), current)
+  claim every station in sent {
+    known_stations(after)[station]
+      == if queue.is_listed(station) { some(current[station]) } else { none }
+  }
+
+  claim covers_differences(queue.without(sent), known_stations(after), current)
 }

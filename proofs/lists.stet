@@ -1,0 +1,211 @@
+// What a new list does to each station, and to the order of the queue. core/queue.stet says so one
+// station at a time, and these lemmas add that up.
+
+part of proved
+
+spec fn has_room_for_lists(queue: Queue) -> Bool {
+  queue.standings.size == queue.masks.size <= 65_535
+}
+
+spec fn has_same_stream(after: Queue, before: Queue) -> Bool {
+  after.masks.size == before.masks.size
+    and after.standings.size == before.standings.size
+    and after.urgent_share == before.urgent_share
+    and after.sequence == before.sequence
+    and after.starts_picture == before.starts_picture
+    and after.promised_more == before.promised_more
+}
+
+proof fn choice_relists(queue: Queue, choice: Choice) {
+  require has_room_for_lists(queue)
+
+  claim is_relisted(with_choice(queue, choice), queue, choice)
+
+  match choice {
+    :all => listing_each(queue, range_list(0, queue.masks.size))
+    :only(numbers) => {
+      listing_each(queue, numbers)
+      dropping_others(queue.with_each_listed(numbers), numbers, queue.masks.size)
+    }
+  }
+}
+
+proof fn listing_each(queue: Queue, numbers: [Int]) {
+  require has_room_for_lists(queue)
+  decreases numbers.size
+
+  spec after = queue.with_each_listed(numbers)
+  claim has_same_stream(after, queue)
+  claim after.urgent == queue.urgent and queue.waiting.is_prefix_of(after.waiting)
+  claim every station in 0..queue.masks.size {
+    was = queue.standings[station]
+    is_new = numbers.has(station) and not was.is_listed
+    after.standings[station] == Standing { ..was, is_listed: was.is_listed or is_new }
+      and after.masks[station] == if is_new { all_fields } else { queue.masks[station] }
+  }
+
+  if numbers.size > 0 { listing_each(queue, numbers[..numbers.size - 1]) }
+}
+
+proof fn dropping_others(queue: Queue, numbers: [Int], count: Int) {
+  require has_room_for_lists(queue)
+  decreases count
+
+  spec after = queue.with_others_dropped(numbers, count)
+  claim has_same_stream(after, queue)
+  claim every station in 0..queue.masks.size {
+    was = queue.standings[station]
+    is_kept = numbers.has(station) or station >= count
+    after.standings[station] == Standing { ..was, is_listed: was.is_listed and is_kept }
+      and (not is_kept or after.masks[station] == queue.masks[station])
+  }
+
+  if count > 0 { dropping_others(queue, numbers, count - 1) }
+}
+
+proof fn choice_keeps_places(queue: Queue, choice: Choice) {
+  require queue.is_sound()
+
+  claim keeps_places(with_choice(queue, choice), queue, choice)
+
+  match choice {
+    :all => listing_each(queue, range_list(0, queue.masks.size))
+    :only(numbers) => {
+      listed = queue.with_each_listed(numbers)
+      listing_each(queue, numbers)
+      dropping_keeps_places(listed, queue.waiting, numbers, queue.masks.size)
+      prove queue.waiting.filter(station => choice.has(station) or queue.standing(station).is_sent)
+        == staying(queue.waiting, listed, numbers, queue.masks.size)
+      prove queue.urgent.filter(station => choice.has(station))
+        == undropped(queue.urgent, listed, numbers, queue.masks.size)
+    }
+  }
+}
+
+// Those of an order that are left once the unchosen stations below count have been dropped.
+spec fn undropped(order: [u16], queue: Queue, numbers: [Int], count: Int) -> [u16] {
+  order.filter(station => not is_dropped(station, queue, numbers, count))
+}
+
+// The same, but with those that stay as notices.
+spec fn staying(order: [u16], queue: Queue, numbers: [Int], count: Int) -> [u16] {
+  order.filter(
+    station => not is_dropped(station, queue, numbers, count) or queue.standing(station).is_sent
+  )
+}
+
+spec fn is_dropped(station: Int, queue: Queue, numbers: [Int], count: Int) -> Bool {
+  station < count and queue.is_listed(station) and not numbers.has(station)
+}
+
+proof fn dropping_keeps_places(queue: Queue, front: [u16], numbers: [Int], count: Int) {
+  require has_room_for_lists(queue),
+    front.is_prefix_of(queue.waiting),
+    0 <= count <= queue.masks.size
+  decreases count
+
+  spec after = queue.with_others_dropped(numbers, count)
+  claim staying(front, queue, numbers, count).is_prefix_of(after.waiting)
+  claim after.urgent == undropped(queue.urgent, queue, numbers, count)
+
+  if count > 0 {
+    last = u16(count - 1)
+    earlier = queue.with_others_dropped(numbers, last)
+    dropping_keeps_places(queue, front, numbers, last)
+    dropping_others(queue, numbers, last)
+    prove earlier.standing(last) == queue.standing(last)
+
+    one_more_dropped(front, queue, numbers, last)
+    one_more_dropped(queue.urgent, queue, numbers, last)
+    removing_keeps_prefix(staying(front, queue, numbers, last), earlier.waiting, [last])
+  }
+}
+
+proof fn one_more_dropped(order: [u16], queue: Queue, numbers: [Int], last: u16) {
+  decreases order.size
+
+  spec is_gone = is_dropped(last, queue, numbers, last + 1)
+  spec left = undropped(order, queue, numbers, last)
+  spec stayed = staying(order, queue, numbers, last)
+  claim undropped(order, queue, numbers, last + 1)
+    == if is_gone { without(left, [last]) } else { left }
+  claim staying(order, queue, numbers, last + 1)
+    == if is_gone and not queue.standing(last).is_sent { without(stayed, [last]) } else { stayed }
+
+  if order.size > 0 {
+    one_more_dropped(order[1..], queue, numbers, last)
+    prove order == [order[0]] + order[1..]
+  }
+}
+
+proof fn removing_keeps_prefix(front: [u16], order: [u16], gone: [u16]) {
+  require front.is_prefix_of(order)
+
+  claim without(front, gone).is_prefix_of(without(order, gone))
+
+  prove order == front + order[front.size..]
+}
+
+// A waiting station stays, and no further back, unless it's dropped before it was ever sent.
+proof fn choice_event_moves_nothing_back(queue: Queue, event: Event, station: u16) {
+  require queue.is_sound()
+
+  claim if event is :choose(choice)
+      and choice.is_valid(queue.masks.size)
+      and queue.waiting.has(station)
+      and not withdraws(event, queue, station) {
+    after = with_choice(queue, choice).waiting
+    after.has(station) and ahead_of(station, after) <= ahead_of(station, queue.waiting)
+  }
+
+  if event is :choose(choice)
+      and choice.is_valid(queue.masks.size)
+      and queue.waiting.has(station)
+      and not withdraws(event, queue, station) {
+    choice_moves_nothing_back(queue, choice, station)
+  }
+}
+
+proof fn choice_moves_nothing_back(queue: Queue, choice: Choice, station: u16) {
+  require has_room_for_lists(queue), station < queue.masks.size, queue.waiting.has(station)
+  require choice.has(station) or queue.standing(station).is_sent
+
+  spec after = with_choice(queue, choice)
+  claim after.waiting.has(station)
+    and ahead_of(station, after.waiting) <= ahead_of(station, queue.waiting)
+
+  match choice {
+    :all => listing_each(queue, range_list(0, queue.masks.size))
+    :only(numbers) => {
+      listing_each(queue, numbers)
+      dropping_moves_nothing_back(
+        queue.with_each_listed(numbers),
+        numbers,
+        queue.masks.size,
+        station,
+      )
+    }
+  }
+}
+
+proof fn dropping_moves_nothing_back(queue: Queue, numbers: [Int], count: Int, station: u16) {
+  require has_room_for_lists(queue), station < queue.masks.size, queue.waiting.has(station)
+  require numbers.has(station) or queue.standing(station).is_sent
+  decreases count
+
+  spec after = queue.with_others_dropped(numbers, count)
+  claim after.waiting.has(station)
+    and ahead_of(station, after.waiting) <= ahead_of(station, queue.waiting)
+
+  if count > 0 {
+    dropping_moves_nothing_back(queue, numbers, count - 1, station)
+    dropping_others(queue, numbers, count - 1)
+    if count <= queue.masks.size and station != count - 1 {
+      removing_never_moves_back(
+        queue.with_others_dropped(numbers, count - 1).waiting,
+        [u16(count - 1)],
+        station,
+      )
+    }
+  }
+}

@@ -1,5 +1,5 @@
 # dockfeed
-A bike share feed for street signs, phones and vans, some of them on very slow links. Each subscriber has a ring of waiting stations, with a mask of the fields that changed. A new change merges into the waiting entry, and packets are filled from the current values when they're sent. So a slow subscriber skips old values, and its backlog never has more than one entry for each station.
+A bike share feed for street signs, phones and vans, some of them on very slow links. Each subscriber has a ring of waiting stations, with a mask of the fields that changed. A new change merges into the waiting entry, and packets are filled from the current values when they're sent. So a slow subscriber skips old values, and its backlog never has more than one entry for each station. A subscriber gets the whole city, or just a list of stations that it can replace at any time.
 
 The package does no input or output. The sender keeps a `Feed`, each subscriber keeps a `Mirror`, and you carry the packets between them, once each and in order. A packet doesn't say how long it is, so give `apply` exactly the bytes that `fill_packet` wrote. Over a stream such as TCP, or in padded frames, send the size too.
 
@@ -33,20 +33,55 @@ fn main() {
 
 That prints `1: 0 bikes`, since the empty station goes first, and then `0: 5 bikes`. For a longer example, `stet run demo/main.stet` shows a rush hour over three links.
 
+Here a van joins with a list of stations, and replaces it as it moves.
+
+```stet
+import city/dockfeed { Feed, Mirror, Station, Subscriber }
+
+fn deliver(edit feed: Feed, van: Subscriber, edit mirror: Mirror) {
+  var buffer = [u8(0); 51]
+  loop {
+    size = feed.fill_packet(van, edit buffer)
+    if size == 0 { break }
+
+    for number in mirror.apply(buffer[..size]) {
+      match mirror.get(number) {
+        some(station) => Console.print("{number}: {station.bikes} bikes")
+        none => Console.print("{number}: dropped")
+      }
+    }
+  }
+}
+
+fn main() {
+  var feed = Feed.new(List.filled(500, Station { bikes: 5, free_docks: 15 })), mirror = Mirror.new()
+  van = feed.subscribe_to([7, 2])
+  deliver(edit feed, van, edit mirror)
+
+  feed.choose_stations(van, [9, 7])
+  deliver(edit feed, van, edit mirror)
+}
+```
+
+That prints `7: 5 bikes` and `2: 5 bikes`, and then `9: 5 bikes` and `2: dropped`. Station 7 is on both lists, so it isn't sent again.
+
 A `Station` has `bikes`, `ebikes`, `free_docks`, `broken_bikes` and `broken_docks`, each up to 65,535, and `is_open`. It's empty if it has no bikes or ebikes, and full if it has no free docks.
 
 | Call | What it does |
 |-|-|
 | `Feed.new(stations)` | Starts a feed of up to 65,535 stations. |
-| `feed.publish(number, station)` | Sets a station's state, and queues what changed for everyone. |
-| `feed.subscribe(urgent_share)` | Adds a subscriber and queues the full picture. The share is a percentage, 50 by default. |
-| `feed.fill_packet(subscriber, edit buffer)` | Writes the next packet and returns its size, or 0 if nothing is waiting. The buffer needs at least 20 bytes, and its size can differ from call to call. |
-| `feed.backlog(subscriber)` | Says how many stations are waiting. |
-| `feed.resync(subscriber)` | Queues the full picture again. |
+| `feed.publish(number, station)` | Sets a station's state, and queues what changed for those who have listed it. |
+| `feed.subscribe(urgent_share)` | Adds a subscriber to all stations, and queues the full picture. The share is a percentage, 50 by default. |
+| `feed.subscribe_to(numbers, urgent_share)` | Adds a subscriber to just these stations, and queues them in this order. The list may be empty, or repeat a number. |
+| `feed.choose_stations(subscriber, numbers)` | Replaces a subscriber's list. Here and on joining, a list with an unknown station is refused whole. |
+| `feed.choose_all_stations(subscriber)` | Replaces its list with all stations. |
+| `feed.fill_packet(subscriber, edit buffer)` | Writes the next packet and returns its size, or 0 if there's nothing to send. The buffer needs at least 20 bytes, and its size can differ from call to call. |
+| `feed.backlog(subscriber)` | Says how many stations are waiting, as values or as notices. |
+| `feed.resync(subscriber)` | Queues every listed station again. |
 | `feed.unsubscribe(subscriber)`, `feed.has(subscriber)` | Ends a subscription, or says whether it's still on. |
-| `mirror.apply(packet)` | Applies a packet, and returns the numbers of its stations. If it fails with `OutOfSequence` or `Malformed`, have the sender call `resync`. |
+| `mirror.apply(packet)` | Applies a packet, and returns the numbers of its stations, including those that it drops. If it fails with `OutOfSequence` or `Malformed`, have the sender call `resync`. |
 | `mirror.get(number)`, `feed.get(number)` | Returns a station's state, if it's known. |
-| `mirror.has_full_picture()` | Says whether every station has been heard of. |
+| `mirror.has_full_picture()` | Says whether it holds every station that was listed as its last packet was filled. |
 | `mirror.is_caught_up` | Says whether the last packet applied drained the queue. |
 
 A mirror follows one subscription, so start a new `Mirror` with each `subscribe`. An old one would take the new packet 0 for a repeat, and could then accept a later packet and call itself caught up with old values. Likewise, when you replace a `Feed`, drop its `Subscriber`s, since the new feed can take them for its own.
@@ -56,43 +91,48 @@ A resync makes up for as many as 32,767 packets lost in a row. If the mirror goe
 ## What goes in a packet
 First come the stations that have become empty or full, in the order that they did, up to the subscriber's share of the bytes after the header. The rest is filled in the order that stations began to wait. The one that has waited longest is in every packet, even at a share of 100%, so with n stations, none waits for more than n packets. That comes before urgency, so in a packet with room for just one record, nothing goes ahead of it. Packets of 35 bytes always have room for two.
 
-A header takes 3 bytes, or 5 at the start of a full picture. A record takes 4 to 15, and 5 for a typical rental. The share is never rounded up, so with tiny packets choose one that has room for a record. An urgent record that's too big to go first even by itself is passed over. It keeps its place for a roomier packet, or goes in its ordinary turn. The format is at the top of core/wire.stet.
+A newly listed station joins the back of the queue, and is sent whole. One that's dropped after it was sent waits as a notice, which makes the mirror forget it. If a new list leaves nothing waiting when the last packet said that more was to come, one packet without records says that the mirror has caught up. So call `fill_packet` until it returns 0, even if the backlog is 0. A subscriber that's given a list needs a `Mirror` from this version of the package or later, since older ones refuse its packets. NOTES.md has the exact rules.
+
+A header takes 3 bytes, or 5 at the start of a full picture. A record takes 4 to 15, and 5 for a typical rental. A notice takes 3. The share is never rounded up, so with tiny packets choose one that has room for a record. An urgent record that's too big to go first even by itself is passed over. It keeps its place for a roomier packet, or goes in its ordinary turn. The format is at the top of core/wire.stet.
 
 ## Speed and memory
-Memory is about 9 bytes for each station and subscriber. It's allocated for 64 subscribers at a time, and reused when they leave. These times are from one core, with 600 stations:
+Memory is just under 10 bytes for each station and subscriber, whatever its list. It's allocated for 64 subscribers at a time, and reused when they leave. These times are from one core, with 600 stations and no lists:
 
 | Subscribers | Memory | Merging a change | Queuing a change | Writing a record |
 |-|-|-|-|-|
-| 1,000 | 6 MB | 0.6 µs | 7 µs | 15 to 25 ns |
-| 100,000 | 560 MB | 0.2 ms | 1.2 ms | 20 to 100 ns |
+| 1,000 | 6 MB | 0.8 µs | 8 µs | 17 to 33 ns |
+| 100,000 | 590 MB | 0.2 ms | 1.5 ms | 25 to 175 ns |
 
-A change is merged for subscribers that are behind, and queued for those that have caught up. Each time is for all of the subscribers. Records are cheapest if you serve subscribers in the order that they joined. A packet also spends 5 to 25 ns on each urgent record that it passes over, which can happen only if it has less than 15 bytes for them. To measure it yourself, run `stet build bench/main.stet -o tmp/bench && tmp/bench 600 1000 2000`.
+A change is merged for subscribers that are behind, and queued for those that have caught up. Each time is for all of the subscribers. Records are cheapest if you serve subscribers in the order that they joined. A packet also spends 5 to 25 ns on each urgent record that it passes over, which can happen only if it has less than 15 bytes for them. Replacing a list goes through all of the city's stations, and takes 2 to 16 µs with 600. To measure it yourself, run `stet build bench/main.stet -o tmp/bench && tmp/bench 600 1000 2000`.
 
 ## What's proved
-The feed's promises are proved in proved.stet, of a real `Feed` and `Mirror` and the bytes between them. A subscriber joins any feed, and then any run of changes, resyncs, packets of any size, and other subscribers' comings and goings follows.
-- Its mirror accepts every packet. Each station in a packet then has the feed's current state, and `is_caught_up` says whether the backlog is 0.
-- After a packet, its mirror knows how many stations there are, and if it's caught up, it has the full picture.
-- Once its backlog is 0, its mirror has exactly the feed's state.
+The feed's promises are proved in proved.stet, of a real `Feed` and `Mirror` and the bytes between them. A subscriber joins any feed, with a list or without, and then any run of changes, new lists, resyncs, packets of any size, and other subscribers' lists, comings and goings follows.
+- Its mirror accepts every packet. Each station in a packet then has the feed's current state if it's on the list, and is unknown to the mirror if it isn't.
+- After a packet, its mirror knows how many stations the city has, and has the full picture just if it holds every station on the list. `is_caught_up` says whether the backlog is 0, and there's a packet to send whenever it doesn't.
+- Once its backlog is 0, its mirror has exactly the current state of the stations on its list, and no other station.
 - A change never moves a station that's already waiting, in the ordinary order or the urgent one.
+- A new list leaves what's waiting in order, and ahead of all that it adds, apart from stations that it drops before they were sent. A station on both lists has the same fields waiting, a new one waits whole, and the urgent order only loses those that were dropped.
 - A packet starts with the stations that have become empty or full, in the order that they did, leaving out any that's too big to go first even by itself. It has as many of them first as fit in the subscriber's share and leave the oldest record a place in the packet. The rest of the packet goes strictly by waiting order.
-- A station with n others ahead of it is sent within n + 1 packets.
+- A station or a notice with n others ahead of it is sent within n + 1 packets, unless the station is dropped before it has been sent.
 
 Those proofs suppose a new mirror, and a link that delivers each packet once, in order and undamaged. They rest on these, which hold for every call:
-- `publish`, `subscribe`, `resync` and `fill_packet` change a queue just as the plain lists in core/queue.stet say, and `fill_packet` writes exactly the bytes given there. Underneath, each ring's links spell a list with no repeats.
+- `publish`, `resync`, `fill_packet` and the calls that subscribe or choose stations change a queue just as the plain lists in core/queue.stet say, and `fill_packet` writes exactly the bytes given there. Underneath, each ring's links spell a list with no repeats.
 - Nothing that's done for one subscriber changes another's queue or any station, and a newcomer is never given a queue that's in use. A subscriber that has left stays out, however often its place is reused.
 - `publish` sets that station's state and no other's, and fails only for an unknown station. The mask that it queues has exactly the fields that differ.
 - `fill_packet` fails only for an unknown subscriber or a buffer that's too small, and then changes nothing in the feed.
-- A backlog never has more entries than there are stations. `publish`, `fill_packet` and `resync` never allocate, so it can't make memory grow.
-- Room for another 64 subscribers is added only by `subscribe`, and only when every place is taken.
-- `publish`, `subscribe`, `resync` and `fill_packet` always end, and neither they nor `backlog` can panic, short of running out of memory.
-- A header or a record reads back as it was written.
-- `has_full_picture` is true just when a packet has been applied and `get` knows every station.
+- A list is refused just if it has an unknown station or its subscriber is unknown, and then nothing in the feed changes.
+- A backlog never has more entries than there are stations. `publish`, `fill_packet`, `resync` and replacing a list never allocate, so they can't make memory grow.
+- Room for another 64 subscribers is added only by subscribing, and only when every place is taken.
+- `publish`, `resync`, `fill_packet` and the calls that subscribe or choose stations always end, and neither they nor `backlog` can panic, short of running out of memory.
+- A header, a record or a notice reads back as it was written.
+- `has_full_picture` is true just when the last packet's header said that the list was covered, or a packet has been applied and `get` knows every station.
 - No packet can make a mirror panic, and one that it refuses leaves it unchanged.
 - A mirror refuses a packet with a readable header as `OutOfSequence` unless it's the next one, or it starts a picture and skips at most 32,767. A new mirror takes any picture's first packet, and no other.
 
 ## What's only tested
 - That a resync mends a mirror after packets were lost, repeated or reordered, or the mirror itself was lost (tests/bad_link.tests, tests/subscribers.tests).
 - That a malformed packet is refused.
+- That a refused list's error names the first unknown station.
 - That the format which the proofs use is the one at the top of core/wire.stet. It has examples worked by hand, and runs of up to 500 stations and 1,200 bytes are compared byte for byte with a plain version in tests/model.tests.
 
 `Feed.new` and `unsubscribe` aren't proved never to panic, so their indexes and sums are checked at run time. Nothing notices damage that leaves a packet well formed, such as a cut at the end of a record, which is the link's job.

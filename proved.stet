@@ -274,14 +274,13 @@ fn join_and_play(
   claim succeeds and lists_just(feed.queue(result), my_list(choice, events, feed.station_count()))
 
   me = join(edit feed, choice, share, mirror)
-  spec station_count = feed.station_count()
   for done, event in events {
     // Whatever my mirror lacks is still queued, so once the queue is empty it lacks nothing.
     invariant feed.has(me) and is_in_step(mirror, feed.queue(me), feed.values())
-    invariant feed.station_count() == station_count
-    invariant lists_just(feed.queue(me), my_list(choice, events[..done], station_count))
 
-    prove events[..done + 1][..done] == events[..done]
+    // The feed's idea of my list is always the last one that it accepted from me.
+    invariant lists_just(feed.queue(me), my_list(choice, events[..done], feed.station_count()))
+
     _ = play(edit feed, me, edit mirror, event)
   }
 
@@ -439,7 +438,6 @@ fn receive(edit feed: Feed, me: Subscriber, edit mirror: Mirror, size: PacketSiz
   spec header = before.header(sent)
   spec records = before.records(sent, current)
   proof is_acceptable(mirror, before, current, size)
-  prove buffer[..used] == header.bytes() + records_bytes(records)
   stations = accept(edit mirror, buffer[..used], proof_only(header), proof_only(records))
   proof stays_in_step(old mirror, mirror, before, current, sent)
   proof flag_is_right(mirror, feed.queue(me), current)
@@ -461,6 +459,5 @@ fn accept(
   claim is_next(mirror, header.sequence +% 1)
   claim mirror.is_caught_up == header.is_drained and covers_list(mirror) == header.covers_list
 
-  prove wire.read_header(packet) == header
   mirror.apply(packet)
 }

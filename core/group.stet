@@ -115,10 +115,8 @@ pub fn Group.list_all(edit self, lane: Lane) {
   claim @queue(lane) == (old self).queue(lane).with_all_listed()
 
   for station in 0..@masks.size {
-    invariant @is_open(lane) and @differs_only_in(lane, old self)
     invariant @queue(lane) == (old self).queue(lane).with_each_listed(range_list(0, station))
 
-    prove range_list(0, station + 1)[..station] == range_list(0, station)
     @list(u16(station), lane)
   }
 }
@@ -129,13 +127,7 @@ pub fn Group.list_each(edit self, lane: Lane, numbers: [Int]) {
   claim @is_open(lane) and @differs_only_in(lane, old self)
   claim @queue(lane) == (old self).queue(lane).with_each_listed(numbers)
 
-  for done, number in numbers {
-    invariant @is_open(lane) and @differs_only_in(lane, old self)
-    invariant @queue(lane) == (old self).queue(lane).with_each_listed(numbers[..done])
-
-    prove numbers[..done + 1][..done] == numbers[..done]
-    @list(u16(number), lane)
-  }
+  for number in numbers { @list(u16(number), lane) }
 }
 
 pub fn Group.drop_others(edit self, lane: Lane, numbers: [Int]) {
@@ -146,8 +138,6 @@ pub fn Group.drop_others(edit self, lane: Lane, numbers: [Int]) {
 
   note_stations(edit @on_new_list, numbers)
   for station in 0..@masks.size {
-    invariant @is_open(lane) and @differs_only_in(lane, old self)
-    invariant every number in 0..@masks.size { @on_new_list[number] == numbers.has(number) }
     invariant @queue(lane) == (old self).queue(lane).with_others_dropped(numbers, station)
 
     if not @on_new_list[station] { @drop(u16(station), lane) }

@@ -313,6 +313,4 @@ pub proof fn Queue.each_fitting_splits(
   claim @each_fitting(order, current, without_oldest, with_oldest)
     == @each_fitting([order[0]], current, without_oldest, with_oldest)
       + @each_fitting(order[1..], current, without_oldest, with_oldest)
-
-  prove order == [order[0]] + order[1..]
 }

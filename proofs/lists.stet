@@ -113,7 +113,6 @@ proof fn dropping_keeps_places(queue: Queue, front: [u16], numbers: [Int], count
     earlier = queue.with_others_dropped(numbers, last)
     dropping_keeps_places(queue, front, numbers, last)
     dropping_others(queue, numbers, last)
-    prove earlier.standing(last) == queue.standing(last)
 
     one_more_dropped(front, queue, numbers, last)
     one_more_dropped(queue.urgent, queue, numbers, last)
@@ -142,8 +141,6 @@ proof fn removing_keeps_prefix(front: [u16], order: [u16], gone: [u16]) {
   require front.is_prefix_of(order)
 
   claim without(front, gone).is_prefix_of(without(order, gone))
-
-  prove order == front + order[front.size..]
 }
 
 // A waiting station stays, and no further back, unless it's dropped before it was ever sent.

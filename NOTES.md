@@ -1,17 +1,18 @@
 # Notes
 
 ## Open questions
-- **Does a station count as sent if that was before a resync?** It's taken to, until its notice has gone. So dropping it brings a notice even if the new picture has already made the mirror forget it, since a display may still be showing it. The alternative saves 3 bytes for each such station.
+- **Which goes, if a packet can't hold both the requested station and the one that has waited longest?** The ticket puts a request first, but a phone that asked before each such packet would then never be sent anything else, against rule 6. So the oldest goes, and the request stays open for a packet with room for both, or for its ordinary turn. That takes a buffer of under 35 bytes, or under 23 while no value is above 255. The alternative is to take turns, which answers a request within two packets, but can double every other station's wait.
 
 ## Rules that must always hold
 1. Once my backlog is 0, my mirror holds exactly the current state of the stations on my list, and no other station, however my list has changed, and even if I joined while stations were changing.
 2. What a packet tells me was true when it was filled. I'm never sent an old value, or values for a station that isn't on my list.
 3. However slow my link is, and however often my list changes, my backlog has at most one entry for each station, and the feed's memory doesn't grow.
 4. A station never loses its place by changing again.
-5. Stations that become empty or full go first, but only up to their share of a packet. One that's too big to go first holds back none of the others.
-6. No station waits for ever, however many others keep running empty or full.
+5. Stations that become empty or full go first, after any that I've asked for, but only up to their share of a packet. One that's too big to go first holds back none of the others.
+6. No station waits for ever, however many others keep running empty or full, or are asked for.
 7. A packet that's malformed or out of sequence is refused whole, and can't crash a subscriber. A picture's first packet may skip ahead, but never go back.
-8. My queue is mine alone. Nobody else's packets, list, arrival or departure change it.
+8. My queue is mine alone. Nobody else's packets, list, requests, arrival or departure change it.
+9. A station that I ask for arrives with its current values, and no packet carries it twice.
 
 ## Other rules that a user would notice
 - Links keep each packet's size. One that's cut at the end of a record is accepted, and padding can be read as records.
@@ -29,6 +30,7 @@
 - When a list is replaced, a station on both lists keeps its places, and isn't sent again.
 - A newly listed station joins the back of the queue, in the list's order, and is sent whole.
 - A dropped station that hasn't been sent just leaves the queue. One that has been sent waits as a notice, which makes the mirror forget it. A notice counts in the backlog, is never urgent, and is reported among its packet's stations.
+- A station that was sent before a resync still counts as sent, until its notice has gone.
 - A notice takes its station's ordinary place if that was waiting. Other notices join behind the newly listed stations, in order of number.
 - A station that's listed again while its notice waits keeps that place, and is sent whole instead. Until then the mirror keeps its old values, which count toward the full picture.
 - A resync queues only listed stations. Whatever is waiting, notices too, keeps its place, and the rest follow in order of number.
@@ -36,4 +38,10 @@
 - A mirror has the full picture when it holds every station that was listed as its last packet was filled. It counts the whole city's stations, and is never handed the list.
 - If a new list leaves nothing waiting, and the last packet said that more was to come, one packet without records tells the mirror that it has caught up.
 - A list with an unknown station is refused whole, naming the first such number. One for a subscriber that has left is refused for that, whatever is on it. A refusal changes nothing, and subscribes nobody.
+- A requested station is sent whole, even if nothing has changed. It goes ahead of the urgent ones, and uses none of their share, even if it's urgent too. The share is still of all the bytes after the header.
+- An urgent record that can't fit beside the requested one and the oldest is too big to go first in that packet.
+- A requested station counts once in the backlog. It keeps its places if it was waiting, or else joins the back of the queue. Sending it ends the request.
+- A new request replaces one that's still open. The earlier station keeps its places, and is still sent whole. Repeating an open request changes nothing.
+- A resync keeps a request, and so does a new list that has the station. Dropping the station ends it, even if it's listed again.
+- A request is refused for a subscriber that has left, else for an unknown station, else for one that isn't on the list. A refusal changes nothing.
 - Sequence numbers have 16 bits, so the loss of an exact multiple of 65,536 packets in a row goes unnoticed, as does a picture's first packet that turns up more than 32,767 packets late.

@@ -32,3 +32,32 @@ pub fn caught_up(edit feed: Feed, urgent_share: Percent = 50) -> Client {
   client.drain(edit feed)
   client
 }
+
+// The tickets' cases start from stations like this.
+pub const start = Station { bikes: 5, free_docks: 15 }
+
+pub fn stations(count: Size) -> Feed { Feed.new(List.filled(count, start)) }
+
+pub fn rent(edit feed: Feed, number: Int) {
+  before = feed.get(number) else panic("the number is in range")
+  feed.publish(number, Station { bikes: before.bikes - 1, free_docks: before.free_docks + 1 })
+}
+
+pub fn run_empty(edit feed: Feed, number: Int) { feed.publish(number, Station { free_docks: 20 }) }
+
+// Delivers one packet, and returns its size and its stations.
+pub fn deliver(edit client: Client, edit feed: Feed, size: Size = 100) -> (Size, List<u16>) {
+  packet = next_packet(edit feed, client.subscriber, size)
+  (packet.size, client.mirror.apply(packet))
+}
+
+// The client has been sent all that there is, and knows just these stations.
+pub fn expect_settled(client: Client, edit feed: Feed, known: [Int]) {
+  expect feed.backlog(client.subscriber) == 0
+  expect next_packet(edit feed, client.subscriber, 100) == []
+  expect client.mirror.is_caught_up and client.mirror.has_full_picture()
+  expect client.mirror.station_count() == feed.station_count()
+  for number in 0..feed.station_count() {
+    expect client.mirror.get(number) == if known.has(number) { feed.get(number) } else { none }
+  }
+}

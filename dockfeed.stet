@@ -30,6 +30,7 @@ pub type FeedError =
   | unknown_station(Int)
   | unknown_subscriber
   | buffer_too_small
+  | unlisted_station(Int)
 
 FeedError is Shown {
   fn text(self) -> Text {
@@ -38,6 +39,7 @@ FeedError is Shown {
       :unknown_station(number) => "there's no station {number}"
       :unknown_subscriber => "that subscriber isn't in the feed"
       :buffer_too_small => "a packet needs a buffer of at least {min_packet_size} bytes"
+      :unlisted_station(number) => "station {number} isn't on that subscriber's list"
     }
   }
 }
@@ -280,6 +282,35 @@ pub fn Feed.resync(edit self, subscriber: Subscriber) fails FeedError {
 
   @check(subscriber)
   @groups[subscriber.group()].queue_picture(subscriber.lane())
+}
+
+// Asks for a station on a subscriber's list. It's sent whole, even if nothing has changed.
+pub fn Feed.request(edit self, subscriber: Subscriber, number: Int) fails FeedError {
+  claim if not (old self).has(subscriber) {
+    fails :unknown_subscriber
+  } else if not 0 <= number < old @current.size {
+    fails :unknown_station(named) and named == number
+  } else if not (old self).queue(subscriber).is_listed(number) {
+    fails :unlisted_station(named) and named == number
+  } else {
+    succeeds
+      and @has(subscriber)
+      and @queue(subscriber) == (old self).queue(subscriber).with_request(u16(number))
+  }
+
+  claim if fails { identical(self, old self) }
+  claim @differs_only_for(subscriber, old self)
+  claim never allocates
+  claim never panics
+  claim terminates
+
+  @check(subscriber)
+  if not 0 <= number < @current.size { fail :unknown_station(number) }
+  if not @groups[subscriber.group()].is_listed(u16(number), subscriber.lane()) {
+    fail :unlisted_station(number)
+  }
+
+  @groups[subscriber.group()].request(u16(number), subscriber.lane())
 }
 
 // Returns how many stations are waiting to be sent to a subscriber, as values or as notices.

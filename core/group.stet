@@ -229,6 +229,24 @@ fn queue_every_field(
   }
 }
 
+pub fn Group.is_listed(self, station: u16, lane: Lane) -> Bool {
+  require station < @masks.size
+
+  claim result == @queue(lane).is_listed(station)
+
+  @lists.is_listed(station, lane)
+}
+
+pub fn Group.request(edit self, station: u16, lane: Lane) {
+  require @is_open(lane) and station < @masks.size and @is_listed(station, lane)
+
+  claim @is_open(lane) and @differs_only_in(lane, old self)
+  claim @queue(lane) == (old self).queue(lane).with_request(station)
+
+  @masks[station][lane] = all_fields
+  @waiting.join(station, only(lane))
+}
+
 pub fn Group.backlog(self, lane: Lane) -> Size {
   claim result == @queue(lane).waiting.size and result <= @station_count()
 

@@ -74,6 +74,16 @@ pub spec fn Queue.with_change(self, station: u16, changed: Mask, is_urgent: Bool
   }
 }
 
+pub spec fn Queue.with_request(self, station: u16) -> Queue {
+  require station < @masks.size
+
+  Queue {
+    ..self,
+    waiting: joined(@waiting, station),
+    masks: @masks.with_item_at(station, all_fields),
+  }
+}
+
 pub spec fn Queue.with_picture(self) -> Queue {
   require @standings.size <= 65_535
 

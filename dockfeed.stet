@@ -284,7 +284,9 @@ pub fn Feed.resync(edit self, subscriber: Subscriber) fails FeedError {
   @groups[subscriber.group()].queue_picture(subscriber.lane())
 }
 
-// Asks for a station on a subscriber's list. It's sent whole, even if nothing has changed.
+// Asks for a station on a subscriber's list. It's sent whole, even if nothing has changed, and goes
+// first in the next packet that has room for both it and the station that has waited longest. This
+// replaces any open request, whose station keeps its places and is still sent whole.
 pub fn Feed.request(edit self, subscriber: Subscriber, number: Int) fails FeedError {
   claim if not (old self).has(subscriber) {
     fails :unknown_subscriber

@@ -16,6 +16,11 @@ type Stream {
   sequence: u16 = 0,
   starts_picture: Bool = true,
   promised_more: Bool = false,  // The last packet said that more was to come.
+  requested: u16? = none,       // The station that was last asked for, until it's sent or dropped.
+}
+
+inline fn Stream.end_request(edit self, station: u16) {
+  if @requested == station { @requested = none }
 }
 
 pub type Group {
@@ -54,6 +59,13 @@ pub type Group {
   claim every lane in 0..lane_count {
     every station in @urgent.order(lane) {
       @waiting.order(lane).has(station) and @lists.of(lane)[station].is_listed
+    }
+  }
+  claim every lane in 0..lane_count {
+    if has_lane(@in_use, lane) and @streams[lane].requested is some(station) {
+      station < @masks.size
+        and @lists.of(lane)[station].is_listed
+        and @masks[station][lane] == all_fields
     }
   }
 
@@ -178,6 +190,7 @@ inline fn Group.drop(edit self, station: u16, lane: Lane) {
   if not standing.is_listed { return }
 
   @lists.set(station, lane, Standing { ..standing, is_listed: false })
+  @streams[lane].end_request(station)
   @urgent.leave(station, lane)
   if standing.is_sent { @waiting.join(station, only(lane)) } else { @waiting.leave(station, lane) }
 }
@@ -243,6 +256,7 @@ pub fn Group.request(edit self, station: u16, lane: Lane) {
   claim @is_open(lane) and @differs_only_in(lane, old self)
   claim @queue(lane) == (old self).queue(lane).with_request(station)
 
+  @streams[lane].requested = station
   @masks[station][lane] = all_fields
   @waiting.join(station, only(lane))
 }
@@ -288,7 +302,7 @@ pub fn Group.fill(edit self, lane: Lane, current: [Values], edit packet: [u8]) -
   station_count = if stream.starts_picture { some(u16(current.size)) } else { none }
   var header = Header { sequence: stream.sequence, station_count, is_drained: false }
   start = header.size()
-  var size = @send_urgent(lane, current, edit packet, start)
+  var size = @send_first(lane, current, edit packet, start)
   spec var sent = before.sent_first(current, packet.size)
 
   // This stops at the first record that doesn't fit, so that small ones can't overtake it.
@@ -312,7 +326,7 @@ pub fn Group.fill(edit self, lane: Lane, current: [Values], edit packet: [u8]) -
   header.covers_list = @lists.is_covered(lane)
   header.write(edit packet)
   @streams[lane] = Stream {
-    ..stream,
+    ..@streams[lane],
     sequence: header.sequence +% 1,
     starts_picture: false,
     promised_more: not header.is_drained,
@@ -321,8 +335,9 @@ pub fn Group.fill(edit self, lane: Lane, current: [Values], edit packet: [u8]) -
   size
 }
 
-// Writes the urgent stations that go first, and returns where their records end.
-inline fn Group.send_urgent(
+// Writes the requested station and then the urgent ones that go first, and returns where their
+// records end.
+inline fn Group.send_first(
   edit self,
   lane: Lane,
   current: [Values],
@@ -340,35 +355,45 @@ inline fn Group.send_urgent(
   claim start <= result <= packet.size and packet[start..result] == before.bytes(first, current)
 
   proof before.without_nothing()
-  if @urgent.size(lane) == 0 { return start }
+  requested = @streams[lane].requested
+  if requested is none and @urgent.size(lane) == 0 { return start }
 
-  // Even a share of 100% leaves room for the station that has waited longest, or it might wait for
-  // ever. So the urgent records may have less room without it than if it's one of them.
-  oldest = @waiting.first(lane) else panic("an urgent station is also waiting")
-  oldest_size = @record(oldest, lane, current).size()
+  // Even a request or a share of 100% leaves room for the station that has waited longest, or it
+  // might wait for ever. A request that doesn't fit beside it stays open.
+  oldest = @waiting.first(lane) else panic("a requested or urgent station is also waiting")
+  reserved = if requested == oldest { 0 } else { @record(oldest, lane, current).size() }
+  var size = start
+  if requested is some(station) {
+    size = @send(station, lane, current, edit packet[..packet.size - reserved], start) else start
+  }
+
+  // The urgent records may have less room without the oldest than if it's one of them.
   share = @streams[lane].urgent_share
-  with_oldest = urgent_room(packet.size - start, share, 0)
-  without_oldest = urgent_room(packet.size - start, share, oldest_size)
+  urgent_start = size
+  with_oldest = urgent_room(packet.size - start, share, urgent_start - start)
+  without_oldest = urgent_room(packet.size - start, share, urgent_start - start + reserved)
 
   // This saves going through all of the urgent stations for nothing, as with a share of 0.
   prove with_oldest >= wire.min_record_size
-    or before.each_fitting(before.urgent, current, without_oldest, with_oldest) == []
-  if with_oldest < wire.min_record_size { return start }
+    or before.each_fitting(@urgent.order(lane), current, without_oldest, with_oldest) == []
+  if with_oldest < wire.min_record_size { return size }
 
-  var size = start, limit = start + without_oldest, next = @urgent.first(lane)
-  spec var sent = List<u16>()
+  var limit = urgent_start + without_oldest, next = @urgent.first(lane)
+  spec var sent = before.sent_on_request(current, packet.size)
   spec var passed = List<u16>()
-  spec var left = before.urgent
+  spec var left = @urgent.order(lane)
   while next is some(station) {
     decreases left.size
     invariant @is_open(lane) and @differs_only_in(lane, old self)
     invariant @queue(lane) == before.without(sent)
     invariant @urgent.order(lane) == passed + left and next == left.first()
-    invariant start <= size <= limit <= start + with_oldest
+    invariant start <= size <= limit <= urgent_start + with_oldest
     invariant packet[start..size] == before.bytes(sent, current)
     invariant {
       able = before.each_fitting(left, current, without_oldest, with_oldest)
-      first == sent + before.fitting_first(able, current, limit - size, start + with_oldest - size)
+      first
+        == sent
+          + before.fitting_first(able, current, limit - size, urgent_start + with_oldest - size)
     }
 
     prove @urgent.order(lane)[passed.size] == station
@@ -381,7 +406,7 @@ inline fn Group.send_urgent(
     if @record(station, lane, current).size() > room {
       spec passed = passed + [station]
     } else {
-      if station == oldest { limit = start + with_oldest }
+      if station == oldest { limit = urgent_start + with_oldest }
       proof without_one(@urgent.order(lane), passed.size)
       proof before.without_one_more(sent, station)
       size = @send(station, lane, current, edit packet[..limit], size) else break
@@ -396,7 +421,7 @@ inline fn Group.send_urgent(
 }
 
 // Returns how many of a packet's bytes for records may go to urgent stations first, if some are
-// reserved for another.
+// reserved for others.
 fn urgent_room(room: Size, share: Percent, reserved: Size) -> Size {
   require reserved <= room
 
@@ -438,6 +463,7 @@ inline fn Group.send(
 
   end = try @record(station, lane, current).write(edit packet, offset)
   @lists.note_record(station, lane)
+  @streams[lane].end_request(station)
   @masks[station][lane] = 0
   @waiting.leave(station, lane)
   @urgent.leave(station, lane)
@@ -462,6 +488,7 @@ pub spec fn Group.queue(self, lane: Lane) -> Queue {
       Mask(0)
     }),
     standings: @lists.of(lane),
+    requested: stream.requested,
     urgent_share: stream.urgent_share,
     sequence: stream.sequence,
     starts_picture: stream.starts_picture,

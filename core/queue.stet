@@ -11,6 +11,7 @@ pub spec data Queue {
   urgent: List<u16>,   // In the order that they became empty or full.
   masks: List<Mask>,   // Each station's unsent fields.
   standings: List<Standing>,
+  requested: u16?,
   urgent_share: Int,
   sequence: u16,
   starts_picture: Bool,
@@ -24,6 +25,7 @@ pub spec fn Queue.is_sound(self) -> Bool {
     and has_no_repeats(@urgent)
     and (every station in @waiting { station < @masks.size })
     and (every station in @urgent { @waiting.has(station) and @is_listed(station) })
+    and (if @requested is some(station) { @is_listed(station) and @masks[station] == all_fields })
     and every station in 0..@masks.size {
       if @is_listed(station) {
         @waiting.has(u16(station)) == (@masks[station] != 0)
@@ -45,6 +47,7 @@ pub spec fn Queue.empty(station_count: Int, urgent_share: Int) -> Queue {
     urgent: [],
     masks: range_list(0, station_count).map(_ => Mask(0)),
     standings: range_list(0, station_count).map(_ => Standing {}),
+    requested: none,
     urgent_share,
     sequence: 0,
     starts_picture: true,
@@ -81,6 +84,7 @@ pub spec fn Queue.with_request(self, station: u16) -> Queue {
     ..self,
     waiting: joined(@waiting, station),
     masks: @masks.with_item_at(station, all_fields),
+    requested: station,
   }
 }
 
@@ -154,6 +158,7 @@ pub spec fn Queue.with_dropped(self, station: Int) -> Queue {
     urgent: without(@urgent, [u16(station)]),
     masks: @masks.with_item_at(station, 0),
     standings: @standings.with_item_at(station, Standing { ..standing, is_listed: false }),
+    requested: if @requested == u16(station) { none } else { @requested },
   }
 }
 
@@ -186,7 +191,8 @@ pub spec fn Queue.after_packet(self, current: [Values], size: Int) -> Queue {
   }
 }
 
-// A packet's stations: urgent ones first, and then the others from the front of the queue.
+// A packet's stations: the requested one and urgent ones first, and then the others from the front
+// of the queue.
 pub spec fn Queue.sent(self, current: [Values], size: Int) -> [u16] {
   claim if @is_sound() {
     has_no_repeats(result) and every station in result { @waiting.has(station) }
@@ -202,11 +208,29 @@ pub spec fn Queue.sent_first(self, current: [Values], size: Int) -> [u16] {
     has_no_repeats(result) and every station in result { @waiting.has(station) }
   }
 
-  oldest = @waiting.first() else return []
-  with_oldest = @room(size) * @urgent_share / 100
-  without_oldest = min(with_oldest, @room(size) - @record(oldest, current).bytes().size)
-  able = @each_fitting(@urgent, current, without_oldest, with_oldest)
+  @sent_on_request(current, size) + @sent_as_urgent(current, size)
+}
+
+// The requested station, if there is one and it leaves room for the oldest.
+pub spec fn Queue.sent_on_request(self, current: [Values], size: Int) -> [u16] {
+  station = @requested else return []
+  needed = @record(station, current).bytes().size + @reserved(current)
+  if needed <= @room(size) { [station] } else { [] }
+}
+
+pub spec fn Queue.sent_as_urgent(self, current: [Values], size: Int) -> [u16] {
+  asked = @sent_on_request(current, size)
+  left = @room(size) - @bytes(asked, current).size
+  with_oldest = min(@room(size) * @urgent_share / 100, left)
+  without_oldest = min(with_oldest, left - @reserved(current))
+  able = @each_fitting(without(@urgent, asked), current, without_oldest, with_oldest)
   @fitting_first(able, current, without_oldest, with_oldest)
+}
+
+// The bytes that are kept for the oldest station, which needs none if it's the requested one.
+pub spec fn Queue.reserved(self, current: [Values]) -> Int {
+  oldest = @waiting.first() else return 0
+  if @requested == oldest { 0 } else { @record(oldest, current).bytes().size }
 }
 
 // In the next two, the room for urgent records depends on whether the oldest station is among them.
@@ -298,6 +322,7 @@ pub spec fn Queue.without(self, sent: [u16]) -> Queue {
       standing = @standings[station]
       if sent.any(other => other == station) { standing.after_record() } else { standing }
     }),
+    requested: if @requested is some(station) and sent.has(station) { none } else { @requested },
   }
 }
 

@@ -1,7 +1,9 @@
 // Subscribers that ask for a station.
 
-import dockfeed { Feed, Percent, Station }
-import ./helpers { Client, caught_up, deliver, expect_settled, next_packet, rent, stations }
+import dockfeed { Feed, Percent, Station, max_stations, min_packet_size }
+import ./helpers {
+  Client, caught_up, deliver, expect_settled, next_packet, rent, run_empty, stations,
+}
 
 const all = [0, 1, 2, 3, 4, 5, 6, 7, 8, 9]
 
@@ -37,6 +39,168 @@ test "a repeated request counts once, for me alone, and brings the newest values
   expect deliver(edit phone, edit feed) == (12, [4])
   expect phone.mirror.get(4) == Station { bikes: 4, free_docks: 16 }
   expect_settled(phone, edit feed, all)
+}
+
+test "a newcomer's request goes ahead of its picture" {
+  var feed = stations(10), phone = Client { subscriber: feed.subscribe() }
+  feed.request(phone.subscriber, 7)
+  expect feed.backlog(phone.subscriber) == 10
+  expect deliver(edit phone, edit feed, 32) == (32, [7, 0, 1])
+  expect phone.receive(edit feed, 32) == [2, 3, 4]
+  expect phone.receive(edit feed, 32) == [5, 6, 8]
+  expect phone.receive(edit feed, 32) == [9]
+  expect_settled(phone, edit feed, all)
+}
+
+test "a request goes ahead of the urgent stations, and uses none of their share" {
+  var (feed, phone) = with_phone(share: 10)
+  for number in [1, 2] { rent(edit feed, number) }
+  for number in [3, 6] { run_empty(edit feed, number) }
+  feed.request(phone.subscriber, 2)
+  expect deliver(edit phone, edit feed) == (27, [2, 3, 1, 6])
+  expect_settled(phone, edit feed, all)
+}
+
+test "it uses none even if its station is urgent too" {
+  var (feed, phone) = with_phone(share: 10)
+  rent(edit feed, 1)
+  for number in [3, 6] { run_empty(edit feed, number) }
+  feed.request(phone.subscriber, 3)
+  expect deliver(edit phone, edit feed) == (22, [3, 6, 1])
+  expect_settled(phone, edit feed, all)
+}
+
+test "the share is still of all the bytes after the header" {
+  // 11% of 97 bytes is room for two records, and 11% of the 88 after the request wouldn't be.
+  var (feed, phone) = with_phone(share: 11)
+  rent(edit feed, 1)
+  for number in [3, 6, 7] { run_empty(edit feed, number) }
+  feed.request(phone.subscriber, 2)
+  expect phone.receive(edit feed, 100) == [2, 3, 6, 1, 7]
+}
+
+test "a new request replaces an open one, whose station keeps its place and is sent whole" {
+  var (feed, phone) = with_phone()
+  rent(edit feed, 1)
+  feed.request(phone.subscriber, 6)
+  rent(edit feed, 2)
+  feed.request(phone.subscriber, 8)
+  expect feed.backlog(phone.subscriber) == 4
+  expect deliver(edit phone, edit feed) == (31, [8, 1, 6, 2])
+  expect_settled(phone, edit feed, all)
+}
+
+test "the earlier station keeps its urgent place too" {
+  var (feed, phone) = with_phone()
+  rent(edit feed, 1)
+  for number in [3, 6] { run_empty(edit feed, number) }
+  for number in [3, 8] { feed.request(phone.subscriber, number) }
+  expect deliver(edit phone, edit feed) == (31, [8, 3, 6, 1])
+}
+
+test "sending the station ends the request" {
+  var (feed, phone) = with_phone()
+  feed.request(phone.subscriber, 4)
+  expect phone.receive(edit feed) == [4]
+  for number in [1, 4] { rent(edit feed, number) }
+  expect deliver(edit phone, edit feed) == (13, [1, 4])
+}
+
+test "dropping the station ends the request, and a list that has it doesn't" {
+  var (feed, van) = with_van([3, 1, 5])
+  rent(edit feed, 3)
+  feed.request(van.subscriber, 5)
+  is_dropped = each(true, false)
+  feed.choose_stations(van.subscriber, if is_dropped { [3, 1] } else { [3, 5] })
+  feed.choose_stations(van.subscriber, [3, 1, 5])
+  expect deliver(edit van, edit feed) == if is_dropped { (17, [3, 5]) } else { (26, [5, 3, 1]) }
+  expect_settled(van, edit feed, [1, 3, 5])
+}
+
+test "a resync keeps a request" {
+  var (feed, phone) = with_phone()
+  rent(edit feed, 2)
+  feed.request(phone.subscriber, 9)
+  feed.resync(phone.subscriber)
+  expect deliver(edit phone, edit feed) == (95, [9, 2, 0, 1, 3, 4, 5, 6, 7, 8])
+  expect_settled(phone, edit feed, all)
+}
+
+test "refusals can be told apart, and leave a request open" {
+  var (feed, van) = with_van([3, 1])
+  rent(edit feed, 3)
+  feed.request(van.subscriber, 1)
+  expect feed.request(van.subscriber, 10) fails :unknown_station(10)
+  expect feed.request(van.subscriber, 4) fails :unlisted_station(4)
+  expect deliver(edit van, edit feed) == (17, [1, 3])
+  expect_settled(van, edit feed, [1, 3])
+
+  feed.unsubscribe(van.subscriber)
+  expect feed.request(van.subscriber, 10) fails :unknown_subscriber
+}
+
+test "a newcomer doesn't inherit the request of one that left" {
+  var (feed, gone) = with_phone()
+  feed.request(gone.subscriber, 7)
+  feed.unsubscribe(gone.subscriber)
+  var van = Client { subscriber: feed.subscribe_to([3, 7]) }
+  expect feed.request(gone.subscriber, 7) fails :unknown_subscriber
+  expect van.receive(edit feed) == [3, 7]
+}
+
+test "a request that can't go beside the oldest station waits for a packet with room for both" {
+  var (feed, phone) = with_phone()
+  for number in [1, 2, 3, 8] { feed.request(phone.subscriber, number) }
+
+  // Each record takes 9 bytes, and the header 3.
+  expect phone.receive(edit feed, 20) == [1]
+  expect phone.receive(edit feed, 21) == [8, 2]
+}
+
+test "asking before every packet can't starve the others" (share: Percent, extra: u8) {
+  var feed = stations(10), phone = caught_up(edit feed, share)
+  wide = Station { bikes: 300, ebikes: 1, free_docks: 1, broken_bikes: 1, broken_docks: 1 }
+  for number in all { feed.publish(number, wide) }
+
+  size = min_packet_size + Int(extra)
+  for round in 0..10 {
+    feed.request(phone.subscriber, 9)
+    sent = phone.receive(edit feed, size)
+    expect phone.mirror.get(round) == wide
+    if size >= 35 { expect sent[0] == 9 }
+  }
+}
+
+test "urgent stations leave room for the oldest beside a request, unless it's the requested one" {
+  var (feed, phone) = with_phone(share: 100)
+  for number in [1, 2] { rent(edit feed, number) }
+  for number in [3, 6, 7] { run_empty(edit feed, number) }
+
+  // There's room for the request and two more records.
+  number = each(8, 1)
+  feed.request(phone.subscriber, number)
+  expect phone.receive(edit feed, 22) == if number == 1 { [1, 3, 6] } else { [8, 3, 1] }
+}
+
+test "an urgent record that's too big to go beside a request holds back no other" {
+  var (feed, phone) = with_phone(share: 100)
+  for number in [1, 2] { rent(edit feed, number) }
+  feed.publish(3, Station { free_docks: 300 })
+  run_empty(edit feed, 6)
+  feed.request(phone.subscriber, 8)
+
+  // The request and the oldest leave 5 bytes. Station 3 takes 7, and station 6 takes 5.
+  expect phone.receive(edit feed, 22) == [8, 6, 1]
+}
+
+test "any station of the largest feed can be asked for" {
+  var feed = stations(max_stations), phone = Client { subscriber: feed.subscribe() }
+  for round, number in [65_534, 32_768, 256] {
+    feed.request(phone.subscriber, number)
+    expect phone.receive(edit feed, 23) == [u16(number), u16(round)]
+  }
+
+  phone.drain(edit feed, 600_000)
 }
 
 test "a station whose notice is waiting can't be asked for" {

@@ -19,10 +19,6 @@ type Stream {
   requested: u16? = none,       // The station that was last asked for, until it's sent or dropped.
 }
 
-inline fn Stream.end_request(edit self, station: u16) {
-  if @requested == station { @requested = none }
-}
-
 pub type Group {
   in_use: Lanes,
   streams: [Stream; lane_count],
@@ -190,7 +186,7 @@ inline fn Group.drop(edit self, station: u16, lane: Lane) {
   if not standing.is_listed { return }
 
   @lists.set(station, lane, Standing { ..standing, is_listed: false })
-  @streams[lane].end_request(station)
+  if @streams[lane].requested == station { @streams[lane].requested = none }
   @urgent.leave(station, lane)
   if standing.is_sent { @waiting.join(station, only(lane)) } else { @waiting.leave(station, lane) }
 }
@@ -359,12 +355,15 @@ inline fn Group.send_first(
   if requested is none and @urgent.size(lane) == 0 { return start }
 
   // Even a request or a share of 100% leaves room for the station that has waited longest, or it
-  // might wait for ever. A request that doesn't fit beside it stays open.
+  // might wait for ever. A request that doesn't fit beside it stays open, since its station can't
+  // go by another turn of this packet either.
   oldest = @waiting.first(lane) else panic("a requested or urgent station is also waiting")
   reserved = if requested == oldest { 0 } else { @record(oldest, lane, current).size() }
   var size = start
-  if requested is some(station) {
-    size = @send(station, lane, current, edit packet[..packet.size - reserved], start) else start
+  if requested is some(station)
+      and start + @record(station, lane, current).size() + reserved <= packet.size {
+    @streams[lane].requested = none
+    size = @send(station, lane, current, edit packet, start) else panic("the record fits")
   }
 
   // The urgent records may have less room without the oldest than if it's one of them.
@@ -449,6 +448,8 @@ inline fn Group.send(
   offset: Size,
 ) -> Size? {
   proved require @is_open(lane) and station < @station_count() == current.size
+  proved require @streams[lane].requested != station
+    or offset + @queue(lane).record(station, current).bytes().size > packet.size
 
   spec bytes = (old self).queue(lane).record(station, current).bytes()
   claim @is_open(lane) and @differs_only_in(lane, old self)
@@ -463,7 +464,6 @@ inline fn Group.send(
 
   end = try @record(station, lane, current).write(edit packet, offset)
   @lists.note_record(station, lane)
-  @streams[lane].end_request(station)
   @masks[station][lane] = 0
   @waiting.leave(station, lane)
   @urgent.leave(station, lane)

@@ -7,7 +7,13 @@ import ./helpers { Client, caught_up, city, next_packet, stocked }
 type Small = Int where 0 <= it <= 2
 
 // deliver picks one of the packets so far, counting back from the newest.
-type Step = publish(Small, Small) | resync | choose([Bool; 3]) | send(Small) | deliver(u8)
+type Step =
+  | publish(Small, Small)
+  | resync
+  | choose([Bool; 3])
+  | request(Small)
+  | send(Small)
+  | deliver(u8)
 
 // A packet, and the state of the listed stations when it was filled.
 type Sent { bytes: List<u8>, stations: List<Station?> }
@@ -25,6 +31,7 @@ test "a bad link never takes a mirror back in time, and a resync mends it" (step
         feed.choose_stations(client.subscriber, [2, 0, 1].filter(number => chosen[number]))
         is_listed = chosen
       }
+      :request(number) => if is_listed[number] { feed.request(client.subscriber, number) }
       :send(extra) => {
         bytes = next_packet(edit feed, client.subscriber, 20 + 9 * extra)
         stations = listed_stations(feed, is_listed)

@@ -14,6 +14,7 @@ type PlainQueue {
   held: Set<Int> = Set(),  // Those of them that have been sent since the last picture began.
   waiting: List<Entry> = [],
   urgent: List<Int> = [],
+  requested: Int? = none,
   packets_sent: Int = 0,
   starts_picture: Bool = true,
   said_more: Bool = false,
@@ -48,6 +49,7 @@ fn PlainQueue.replace_list(edit self, list: [Int]) {
   for station in list { @list.push_unique(station) }
 
   for station in dropped {
+    if @requested == station { @requested = none }
     @urgent.retain(other => other != station)
     if not @sent.has(station) {
       @waiting.retain(entry => entry.station != station)
@@ -68,6 +70,11 @@ fn PlainQueue.add_change(edit self, station: Int, before: Station, after: Statio
 
   if was[0] + was[1] > 0 and now[0] + now[1] == 0 { @urgent.push_unique(station) }
   if was[2] > 0 and now[2] == 0 { @urgent.push_unique(station) }
+}
+
+fn PlainQueue.request(edit self, station: Int) {
+  @add_whole(station)
+  @requested = station
 }
 
 fn PlainQueue.record(self, station: Int, stations: [Station]) -> List<u8> {
@@ -91,16 +98,19 @@ fn PlainQueue.remove(edit self, station: Int) {
     _ = @held.swap_remove(station)
   }
 
+  if @requested == station { @requested = none }
   @waiting.retain(entry => entry.station != station)
   @urgent.retain(other => other != station)
 }
 
-// Whether these stations fit in the share, and in one packet with the one that has waited longest.
+// Whether these stations fit in one packet with the one that has waited longest, and those of them
+// that weren't asked for fit in the share.
 fn PlainQueue.may_go_first(self, first: [Int], stations: [Station], room: Int) -> Bool {
-  oldest = @waiting[0].station
-  size = first.sum(station => @record(station, stations).size)
-  size * 100 <= room * @share
-    and (first.has(oldest) or size + @record(oldest, stations).size <= room)
+  var with_oldest = copy first
+  with_oldest.push_unique(@waiting[0].station)
+  urgent = first.filter(station => @requested != station)
+  urgent.sum(station => @record(station, stations).size) * 100 <= room * @share
+    and with_oldest.sum(station => @record(station, stations).size) <= room
 }
 
 fn PlainQueue.packet(edit self, stations: [Station], size: Int) -> List<u8> {
@@ -110,9 +120,12 @@ fn PlainQueue.packet(edit self, stations: [Station], size: Int) -> List<u8> {
   var header = [u8(Int(@starts_picture))] + two_bytes(@packets_sent), body = List<u8>()
   if @starts_picture { header += two_bytes(stations.size) }
   room = size - header.size
-  var first = List<Int>()
+  var asked = List<Int>()
+  if @requested is some(station) and @may_go_first([station], stations, room) { asked = [station] }
+
+  var first = copy asked
   for station in @urgent {
-    if not @may_go_first([station], stations, room) { continue }
+    if asked.has(station) or not @may_go_first(asked + [station], stations, room) { continue }
     if not @may_go_first(first + [station], stations, room) { break }
     first.push(station)
   }
@@ -152,6 +165,7 @@ type Step =
   | choose_all(u8)
   | leave(u8)
   | resync(u8)
+  | request(u8, u8)
   | receive(u8, PacketSize)
 
 fn World.new(station_count: Size) -> World {
@@ -175,20 +189,33 @@ fn World.publish(edit self, station: Int, state: Station) {
   @stations[station] = state
 }
 
+fn World.request(edit self, index: Int, station: Int) {
+  edit client = @clients[index]
+  if client.plain.list.has(station) {
+    @feed.request(client.subscriber, station)
+    client.plain.request(station)
+  } else {
+    expect @feed.request(client.subscriber, station) fails :unlisted_station(_)
+  }
+}
+
 fn World.receive(edit self, index: Int, size: Size) {
   edit client = @clients[index]
+  requested = client.plain.requested
   var packet = List.filled(size, u8(0xee))
   packet.truncate(@feed.fill_packet(client.subscriber, edit packet))
   expect packet == client.plain.packet(@stations, size)
 
-  // These hold whatever the plain version says: no value is old or unasked for, a full picture has
-  // all of the list, and a drained queue is exact.
+  // These hold whatever the plain version says: no value is old or unasked for, no station comes
+  // twice, a request is first in 35 bytes, a full picture has all of the list, and a drained queue
+  // is exact.
   var wanted = List<Station?>.filled(@stations.size, none)
   for station in client.plain.list { wanted[station] = @stations[station] }
   if not packet.is_empty() {
-    for station in client.mirror.apply(packet) {
-      expect client.mirror.get(station) == wanted[station]
-    }
+    sent = client.mirror.apply(packet)
+    for station in sent { expect client.mirror.get(station) == wanted[station] }
+    expect Set.of(sent).size == sent.size
+    if requested is some(station) and size >= 35 { expect sent[0] == station }
 
     expect client.mirror.has_full_picture()
       == client.plain.list.all(station => client.mirror.get(station) is not none)
@@ -235,6 +262,7 @@ fn World.step(edit self, step: Step) {
       @feed.resync(client.subscriber)
       client.plain.add_picture()
     }
+    :request(pick, station) => @request(Int(pick) % @clients.size, Int(station) % @stations.size)
     :receive(pick, size) => @receive(Int(pick) % @clients.size, size)
   }
 
@@ -305,6 +333,29 @@ test "a long run, with lists that keep changing" {
       9..=29 => :choose(pick, list)
       30..=59 => :move_bikes(pick, rng.below(3), rng.below(3))
       else => :receive(pick, 20 + rng.below(40))
+    })
+  }
+
+  world.drain()
+}
+
+test "a long run, with many requests and small packets" {
+  (client_count, seed) = each((1, 1), (3, 2), (70, 3))
+  var world = World.new(12), rng = random.new(seed)
+  for _ in 0..client_count { world.step(:join(rng.below(101))) }
+
+  for _ in 0..4000 {
+    pick = u8(rng.below(256))
+    world.step(match rng.below(100) {
+      0 => :join(rng.below(101))
+      1 => :leave(pick)
+      2 => :resync(pick)
+      3..=4 => :choose_all(pick)
+      5..=7 => :choose(pick, List.filled_by(rng.below(30), _ => u8(rng.below(12))))
+      8..=15 => :publish(pick, Station { ebikes: u16(rng.below(2) * 256), free_docks: 1 })
+      16..=49 => :move_bikes(pick, rng.below(3), rng.below(3))
+      50..=74 => :request(pick, u8(rng.below(12)))
+      else => :receive(pick, 20 + rng.below(25))
     })
   }
 

@@ -68,6 +68,24 @@ fn Bench.time(edit self, name: Str, rounds: Int, changes: Int, packet_size: Size
   @drain()
 }
 
+// Has each subscriber ask for a random station before each packet.
+fn Bench.time_requests(edit self, rounds: Int) {
+  var asking = 0s
+  for _ in 0..rounds {
+    @publish(100)
+    start = Clock.monotonic()
+    for client in @clients {
+      @feed.request(client.subscriber, @rng.below(@feed.station_count()))
+    }
+
+    asking += Clock.monotonic() - start
+    _ = @serve(51)
+  }
+
+  Console.print("requests: {nanoseconds(asking, rounds * @clients.size)} ns for one")
+  @drain()
+}
+
 // Gives each subscriber a new list of random numbers, which may repeat.
 fn Bench.time_lists(edit self, list_size: Size) {
   var choosing = 0s
@@ -124,6 +142,7 @@ fn main() -> u8 {
   bench.rng.shuffle(edit bench.clients)
   bench.publish(4 * stations)
   bench.time("slow links, served in random order", rounds, changes: 100, packet_size: 51)
+  bench.time_requests(rounds)
   for list_size in [stations, 5, 5] { bench.time_lists(list_size) }
   bench.time("slow links, short lists", rounds, changes: 100, packet_size: 51)
   0

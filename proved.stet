@@ -39,6 +39,7 @@ pub type Event =
   | choose_for_other(Subscriber, Choice)
   | unsubscribe_other(Subscriber)
   | resync(Subscriber)
+  | request(Subscriber, Int)
   | fill_for_other(Subscriber, Size)
   | receive(PacketSize)
 
@@ -210,9 +211,10 @@ spec fn withdraws(event: Event, queue: Queue, station: u16) -> Bool {
 
 spec fn ahead_of(station: u16, waiting: [u16]) -> Int { waiting.find(station) else waiting.size }
 
-// My packet starts with the stations that have become empty or full, in the order that they did, as
-// far as the share that I asked for allows. One that's too big to go first even by itself holds
-// back none of the others. The rest of the packet goes strictly by waiting order.
+// After any requested station, my packet starts with those that have become empty or full, in the
+// order that they did, as far as the share that I asked for allows. The requested one uses none of
+// it. One that's too big to go first even by itself holds back none of the others. The rest of the
+// packet goes strictly by waiting order.
 pub fn urgent_go_first_within_their_share(
   edit feed: Feed,
   choice: Choice,
@@ -226,26 +228,29 @@ pub fn urgent_go_first_within_their_share(
   me = join_and_play(edit feed, choice, share, edit mirror, events)
   spec queue = feed.queue(me)
   spec current = feed.values()
-  spec first = queue.sent_first(current, size)
+  spec asked = queue.sent_on_request(current, size)
+  spec first = queue.sent_as_urgent(current, size)
   spec able = able_to_go_first(queue, current, size, share)
   sent = receive(edit feed, me, edit mirror, size)
 
   proof first_is_the_most_allowed(queue, current, size)
   proof_only(
-    first.is_prefix_of(sent)
+    (asked + first).is_prefix_of(sent)
+      and (asked == [] or (queue.requested is some(station) and asked == [station]))
       and first.is_prefix_of(able)
       and queue.bytes(first, current).size * 100 <= queue.room(size) * share
       and (first == able or is_too_much(able[..first.size + 1], queue, current, size, share))
-      and sent[first.size..].is_prefix_of(without(queue.waiting, first))
+      and sent[asked.size + first.size..].is_prefix_of(without(queue.waiting, asked + first))
   )
 }
 
 spec fn able_to_go_first(queue: Queue, current: [Values], size: Int, share: Int) -> [u16] {
-  queue.urgent.filter(station => not is_too_much([station], queue, current, size, share))
+  without(queue.urgent, queue.sent_on_request(current, size))
+    .filter(station => not is_too_much([station], queue, current, size, share))
 }
 
-// Whether these records would pass the share, or keep the one that has waited longest out of the
-// packet.
+// Whether these records would pass the share, or keep the one that has waited longest out of a
+// packet that starts with the requested one.
 spec fn is_too_much(
   stations: [u16],
   queue: Queue,
@@ -254,8 +259,9 @@ spec fn is_too_much(
   share: Int,
 ) -> Bool {
   oldest = queue.waiting.first() else return false
+  asked = queue.sent_on_request(current, size)
   queue.bytes(stations, current).size * 100 > queue.room(size) * share
-    or queue.bytes(joined(stations, oldest), current).size > queue.room(size)
+    or queue.bytes(joined(asked + stations, oldest), current).size > queue.room(size)
 }
 
 // The rest of this file plays the events.
@@ -355,6 +361,7 @@ fn play(edit feed: Feed, me: Subscriber, edit mirror: Mirror, event: Event) -> L
       feed.unsubscribe(other) catch _ {}
     }
     :resync(anyone) => feed.resync(anyone) catch _ {}
+    :request(anyone, number) => feed.request(anyone, number) catch _ {}
     :fill_for_other(other, size) => if other != me {
       var buffer = List.filled(size, u8(0))
       _ = feed.fill_packet(other, edit buffer) catch _ { 0 }

@@ -4,7 +4,9 @@
 
 import ./lists { Lists, Standing }
 import ./queue { Queue, all_joined }
-import ./rings { Lane, Lanes, Rings, has_lane, lane_count, only, without_first, without_one }
+import ./rings {
+  Lane, Lanes, Rings, has_lane, lane_count, only, without, without_first, without_one,
+}
 import ./station { Mask, Values, all_fields }
 import ./wire { Header, Record }
 
@@ -305,12 +307,14 @@ pub fn Group.fill(edit self, lane: Lane, current: [Values], edit packet: [u8]) -
   while @waiting.first(lane) is some(station) {
     invariant @is_open(lane) and @differs_only_in(lane, old self)
     invariant @queue(lane) == before.without(sent)
+    invariant before.sent_on_request(current, packet.size).is_prefix_of(sent)
     invariant start <= size <= packet.size and packet[start..size] == before.bytes(sent, current)
     invariant before.sent(current, packet.size)
       == sent + before.fitting(@waiting.order(lane), current, packet.size - size)
 
     proof without_first(@waiting.order(lane))
     proof before.without_one_more(sent, station)
+    proof before.open_request_has_no_room(sent, current, packet.size)
     prove @queue(lane).record(station, current) == before.record(station, current)
     size = @send(station, lane, current, edit packet, size) else break
     spec sent = sent + [station]
@@ -355,30 +359,32 @@ inline fn Group.send_first(
   if requested is none and @urgent.size(lane) == 0 { return start }
 
   // Even a request or a share of 100% leaves room for the station that has waited longest, or it
-  // might wait for ever. A request that doesn't fit beside it stays open, since its station can't
-  // go by another turn of this packet either.
+  // might wait for ever.
   oldest = @waiting.first(lane) else panic("a requested or urgent station is also waiting")
   reserved = if requested == oldest { 0 } else { @record(oldest, lane, current).size() }
-  var size = start
-  if requested is some(station)
-      and start + @record(station, lane, current).size() + reserved <= packet.size {
-    @streams[lane].requested = none
-    size = @send(station, lane, current, edit packet, start) else panic("the record fits")
-  }
+  urgent_start = @send_requested(lane, current, edit packet, start, reserved)
 
   // The urgent records may have less room without the oldest than if it's one of them.
   share = @streams[lane].urgent_share
-  urgent_start = size
   with_oldest = urgent_room(packet.size - start, share, urgent_start - start)
   without_oldest = urgent_room(packet.size - start, share, urgent_start - start + reserved)
 
   // This saves going through all of the urgent stations for nothing, as with a share of 0.
+  spec var sent = before.sent_on_request(current, packet.size)
+  prove @urgent.order(lane) == without(before.urgent, sent)
+  prove first
+    == sent + before.fitting_first(
+      before.each_fitting(@urgent.order(lane), current, without_oldest, with_oldest),
+      current,
+      without_oldest,
+      with_oldest,
+    )
+  prove every station in @urgent.order(lane) { before.masks[station] != 0 }
   prove with_oldest >= wire.min_record_size
     or before.each_fitting(@urgent.order(lane), current, without_oldest, with_oldest) == []
-  if with_oldest < wire.min_record_size { return size }
+  if with_oldest < wire.min_record_size { return urgent_start }
 
-  var limit = urgent_start + without_oldest, next = @urgent.first(lane)
-  spec var sent = before.sent_on_request(current, packet.size)
+  var size = urgent_start, limit = urgent_start + without_oldest, next = @urgent.first(lane)
   spec var passed = List<u16>()
   spec var left = @urgent.order(lane)
   while next is some(station) {
@@ -417,6 +423,36 @@ inline fn Group.send_first(
 
   prove sent == first
   size
+}
+
+// Writes the requested station, if it leaves the reserved bytes free, and returns where its record
+// ends. Otherwise the request stays open, since no other turn of this packet has room for it
+// either.
+inline fn Group.send_requested(
+  edit self,
+  lane: Lane,
+  current: [Values],
+  edit packet: [u8],
+  start: Size,
+  reserved: Size,
+) -> Size {
+  proved require @is_open(lane) and current.size == @masks.size
+  proved require packet.size - start == @queue(lane).room(packet.size)
+  proved require reserved == @queue(lane).reserved(current) and start + reserved <= packet.size
+
+  spec before = (old self).queue(lane)
+  spec asked = before.sent_on_request(current, packet.size)
+  claim @is_open(lane) and @differs_only_in(lane, old self)
+  claim @queue(lane) == before.without(asked)
+  claim start <= result <= packet.size - reserved
+  claim packet[start..result] == before.bytes(asked, current)
+
+  proof before.without_nothing()
+  station = @streams[lane].requested else return start
+  if start + @record(station, lane, current).size() + reserved > packet.size { return start }
+
+  @streams[lane].requested = none
+  @send(station, lane, current, edit packet, start) else panic("the record fits")
 }
 
 // Returns how many of a packet's bytes for records may go to urgent stations first, if some are

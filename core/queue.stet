@@ -336,6 +336,24 @@ pub proof fn Queue.without_one_more(self, sent: [u16], station: u16) {
   without_twice(@urgent, sent, [station])
 }
 
+// A request that couldn't go first doesn't fit behind the oldest station either.
+pub proof fn Queue.open_request_has_no_room(self, sent: [u16], current: [Values], size: Int) {
+  claim if @without(sent).requested is some(station)
+      and without(@waiting, sent).first() == station
+      and @sent_on_request(current, size) == [] {
+    @bytes(sent + [station], current).size > @room(size)
+  }
+
+  if @waiting.first() is some(oldest) {
+    if sent.find(oldest) is some(place) {
+      prove sent == sent[..place] + [oldest] + sent[place + 1..]
+      prove @bytes(sent, current).size >= @record(oldest, current).bytes().size
+    } else {
+      prove without(@waiting, sent).first() == oldest
+    }
+  }
+}
+
 pub proof fn Queue.each_fitting_splits(
   self,
   order: [u16],

@@ -19,15 +19,17 @@ proof fn packet_moves_it_up(queue: Queue, current: [Values], size: PacketSize, s
 }
 
 proof fn oldest_is_sent(queue: Queue, current: [Values], size: PacketSize) {
-  require queue.waiting.size > 0
+  require queue.is_sound(), queue.waiting.size > 0
 
   claim queue.sent(current, size).has(queue.waiting[0])
 
   first = queue.sent_first(current, size)
-  with_oldest = queue.room(size) * queue.urgent_share / 100
-  left = queue.room(size) - queue.record(queue.waiting[0], current).bytes().size
-  able = queue.each_fitting(queue.urgent, current, min(with_oldest, left), with_oldest)
-  fitting_fits(queue, able, current, min(with_oldest, left), with_oldest)
+  asked = queue.sent_on_request(current, size)
+  left = queue.room(size) - queue.bytes(asked, current).size
+  with_oldest = min(queue.room(size) * queue.urgent_share / 100, left)
+  without_oldest = min(with_oldest, left - queue.reserved(current))
+  able = queue.each_fitting(without(queue.urgent, asked), current, without_oldest, with_oldest)
+  fitting_fits(queue, able, current, without_oldest, with_oldest)
   if not first.has(queue.waiting[0]) {
     prove without(queue.waiting, first).first() == queue.waiting[0]
   }
@@ -36,19 +38,51 @@ proof fn oldest_is_sent(queue: Queue, current: [Values], size: PacketSize) {
 proof fn first_is_the_most_allowed(queue: Queue, current: [Values], size: PacketSize) {
   require queue.is_sound(), 0 <= queue.urgent_share <= 100
 
-  spec first = queue.sent_first(current, size)
+  spec first = queue.sent_as_urgent(current, size)
   spec able = able_to_go_first(queue, current, size, queue.urgent_share)
   claim first.is_prefix_of(able)
   claim queue.bytes(first, current).size * 100 <= queue.room(size) * queue.urgent_share
   claim first == able
     or is_too_much(able[..first.size + 1], queue, current, size, queue.urgent_share)
 
-  if queue.waiting.first() is some(oldest) {
-    left = queue.room(size) - queue.record(oldest, current).bytes().size
-    with_oldest = queue.room(size) * queue.urgent_share / 100
-    prove able == queue.each_fitting(queue.urgent, current, min(with_oldest, left), with_oldest)
-    fitting_fits(queue, able, current, min(with_oldest, left), with_oldest)
+  if queue.waiting.size > 0 {
+    asked = queue.sent_on_request(current, size)
+    left = queue.room(size) - queue.bytes(asked, current).size
+    with_oldest = min(queue.room(size) * queue.urgent_share / 100, left)
+    without_oldest = min(with_oldest, left - queue.reserved(current))
+    prove every station in queue.urgent {
+      is_too_much([station], queue, current, size, queue.urgent_share)
+        == (queue.record(station, current).bytes().size
+          > if queue.waiting.first() == station { with_oldest } else { without_oldest })
+    } by {
+      too_much_is_what_doesnt_fit([station], queue, current, size)
+    }
+
+    prove able
+      == queue.each_fitting(without(queue.urgent, asked), current, without_oldest, with_oldest)
+    fitting_fits(queue, able, current, without_oldest, with_oldest)
+    if first != able {
+      too_much_is_what_doesnt_fit(able[..first.size + 1], queue, current, size)
+    }
+  } else {
+    prove queue.urgent == [] and first == []
   }
+}
+
+proof fn too_much_is_what_doesnt_fit(
+  stations: [u16],
+  queue: Queue,
+  current: [Values],
+  size: PacketSize,
+) {
+  require queue.waiting.size > 0, queue.urgent_share >= 0
+
+  spec left = queue.room(size) - queue.bytes(queue.sent_on_request(current, size), current).size
+  spec with_oldest = min(queue.room(size) * queue.urgent_share / 100, left)
+  spec without_oldest = min(with_oldest, left - queue.reserved(current))
+  claim is_too_much(stations, queue, current, size, queue.urgent_share)
+    == (queue.bytes(stations, current).size
+      > if stations.has(queue.waiting[0]) { with_oldest } else { without_oldest })
 }
 
 proof fn fitting_fits(

@@ -264,6 +264,71 @@ spec fn is_too_much(
     or queue.bytes(joined(asked + stations, oldest), current).size > queue.room(size)
 }
 
+// My request is open from when it's accepted until its station is sent or dropped, or I ask for
+// another. Nothing else opens or ends one, such as a resync or somebody else's request.
+pub fn request_stays_open(
+  edit feed: Feed,
+  choice: Choice,
+  share: Percent,
+  events: [Event],
+  event: Event,
+) -> ProofOnly<Bool> {
+  claim succeeds and result
+
+  var mirror = Mirror.new()
+  me = join_and_play(edit feed, choice, share, edit mirror, events)
+  spec before = feed.queue(me)
+  sent = play(edit feed, me, edit mirror, event)
+  proof_only(feed.queue(me).requested == open_request(before, me, event, sent))
+}
+
+spec fn open_request(before: Queue, me: Subscriber, event: Event, sent: [u16]) -> u16? {
+  if event is :request(asker, number)
+      and asker == me
+      and before.has_station(number)
+      and before.is_listed(number) {
+    return u16(number)
+  }
+
+  station = before.requested else return none
+  is_left_out =
+    event is :choose(choice) and choice.is_valid(before.masks.size) and not choice.has(station)
+  if is_left_out or sent.has(station) { none } else { station }
+}
+
+// The station that I've asked for is waiting whole. It's first in my packet, with its current
+// values, if there's room for it beside the oldest, as there always is in 35 bytes. No packet
+// carries a station twice.
+pub fn requested_station_goes_first(
+  edit feed: Feed,
+  choice: Choice,
+  share: Percent,
+  events: [Event],
+  size: PacketSize,
+) -> ProofOnly<Bool> {
+  claim succeeds and result
+
+  var mirror = Mirror.new()
+  me = join_and_play(edit feed, choice, share, edit mirror, events)
+  spec queue = feed.queue(me)
+  spec current = feed.values()
+  sent = receive(edit feed, me, edit mirror, size)
+
+  proof_only(
+    has_no_repeats(sent)
+      and if queue.requested is some(station) {
+        queue.waiting.has(station)
+          and queue.record(station, current).mask == all_fields
+          and (if sent.has(station) { mirror.get(station) == feed.get(station) })
+          and if size >= 35
+              or queue.bytes(joined([station], queue.waiting[0]), current).size
+                <= queue.room(size) {
+                  sent.first() == station
+                }
+      }
+  )
+}
+
 // The rest of this file plays the events.
 
 fn join_and_play(
@@ -298,7 +363,7 @@ fn join(edit feed: Feed, choice: Choice, share: Percent, mirror: Mirror) -> Subs
   proved require mirror == Mirror.new()
 
   claim feed.has(result) and is_in_step(mirror, feed.queue(result), feed.values())
-  claim feed.queue(result).urgent_share == share
+  claim feed.queue(result).urgent_share == share and feed.queue(result).requested is none
   claim lists_just(feed.queue(result), my_list(choice, [], feed.station_count()))
 
   spec empty = Queue.empty(feed.station_count(), share)
@@ -329,6 +394,7 @@ fn play(edit feed: Feed, me: Subscriber, edit mirror: Mirror, event: Event) -> L
   claim succeeds and feed.has(me) and is_in_step(mirror, feed.queue(me), feed.values())
   claim feed.queue(me).urgent_share == before.urgent_share
   claim feed.station_count() == (old feed).station_count()
+  claim succeeds and feed.queue(me).requested == open_request(before, me, event, result)
   claim if event is :choose(choice) and choice.is_valid(feed.station_count()) {
     lists_just(feed.queue(me), choice)
   } else {
@@ -352,6 +418,7 @@ fn play(edit feed: Feed, me: Subscriber, edit mirror: Mirror, event: Event) -> L
     :choose(choice) => {
       choose(edit feed, me, choice) catch _ { return [] }
       proof choice_relists(before, choice)
+      proof choice_keeps_request(before, choice)
       proof choice_keeps_step(mirror, before, feed.queue(me), feed.values(), choice)
     }
     :choose_for_other(other, choice) => if other != me {
@@ -397,6 +464,7 @@ fn publish(edit feed: Feed, me: Subscriber, mirror: Mirror, number: Int, state: 
   claim feed.queue(me).urgent_share == (old feed).queue(me).urgent_share
   claim feed.station_count() == (old feed).station_count()
   claim feed.queue(me).standings == (old feed).queue(me).standings
+  claim feed.queue(me).requested == (old feed).queue(me).requested
 
   feed.publish(number, state) catch _ { return }
   prove feed.values() == (old feed).values().with_item_at(number, state.values())

@@ -35,7 +35,7 @@ proof fn listing_each(queue: Queue, numbers: [Int]) {
   decreases numbers.size
 
   spec after = queue.with_each_listed(numbers)
-  claim has_same_stream(after, queue)
+  claim has_same_stream(after, queue) and after.requested == queue.requested
   claim after.urgent == queue.urgent and queue.waiting.is_prefix_of(after.waiting)
   claim every station in 0..queue.masks.size {
     was = queue.standings[station]
@@ -60,7 +60,29 @@ proof fn dropping_others(queue: Queue, numbers: [Int], count: Int) {
       and (not is_kept or after.masks[station] == queue.masks[station])
   }
 
+  claim after.requested
+    == if queue.requested is some(station) and is_dropped(station, queue, numbers, count) {
+      none
+    } else {
+      queue.requested
+    }
+
   if count > 0 { dropping_others(queue, numbers, count - 1) }
+}
+
+proof fn choice_keeps_request(queue: Queue, choice: Choice) {
+  require queue.is_sound()
+
+  claim with_choice(queue, choice).requested
+    == if queue.requested is some(station) and choice.has(station) { queue.requested } else { none }
+
+  match choice {
+    :all => listing_each(queue, range_list(0, queue.masks.size))
+    :only(numbers) => {
+      listing_each(queue, numbers)
+      dropping_others(queue.with_each_listed(numbers), numbers, queue.masks.size)
+    }
+  }
 }
 
 proof fn choice_keeps_places(queue: Queue, choice: Choice) {

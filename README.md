@@ -1,5 +1,5 @@
 # dockfeed
-A bike share feed for street signs, phones and vans, some of them on very slow links. Each subscriber has a ring of waiting stations, with a mask of the fields that changed. A new change merges into the waiting entry, and packets are filled from the current values when they're sent. So a slow subscriber skips old values, and its backlog never has more than one entry for each station. A subscriber gets the whole city, or just a list of stations that it can replace at any time.
+A bike share feed for street signs, phones and vans, some of them on very slow links. Each subscriber has a ring of waiting stations, with a mask of the fields that changed. A new change merges into the waiting entry, and packets are filled from the current values when they're sent. So a slow subscriber skips old values, and its backlog never has more than one entry for each station. A subscriber gets the whole city, or just a list of stations that it can replace at any time. It can also ask for one station to be sent first.
 
 The package does no input or output. The sender keeps a `Feed`, each subscriber keeps a `Mirror`, and you carry the packets between them, once each and in order. A packet doesn't say how long it is, so give `apply` exactly the bytes that `fill_packet` wrote. Over a stream such as TCP, or in padded frames, send the size too.
 
@@ -65,6 +65,24 @@ fn main() {
 
 That prints `7: 5 bikes` and `2: 5 bikes`, and then `9: 5 bikes` and `2: dropped`. Station 7 is on both lists, so it isn't sent again.
 
+When a rider taps a station, the phone asks for it, and doesn't have to wait for its turn.
+
+```stet
+import city/dockfeed { Feed, Mirror, Station }
+
+fn main() {
+  var feed = Feed.new(List.filled(500, Station { bikes: 5, free_docks: 15 }))
+  phone = feed.subscribe()
+  feed.request(phone, 321)
+
+  var mirror = Mirror.new(), buffer = [u8(0); 51]
+  size = feed.fill_packet(phone, edit buffer)
+  Console.print("{mirror.apply(buffer[..size])}")
+}
+```
+
+That prints `[321, 0, 1, 2, 3]`. Carrying the request from the phone to the sender is up to you.
+
 A `Station` has `bikes`, `ebikes`, `free_docks`, `broken_bikes` and `broken_docks`, each up to 65,535, and `is_open`. It's empty if it has no bikes or ebikes, and full if it has no free docks.
 
 | Call | What it does |
@@ -75,6 +93,7 @@ A `Station` has `bikes`, `ebikes`, `free_docks`, `broken_bikes` and `broken_dock
 | `feed.subscribe_to(numbers, urgent_share)` | Adds a subscriber to just these stations, and queues them in this order. The list may be empty, or repeat a number. |
 | `feed.choose_stations(subscriber, numbers)` | Replaces a subscriber's list. Here and on joining, a list with an unknown station is refused whole. |
 | `feed.choose_all_stations(subscriber)` | Replaces its list with all stations. |
+| `feed.request(subscriber, number)` | Asks for a station to be sent first and whole, even if nothing has changed. It fails with `unknown_subscriber`, else `unknown_station`, else `unlisted_station`, and then changes nothing. |
 | `feed.fill_packet(subscriber, edit buffer)` | Writes the next packet and returns its size, or 0 if there's nothing to send. The buffer needs at least 20 bytes, and its size can differ from call to call. |
 | `feed.backlog(subscriber)` | Says how many stations are waiting, as values or as notices. |
 | `feed.resync(subscriber)` | Queues every listed station again. |
@@ -89,7 +108,9 @@ A mirror follows one subscription, so start a new `Mirror` with each `subscribe`
 A resync makes up for as many as 32,767 packets lost in a row. If the mirror goes on failing with `OutOfSequence` after a resync, start a new one and resync again.
 
 ## What goes in a packet
-First come the stations that have become empty or full, in the order that they did, up to the subscriber's share of the bytes after the header. The rest is filled in the order that stations began to wait. The one that has waited longest is in every packet, even at a share of 100%, so with n stations, none waits for more than n packets. That comes before urgency, so in a packet with room for just one record, nothing goes ahead of it. Packets of 35 bytes always have room for two.
+First comes the requested station, if there is one. Then come the stations that have become empty or full, in the order that they did, up to the subscriber's share of the bytes after the header. The requested record uses none of that share. The rest is filled in the order that stations began to wait. The one that has waited longest is in every packet, even at a share of 100%, so with n stations, none waits for more than n packets. That comes before requests and urgency, so in a packet with room for just one record, nothing goes ahead of it. Packets of 35 bytes always have room for two.
+
+A subscriber has one open request at most, until that station is sent or dropped. A new request replaces it, and the earlier station keeps its places and is still sent whole. A request that doesn't fit beside the oldest station stays open, and at worst goes in its ordinary turn. So give a subscriber that asks packets of at least 35 bytes, or 23 if no value is above 255.
 
 A newly listed station joins the back of the queue, and is sent whole. One that's dropped after it was sent waits as a notice, which makes the mirror forget it. If a new list leaves nothing waiting when the last packet said that more was to come, one packet without records says that the mirror has caught up. So call `fill_packet` until it returns 0, even if the backlog is 0. A subscriber that's given a list needs a `Mirror` from this version of the package or later, since older ones refuse its packets. NOTES.md has the exact rules.
 
@@ -103,27 +124,30 @@ Memory is just under 10 bytes for each station and subscriber, whatever its list
 | 1,000 | 6 MB | 0.8 µs | 8 µs | 17 to 33 ns |
 | 100,000 | 590 MB | 0.2 ms | 1.5 ms | 25 to 175 ns |
 
-A change is merged for subscribers that are behind, and queued for those that have caught up. Each time is for all of the subscribers. Records are cheapest if you serve subscribers in the order that they joined. A packet also spends 5 to 25 ns on each urgent record that it passes over, which can happen only if it has less than 15 bytes for them. Replacing a list goes through all of the city's stations, and takes 2 to 16 µs with 600. To measure it yourself, run `stet build bench/main.stet -o tmp/bench && tmp/bench 600 1000 2000`.
+A change is merged for subscribers that are behind, and queued for those that have caught up. Each time is for all of the subscribers. Records are cheapest if you serve subscribers in the order that they joined. A packet also spends 5 to 25 ns on each urgent record that it passes over, which can happen only if it has less than 15 bytes for them. A request takes 15 to 150 ns. Replacing a list goes through all of the city's stations, and takes 2 to 16 µs with 600. To measure it yourself, run `stet build bench/main.stet -o tmp/bench && tmp/bench 600 1000 2000`.
 
 ## What's proved
-The feed's promises are proved in proved.stet, of a real `Feed` and `Mirror` and the bytes between them. A subscriber joins any feed, with a list or without, and then any run of changes, new lists, resyncs, packets of any size, and other subscribers' lists, comings and goings follows.
+The feed's promises are proved in proved.stet, of a real `Feed` and `Mirror` and the bytes between them. A subscriber joins any feed, with a list or without, and then any run of changes, new lists, requests, resyncs, packets of any size, and other subscribers' lists, requests, comings and goings follows.
 - Its mirror accepts every packet. Each station in a packet then has the feed's current state if it's on the list, and is unknown to the mirror if it isn't.
 - After a packet, its mirror knows how many stations the city has, and has the full picture just if it holds every station on the list. `is_caught_up` says whether the backlog is 0, and there's a packet to send whenever it doesn't.
 - Once its backlog is 0, its mirror has exactly the current state of the stations on its list, and no other station.
 - A change never moves a station that's already waiting, in the ordinary order or the urgent one.
 - A new list leaves what's waiting in order, and ahead of all that it adds, apart from stations that it drops before they were sent. A station on both lists has the same fields waiting, a new one waits whole, and the urgent order only loses those that were dropped.
-- A packet starts with the stations that have become empty or full, in the order that they did, leaving out any that's too big to go first even by itself. It has as many of them first as fit in the subscriber's share and leave the oldest record a place in the packet. The rest of the packet goes strictly by waiting order.
+- A request is open from when it's accepted until its station is sent or dropped, or the subscriber asks for another. Meanwhile that station is waiting whole. It's first in any packet that has room for it beside the oldest record, as one of 35 bytes always does, and the mirror then has its current state.
+- No packet carries a station twice.
+- After the requested station, a packet starts with those that have become empty or full, in the order that they did, leaving out any that's too big to go first even by itself. It has as many of them first as fit in the subscriber's share, which the requested record doesn't use, and leave the oldest record a place in the packet. The rest of the packet goes strictly by waiting order.
 - A station or a notice with n others ahead of it is sent within n + 1 packets, unless the station is dropped before it has been sent.
 
 Those proofs suppose a new mirror, and a link that delivers each packet once, in order and undamaged. They rest on these, which hold for every call:
-- `publish`, `resync`, `fill_packet` and the calls that subscribe or choose stations change a queue just as the plain lists in core/queue.stet say, and `fill_packet` writes exactly the bytes given there. Underneath, each ring's links spell a list with no repeats.
+- `publish`, `request`, `resync`, `fill_packet` and the calls that subscribe or choose stations change a queue just as the plain lists in core/queue.stet say, and `fill_packet` writes exactly the bytes given there. Underneath, each ring's links spell a list with no repeats.
 - Nothing that's done for one subscriber changes another's queue or any station, and a newcomer is never given a queue that's in use. A subscriber that has left stays out, however often its place is reused.
 - `publish` sets that station's state and no other's, and fails only for an unknown station. The mask that it queues has exactly the fields that differ.
 - `fill_packet` fails only for an unknown subscriber or a buffer that's too small, and then changes nothing in the feed.
 - A list is refused just if it has an unknown station or its subscriber is unknown, and then nothing in the feed changes.
-- A backlog never has more entries than there are stations. `publish`, `fill_packet`, `resync` and replacing a list never allocate, so they can't make memory grow.
+- A request is refused for an unknown subscriber, else for an unknown station, else for one that isn't listed, each with its own error, and then nothing in the feed changes. Any other is accepted.
+- A backlog never has more entries than there are stations. `publish`, `request`, `fill_packet`, `resync` and replacing a list never allocate, so they can't make memory grow.
 - Room for another 64 subscribers is added only by subscribing, and only when every place is taken.
-- `publish`, `resync`, `fill_packet` and the calls that subscribe or choose stations always end, and neither they nor `backlog` can panic, short of running out of memory.
+- `publish`, `request`, `resync`, `fill_packet` and the calls that subscribe or choose stations always end, and neither they nor `backlog` can panic, short of running out of memory.
 - A header, a record or a notice reads back as it was written.
 - `has_full_picture` is true just when the last packet's header said that the list was covered, or a packet has been applied and `get` knows every station.
 - No packet can make a mirror panic, and one that it refuses leaves it unchanged.

@@ -347,7 +347,6 @@ pub proof fn Queue.open_request_has_no_room(self, sent: [u16], current: [Values]
   if @waiting.first() is some(oldest) {
     if sent.find(oldest) is some(place) {
       prove sent == sent[..place] + [oldest] + sent[place + 1..]
-      prove @bytes(sent, current).size >= @record(oldest, current).bytes().size
     } else {
       prove without(@waiting, sent).first() == oldest
     }

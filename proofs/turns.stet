@@ -54,8 +54,6 @@ proof fn first_is_the_most_allowed(queue: Queue, current: [Values], size: Packet
       is_too_much([station], queue, current, size, queue.urgent_share)
         == (queue.record(station, current).bytes().size
           > if queue.waiting.first() == station { with_oldest } else { without_oldest })
-    } by {
-      too_much_is_what_doesnt_fit([station], queue, current, size)
     }
 
     prove able

@@ -124,7 +124,7 @@ Memory is just under 10 bytes for each station and subscriber, whatever its list
 | 1,000 | 6 MB | 0.8 µs | 8 µs | 17 to 33 ns |
 | 100,000 | 590 MB | 0.2 ms | 1.5 ms | 25 to 175 ns |
 
-A change is merged for subscribers that are behind, and queued for those that have caught up. Each time is for all of the subscribers. Records are cheapest if you serve subscribers in the order that they joined. A packet also spends 5 to 25 ns on each urgent record that it passes over, which can happen only if it has less than 15 bytes for them. A request takes 15 to 150 ns. Replacing a list goes through all of the city's stations, and takes 2 to 16 µs with 600. To measure it yourself, run `stet build bench/main.stet -o tmp/bench && tmp/bench 600 1000 2000`.
+A change is merged for subscribers that are behind, and queued for those that have caught up. Each time is for all of the subscribers. Records are cheapest if you serve subscribers in the order that they joined. A packet also spends 5 to 25 ns on each urgent record that it passes over, which can happen only if it has less than 15 bytes for them. A request takes 10 to 150 ns. Replacing a list goes through all of the city's stations, and takes 2 to 16 µs with 600. To measure it yourself, run `stet build bench/main.stet -o tmp/bench && tmp/bench 600 1000 2000`.
 
 ## What's proved
 The feed's promises are proved in proved.stet, of a real `Feed` and `Mirror` and the bytes between them. A subscriber joins any feed, with a list or without, and then any run of changes, new lists, requests, resyncs, packets of any size, and other subscribers' lists, requests, comings and goings follows.

@@ -369,7 +369,6 @@ inline fn Group.send_first(
   with_oldest = urgent_room(packet.size - start, share, urgent_start - start)
   without_oldest = urgent_room(packet.size - start, share, urgent_start - start + reserved)
 
-  // This saves going through all of the urgent stations for nothing, as with a share of 0.
   spec var sent = before.sent_on_request(current, packet.size)
   prove @urgent.order(lane) == without(before.urgent, sent)
   prove first
@@ -379,6 +378,8 @@ inline fn Group.send_first(
       without_oldest,
       with_oldest,
     )
+
+  // This saves going through all of the urgent stations for nothing, as with a share of 0.
   prove every station in @urgent.order(lane) { before.masks[station] != 0 }
   prove with_oldest >= wire.min_record_size
     or before.each_fitting(@urgent.order(lane), current, without_oldest, with_oldest) == []

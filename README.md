@@ -127,31 +127,33 @@ Memory is just under 10 bytes for each station and subscriber, whatever its list
 A change is merged for subscribers that are behind, and queued for those that have caught up. Each time is for all of the subscribers. Records are cheapest if you serve subscribers in the order that they joined. A packet also spends 5 to 25 ns on each urgent record that it passes over, which can happen only if it has less than 15 bytes for them. A request takes 10 to 150 ns. Replacing a list goes through all of the city's stations, and takes 2 to 16 µs with 600. To measure it yourself, run `stet build bench/main.stet -o tmp/bench && tmp/bench 600 1000 2000`.
 
 ## What's proved
-The feed's promises are proved in proved.stet, of a real `Feed` and `Mirror` and the bytes between them. A subscriber joins any feed, with a list or without, and then any run of changes, new lists, requests, resyncs, packets of any size, and other subscribers' lists, requests, comings and goings follows.
-- Its mirror accepts every packet. Each station in a packet then has the feed's current state if it's on the list, and is unknown to the mirror if it isn't.
-- After a packet, its mirror knows how many stations the city has, and has the full picture just if it holds every station on the list. `is_caught_up` says whether the backlog is 0, and there's a packet to send whenever it doesn't.
-- Once its backlog is 0, its mirror has exactly the current state of the stations on its list, and no other station.
-- A change never moves a station that's already waiting, in the ordinary order or the urgent one.
-- A new list leaves what's waiting in order, and ahead of all that it adds, apart from stations that it drops before they were sent. A station on both lists has the same fields waiting, a new one waits whole, and the urgent order only loses those that were dropped.
-- A request is open from when it's accepted until its station is sent or dropped, or the subscriber asks for another. Meanwhile that station is waiting whole. It's first in any packet that has room for it beside the oldest record, as one of 35 bytes always does, and the mirror then has its current state.
-- No packet carries a station twice.
-- After the requested station, a packet starts with those that have become empty or full, in the order that they did, leaving out any that's too big to go first even by itself. It has as many of them first as fit in the subscriber's share, which the requested record doesn't use, and leave the oldest record a place in the packet. The rest of the packet goes strictly by waiting order.
-- A station or a notice with n others ahead of it is sent within n + 1 packets, unless the station is dropped before it has been sent.
+These promises are proved in proved.stet, of a real `Feed` and `Mirror` and the bytes between them. They hold for a subscriber that joins at any time, with a list or without, whatever it and the other subscribers do afterward.
 
-Those proofs suppose a new mirror, and a link that delivers each packet once, in order and undamaged. They rest on these, which hold for every call:
-- `publish`, `request`, `resync`, `fill_packet` and the calls that subscribe or choose stations change a queue just as the plain lists in core/queue.stet say, and `fill_packet` writes exactly the bytes given there. Underneath, each ring's links spell a list with no repeats.
+The proofs suppose a new mirror, and a link that delivers each packet once, in order, undamaged and at once. So on a real link, "current" means as the packet was filled, and a mirror may be behind while packets are on their way, even if its backlog is 0.
+- The mirror accepts every packet. It then has the current state of each listed station in that packet, and has forgotten any unlisted one in it.
+- Once the backlog is 0, the mirror has exactly the current state of the stations on the list, and no other station.
+- Right after a packet, the mirror knows how many stations the city has. `has_full_picture` says whether it holds every station on the list, and `is_caught_up` says whether the backlog is 0. If `fill_packet` has nothing to send, the mirror is caught up.
+- A station or a notice with n others ahead of it is sent within n + 1 packets, unless the station is dropped without ever having been sent.
+- A change never moves a station that's already waiting, in the ordinary order or the urgent one.
+- A new list keeps what's waiting in order, and ahead of all that it adds, apart from dropped stations that were never sent. A station on both lists has the same fields waiting, and a new one waits whole. The urgent order only loses the dropped stations.
+- A request stays open until its station is sent or dropped, or the subscriber asks for another. The station is sent whole, and is first in any packet that has room for both it and the one that has waited longest. A packet of 35 bytes always has. In smaller ones, asking can make an urgent station arrive later, since its record grows.
+- After the requested station come those that have become empty or full, in the order that they did. They stop at the first that would go over the share, or leave no room for the station that has waited longest. One that would do so even by itself is passed over. The requested record uses none of the share. The rest of the packet goes strictly by waiting order.
+- No packet carries a station twice.
+
+The rest hold for every call, whatever the link does:
+- `publish`, `request`, `resync`, `fill_packet` and the calls that subscribe or choose stations change a queue just as the plain lists in core/queue.stet say, and `fill_packet` writes exactly the bytes given there.
+- Those calls always end, and neither they nor `backlog` can panic, short of running out of memory. But passing a share that isn't from 0 to 100 panics in the caller, so check one that comes from a subscriber.
 - Nothing that's done for one subscriber changes another's queue or any station, and a newcomer is never given a queue that's in use. A subscriber that has left stays out, however often its place is reused.
-- `publish` sets that station's state and no other's, and fails only for an unknown station. The mask that it queues has exactly the fields that differ.
+- `publish` sets that station's state and no other's, and fails only for an unknown station. It queues exactly the fields that differ.
 - `fill_packet` fails only for an unknown subscriber or a buffer that's too small, and then changes nothing in the feed.
-- A list is refused just if it has an unknown station or its subscriber is unknown, and then nothing in the feed changes.
+- A list is refused only if it has an unknown station or its subscriber is unknown. It always is then, and nothing in the feed changes.
 - A request is refused for an unknown subscriber, else for an unknown station, else for one that isn't listed, each with its own error, and then nothing in the feed changes. Any other is accepted.
 - A backlog never has more entries than there are stations. `publish`, `request`, `fill_packet`, `resync` and replacing a list never allocate, so they can't make memory grow.
 - Room for another 64 subscribers is added only by subscribing, and only when every place is taken.
-- `publish`, `request`, `resync`, `fill_packet` and the calls that subscribe or choose stations always end, and neither they nor `backlog` can panic, short of running out of memory.
 - A header, a record or a notice reads back as it was written.
-- `has_full_picture` is true just when the last packet's header said that the list was covered, or a packet has been applied and `get` knows every station.
+- `has_full_picture` is true in just two cases: the last packet said that the mirror has all of its list, or a packet has been applied and `get` knows every station in the city.
 - No packet can make a mirror panic, and one that it refuses leaves it unchanged.
-- A mirror refuses a packet with a readable header as `OutOfSequence` unless it's the next one, or it starts a picture and skips at most 32,767. A new mirror takes any picture's first packet, and no other.
+- A mirror takes only the next packet, or the first packet of a full picture that skips at most 32,767. A new mirror takes only a picture's first packet, whatever its number. Any other packet with a readable header is refused as `OutOfSequence`.
 
 ## What's only tested
 - That a resync mends a mirror after packets were lost, repeated or reordered, or the mirror itself was lost (tests/bad_link.tests, tests/subscribers.tests).

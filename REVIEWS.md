@@ -21,3 +21,25 @@ Unless a case says otherwise, there are 500 stations with 5 bikes and 15 free do
 5. **A packet of the wrong length can leave a mirror caught up with old values.** A 13-byte packet with rentals at 1 and 2 is accepted when cut to 8 bytes, and 2 keeps its 5 bikes. If the next, shorter packet is written into the same buffer and 13 bytes are delivered, the old record at the end is applied again: 2 had run empty, and showed its earlier count.
 6. **An old `Mirror` or `Subscriber` isn't always refused.** A mirror that had one packet and was kept for a new subscription refused packet 0, accepted packet 1, and was caught up with 5 bikes at an empty station. The first `Subscriber` of a replaced feed took a packet that belonged to the first of the new feed.
 7. **Passing over urgent records takes time that grows with the square of their number.** With 65,535 stations that have all run empty, one subscriber's queue drains in 13 ms at a share of 11, and 5.8 s at a share of 10. For a newcomer with 20-byte packets and the default share, it's 51 s. With 600 stations, a share of 10 takes 0.14 ms, so a real city won't notice.
+
+## 2027-01-07, of 6e92bca
+**No bug found.** The code is the same as in the review above, so this one looked where that one didn't, and doesn't repeat its gaps.
+
+### What was tried
+All of it ran in separate programs that added the package.
+- Order and bytes, and not just values. 11 million random calls were compared with a new model in Python, which follows the tickets and NOTES.md. Every error, backlog and mirror flag matched, as did all 2 million packets, byte for byte.
+- The tickets' promise of the same bytes as before. Runs with no requests matched 58a2f96, and runs with no lists either matched 5938849.
+- A link with a delay of up to 50 packets each way, and a resync after each refusal. It always settled after one loss or repeat.
+- 1.2 million steps on a delayed link that loses, repeats and reorders packets, with changing lists and requests, and past the wrap of sequence numbers. No accepted packet left a wrong value, as of when it was filled.
+- Memory, which is as README's table says, and didn't grow while 2 million subscribers came and went.
+- Shipping: `stet release` of the package and of a program that uses it, and `stet prove deps` there. Builds for Wasm and 64-bit Arm compile, but weren't run.
+
+### For the owner to decide, worst first
+There are 500 stations with 5 bikes and 15 free docks, the share is 50, a packet has 51 bytes, and the subscriber has caught up. The times suppose a packet every ten seconds.
+
+1. **A display that redraws only what `apply` returns can show a dropped station for ever.** README's van works that way. With ten stations, the list 7, 2, 4 becomes 7, 4, the packet with the notice for 2 is lost, and there's a resync. `apply` returns 4 and 7, and nothing follows. The mirror has rightly forgotten 2, but never reports it, or says that a picture has started. The packets are as case 5 of the ticket on lists asks, but README doesn't say to redraw everything once a resync arrives.
+2. **A station that closes or is refilled isn't urgent,** as NOTES.md says. There's a rental at every station, and then 499 closes. It's in the 56th packet, so it shows as open with 5 bikes for nine minutes. Had it run empty, it would be in the first. An empty station that's given 10 bikes behind 499 rentals also waits for the 56th.
+3. **Dropping a station for a moment costs it its urgent turn, while the mirror keeps its old values.** There's a rental at every station, 499 runs empty, and it's dropped and listed again before the next packet, as when a rider pans a map away and back. It's in the 56th packet and not the first. Until then the mirror shows 5 bikes, and has the full picture. That follows from rules 4 to 6 of the ticket on lists.
+4. **A phone can't tell the answer to its request from a packet that was already on its way.** There's a rental at 7, and its packet is filled. Then 7 runs empty, and the phone asks for it. The earlier packet arrives: `apply` returns 7, with 4 bikes, and the mirror is caught up. The ticket sends a station whole "so the phone knows that it's fresh", but `Mirror` doesn't say whether a record was whole.
+5. **Shortening a list holds up the stations that stay on it.** The list goes from all stations to 0 to 4, and there's a rental at 0. That waits behind 495 notices, and is in the 32nd packet, five minutes later. Meanwhile the mirror has the full picture, and still gives values for dropped stations that are no longer kept up to date.
+6. **A packet that's only repeated costs the whole picture, if the caller does as README says.** The repeat is refused and nothing is missing, but README advises a resync for any `OutOfSequence`. At 40 changes for each packet, the mirror was then without the full picture for 126 packets, or 21 minutes. README does ask for a link that delivers each packet once.

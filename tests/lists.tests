@@ -90,12 +90,12 @@ test "a station that's dropped, listed and dropped again still needs its notice"
   expect_settled(sign, edit feed, [4, 7])
 }
 
-test "a resync makes up for a lost notice" {
+test "a resync makes up for a lost notice, and reports the station that it dropped" {
   var (feed, sign) = with_sign()
   feed.choose_stations(sign.subscriber, [7, 4])
   expect next_packet(edit feed, sign.subscriber, 100) == [0b110, 1, 0, 2, 0, 0x80]
   feed.resync(sign.subscriber)
-  expect deliver(edit sign, edit feed) == (23, [4, 7])
+  expect deliver(edit sign, edit feed) == (23, [4, 7, 2])
   expect_settled(sign, edit feed, [4, 7])
 }
 

@@ -1,5 +1,5 @@
 import dockfeed { Mirror, OutOfSequence, Subscriber }
-import ./helpers { Client, caught_up, city, next_packet, stocked }
+import ./helpers { Client, caught_up, city, deliver, next_packet, stocked }
 
 test "a subscriber that has left can't reach the one that takes its place" {
   var feed = city(3)
@@ -39,6 +39,17 @@ test "a resync makes up for a lost packet, and waiting stations keep their place
   feed.resync(client.subscriber)
   expect client.receive(edit feed) == [3, 2, 0, 1]
   client.drain(edit feed)
+}
+
+test "a picture's first packet also reports the stations that it makes the mirror forget" {
+  var feed = city(10), client = caught_up(edit feed)
+  feed.resync(client.subscriber)
+  expect deliver(edit client, edit feed, 51) == (50, [0, 1, 2, 3, 4, 5, 6, 7, 8, 9])
+  for number in 0..10 {
+    expect (client.mirror.get(number) is not none) == (number < 5)
+  }
+
+  expect deliver(edit client, edit feed, 51) == (48, [5, 6, 7, 8, 9])
 }
 
 test "a resync serves a subscriber that has lost its mirror" {

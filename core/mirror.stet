@@ -59,6 +59,13 @@ pub fn Mirror.apply(edit self, packet: [u8]) -> List<u16> fails Malformed | OutO
       and (fails or covers_list(self) == header.covers_list)
   }
 
+  // Whatever the packet, a display that redraws just these stations agrees with the mirror.
+  claim if succeeds {
+    every number: Int {
+      @get(number) == (old self).get(number) or any station in result { station == number }
+    }
+  }
+
   // A good packet is accepted, and does just what its records say.
   claim every header: Header {
     every sent: List<Record> {

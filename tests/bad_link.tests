@@ -64,7 +64,13 @@ fn listed_stations(feed: Feed, is_listed: [Bool; 3]) -> List<Station?> {
 }
 
 fn apply_and_check(edit mirror: Mirror, packet: Sent) {
-  for number in mirror.apply(packet.bytes) { expect mirror.get(number) == packet.stations[number] }
+  var display = List.filled_by(3, number => mirror.get(number))
+  for number in mirror.apply(packet.bytes) {
+    expect mirror.get(number) == packet.stations[number]
+    display[number] = mirror.get(number)
+  }
+
+  for number, shown in display { expect shown == mirror.get(number) }
   if mirror.is_caught_up {
     for number, station in packet.stations { expect mirror.get(number) == station }
   }

@@ -13,6 +13,7 @@
 7. A packet that's malformed or out of sequence is refused whole, and can't crash a subscriber. A picture's first packet may skip ahead, but never go back.
 8. My queue is mine alone. Nobody else's packets, list, requests, arrival or departure change it.
 9. A station that I ask for arrives with its current values, and no packet carries it twice.
+10. If I redraw just the stations that are reported, my display always agrees with my mirror.
 
 ## Other rules that a user would notice
 - Links keep each packet's size. One that's cut at the end of a record is accepted, and padding can be read as records.
@@ -34,7 +35,7 @@
 - A notice takes its station's ordinary place if that was waiting. Other notices join behind the newly listed stations, in order of number.
 - A station that's listed again while its notice waits keeps that place, and is sent whole instead. Until then the mirror keeps its old values, which count toward the full picture.
 - A resync queues only listed stations. Whatever is waiting, notices too, keeps its place, and the rest follow in order of number.
-- When a resync's first packet arrives, the mirror forgets all that it knew, and doesn't show values that may be wrong.
+- When a resync's first packet arrives, the mirror forgets all that it knew, and doesn't show values that may be wrong. It reports the packet's stations, and then, in order of number, every other station that it knew until then.
 - A mirror has the full picture when it holds every station that was listed as its last packet was filled. It counts the whole city's stations, and is never handed the list.
 - If a new list leaves nothing waiting, and the last packet said that more was to come, one packet without records tells the mirror that it has caught up.
 - A list with an unknown station is refused whole, naming the first such number. One for a subscriber that has left is refused for that, whatever is on it. A refusal changes nothing, and subscribes nobody.

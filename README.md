@@ -47,7 +47,7 @@ fn deliver(edit feed: Feed, van: Subscriber, edit mirror: Mirror) {
     for number in mirror.apply(buffer[..size]) {
       match mirror.get(number) {
         some(station) => Console.print("{number}: {station.bikes} bikes")
-        none => Console.print("{number}: dropped")
+        none => Console.print("{number}: not known")
       }
     }
   }
@@ -63,7 +63,9 @@ fn main() {
 }
 ```
 
-That prints `7: 5 bikes` and `2: 5 bikes`, and then `9: 5 bikes` and `2: dropped`. Station 7 is on both lists, so it isn't sent again.
+That prints `7: 5 bikes` and `2: 5 bikes`, and then `9: 5 bikes` and `2: not known`. Station 7 is on both lists, so it isn't sent again.
+
+A display only has to redraw the stations that `apply` returns, and to erase those for which `get` is none. Such a station may have been dropped, or may only be awaited, since a resync makes the mirror forget all that it knew. A new `Mirror` knows nothing of what an old one showed, so clear the display when you start one.
 
 When a rider taps a station, the phone asks for it, and doesn't have to wait for its turn.
 
@@ -98,7 +100,7 @@ A `Station` has `bikes`, `ebikes`, `free_docks`, `broken_bikes` and `broken_dock
 | `feed.backlog(subscriber)` | Says how many stations are waiting, as values or as notices. |
 | `feed.resync(subscriber)` | Queues every listed station again. |
 | `feed.unsubscribe(subscriber)`, `feed.has(subscriber)` | Ends a subscription, or says whether it's still on. |
-| `mirror.apply(packet)` | Applies a packet, and returns the numbers of its stations, including those that it drops. If it fails with `OutOfSequence` or `Malformed`, have the sender call `resync`. |
+| `mirror.apply(packet)` | Applies a packet, and returns the numbers of its stations, including those that it drops. If the packet starts a full picture, every other station that the mirror knew until then follows, in order of number. If it fails with `OutOfSequence` or `Malformed`, have the sender call `resync`. |
 | `mirror.get(number)`, `feed.get(number)` | Returns a station's state, if it's known. |
 | `mirror.has_full_picture()` | Says whether it holds every station that was listed as its last packet was filled. |
 | `mirror.is_caught_up` | Says whether the last packet applied drained the queue. |
@@ -152,6 +154,7 @@ The rest hold for every call, whatever the link does:
 - Room for another 64 subscribers is added only by subscribing, and only when every place is taken.
 - A header, a record or a notice reads back as it was written.
 - `has_full_picture` is true in just two cases: the last packet said that the mirror has all of its list, or a packet has been applied and `get` knows every station in the city.
+- `apply` returns every station whose state in the mirror it changes, whatever the packet. So a display that redraws just those always agrees with the mirror.
 - No packet can make a mirror panic, and one that it refuses leaves it unchanged.
 - A mirror takes only the next packet, or the first packet of a full picture that skips at most 32,767. A new mirror takes only a picture's first packet, whatever its number. Any other packet with a readable header is refused as `OutOfSequence`.
 

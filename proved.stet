@@ -174,12 +174,14 @@ pub fn no_station_waits_for_ever(
 ) -> ProofOnly<Bool> {
   claim succeeds and result
 
-  var mirror = Mirror.new(), packets_without_it = 0
+  var mirror = Mirror.new()
   me = join_and_play(edit feed, choice, share, edit mirror, earlier)
   spec waiting = feed.queue(me).waiting
+  spec var packets_without_it = 0
+  spec var has_arrived = false
   spec var is_withdrawn = false
   for event in later {
-    invariant if waiting.has(station) and not is_withdrawn {
+    invariant if waiting.has(station) and not has_arrived and not is_withdrawn {
       feed.queue(me).waiting.has(station)
         and ahead_of(station, feed.queue(me).waiting) + packets_without_it
           <= ahead_of(station, waiting)
@@ -187,10 +189,11 @@ pub fn no_station_waits_for_ever(
 
     spec before = feed.queue(me)
     spec current = feed.values()
-    if play(edit feed, me, edit mirror, event).has(station) { return proof_only(true) }
+    sent = play(edit feed, me, edit mirror, event)
+    spec has_arrived = has_arrived or sent.has(station)
     if event is :receive(size) {
       proof packet_moves_it_up(before, current, size, station)
-      packets_without_it += 1
+      spec packets_without_it += 1
     }
 
     proof choice_event_moves_nothing_back(before, event, station)
@@ -198,7 +201,10 @@ pub fn no_station_waits_for_ever(
   }
 
   proof_only(
-    not waiting.has(station) or is_withdrawn or packets_without_it <= ahead_of(station, waiting)
+    not waiting.has(station)
+      or has_arrived
+      or is_withdrawn
+      or packets_without_it <= ahead_of(station, waiting)
   )
 }
 
@@ -387,7 +393,12 @@ spec fn with_choice(queue: Queue, choice: Choice) -> Queue {
 }
 
 // Returns the stations that I was sent.
-fn play(edit feed: Feed, me: Subscriber, edit mirror: Mirror, event: Event) -> List<u16> {
+fn play(
+  edit feed: Feed,
+  me: Subscriber,
+  edit mirror: Mirror,
+  event: Event,
+) -> ProofOnly<List<u16>> {
   proved require feed.has(me) and is_in_step(mirror, feed.queue(me), feed.values())
 
   spec before = (old feed).queue(me)
@@ -416,7 +427,7 @@ fn play(edit feed: Feed, me: Subscriber, edit mirror: Mirror, event: Event) -> L
     :subscribe(:all, share) => _ = feed.subscribe(share)
     :subscribe(:only(numbers), share) => _ = feed.subscribe_to(numbers, share) catch _ { me }
     :choose(choice) => {
-      choose(edit feed, me, choice) catch _ { return [] }
+      choose(edit feed, me, choice) catch _ { return proof_only([]) }
       proof choice_relists(before, choice)
       proof choice_keeps_request(before, choice)
       proof choice_keeps_step(mirror, before, feed.queue(me), feed.values(), choice)
@@ -436,7 +447,7 @@ fn play(edit feed: Feed, me: Subscriber, edit mirror: Mirror, event: Event) -> L
     :receive(size) => return receive(edit feed, me, edit mirror, size)
   }
 
-  []
+  proof_only([])
 }
 
 fn choose(edit feed: Feed, subscriber: Subscriber, choice: Choice) {
@@ -479,7 +490,12 @@ fn publish(edit feed: Feed, me: Subscriber, mirror: Mirror, number: Int, state: 
 }
 
 // Carries one packet to my mirror, and returns its stations. What it says of them is true now.
-fn receive(edit feed: Feed, me: Subscriber, edit mirror: Mirror, size: PacketSize) -> List<u16> {
+fn receive(
+  edit feed: Feed,
+  me: Subscriber,
+  edit mirror: Mirror,
+  size: PacketSize,
+) -> ProofOnly<List<u16>> {
   proved require feed.has(me) and is_in_step(mirror, feed.queue(me), feed.values())
 
   spec before = (old feed).queue(me)
@@ -507,7 +523,7 @@ fn receive(edit feed: Feed, me: Subscriber, edit mirror: Mirror, size: PacketSiz
 
   var buffer = List.filled(size, u8(0))
   used = feed.fill_packet(me, edit buffer)
-  if used == 0 { return [] }
+  if used == 0 { return proof_only([]) }
 
   spec sent = before.sent(current, size)
   spec header = before.header(sent)
@@ -519,12 +535,13 @@ fn receive(edit feed: Feed, me: Subscriber, edit mirror: Mirror, size: PacketSiz
   stations
 }
 
+// Returns the packet's own stations, with which the mirror's report begins.
 fn accept(
   edit mirror: Mirror,
   packet: [u8],
   header: ProofOnly<Header>,
   records: ProofOnly<List<Record>>,
-) -> List<u16> {
+) -> ProofOnly<List<u16>> {
   proved require packet == header.bytes() + records_bytes(records) and records.size <= 65_535
   proved require may_come_next(mirror, header)
     and are_usable(records, starting_point(mirror, header))
@@ -534,5 +551,6 @@ fn accept(
   claim is_next(mirror, header.sequence +% 1)
   claim mirror.is_caught_up == header.is_drained and covers_list(mirror) == header.covers_list
 
-  mirror.apply(packet)
+  report = mirror.apply(packet)
+  proof_only(report[..records.size])
 }

@@ -19,6 +19,7 @@ pub type Mirror {
   // Whether the last packet that was applied left the feed with nothing more to send.
   pub readonly is_caught_up: Bool = false,
 }
+  claim @stations.size <= 65_535
 
 // A packet was lost, repeated or reordered. expected is none if no full picture has started yet.
 pub data OutOfSequence { expected: u16?, found: u16 }
@@ -50,7 +51,8 @@ pub fn Mirror.has_full_picture(self) -> Bool {
 }
 
 // Applies a packet, and returns the numbers of its stations in the order that they were sent,
-// including those that it drops. A packet that starts a full picture replaces all that was known.
+// including those that it drops. A packet that starts a full picture replaces all that was known,
+// so every other station that was known until then follows those, in order of number.
 pub fn Mirror.apply(edit self, packet: [u8]) -> List<u16> fails Malformed | OutOfSequence {
   claim if fails { identical(self, old self) }
   claim if wire.read_header(packet) returns header {
@@ -74,7 +76,7 @@ pub fn Mirror.apply(edit self, packet: [u8]) -> List<u16> fails Malformed | OutO
           and may_come_next(old self, header)
           and are_usable(sent, before) {
         succeeds
-          and result == sent.map(record => record.station)
+          and is_report(result, sent.map(record => record.station), old self, header)
           and is_update(before, @stations, sent)
       }
     }
@@ -85,10 +87,11 @@ pub fn Mirror.apply(edit self, packet: [u8]) -> List<u16> fails Malformed | OutO
     fail OutOfSequence { expected: @next_sequence, found: header.sequence }
   }
 
-  var records = List<Record>()
+  var records = List<Record>(), forgotten = List<u16>()
   if header.station_count is some(count) {
     blank = List<Values?>.filled(count, none)
     records = read_records(packet, header.size(), blank)
+    forgotten = known_others(@stations, records)
     @stations = blank
   } else {
     records = read_records(packet, header.size(), @stations)
@@ -98,7 +101,24 @@ pub fn Mirror.apply(edit self, packet: [u8]) -> List<u16> fails Malformed | OutO
   @next_sequence = header.sequence +% 1
   @is_caught_up = header.is_drained
   @covers_list = header.covers_list
-  records.map(record => record.station)
+  records.map(record => record.station) + forgotten
+}
+
+// Returns the numbers of the known stations that have none of these records.
+fn known_others(stations: [Values?], records: [Record]) -> List<u16> {
+  proved require stations.size <= 65_535
+
+  claim are_known_others(result, stations, records.map(record => record.station))
+
+  carried = Set.of(records.map(record => record.station))
+  var others = List<u16>()
+  for number, values in stations {
+    invariant are_known_others(others, stations[..number], records.map(record => record.station))
+
+    if values is not none and not carried.has(u16(number)) { others.push(u16(number)) }
+  }
+
+  others
 }
 
 // A full picture makes up for lost packets, so it may skip ahead. It may never go back, or a late
@@ -163,6 +183,10 @@ fn merge_all(edit stations: [Values?], records: [Record]) {
   require records.all(record => record.station < stations.size)
 
   claim if are_distinct(records) { is_update(old stations, stations, records) }
+  claim every station in 0..stations.size {
+    stations[station] == (old stations)[station]
+      or any record in records { record.station == station }
+  }
 
   for record in records { merge(edit stations[record.station], record) }
 }
@@ -208,6 +232,21 @@ pub spec fn takes_picture(mirror: Mirror, sequence: u16) -> Bool {
 pub spec fn starting_point(mirror: Mirror, header: Header) -> [Values?] {
   count = header.station_count else return mirror.stations
   range_list(0, count).map(_ => none)
+}
+
+// Whether a report has a packet's stations, and then just the others that it makes a mirror forget.
+pub spec fn is_report(report: [u16], carried: [u16], before: Mirror, header: Header) -> Bool {
+  if header.station_count is none { return report == carried }
+  carried.is_prefix_of(report)
+    and are_known_others(report[carried.size..], before.stations, carried)
+}
+
+// Whether these are all of the known stations that weren't carried, in order of number.
+spec fn are_known_others(others: [u16], stations: [Values?], carried: [u16]) -> Bool {
+  (every i in 1..others.size { others[i - 1] < others[i] }) and every station: u16 {
+    others.has(station)
+      == (station < stations.size and stations[station] is not none and not carried.has(station))
+  }
 }
 
 pub spec fn are_usable(records: [Record], stations: [Values?]) -> Bool {

@@ -38,8 +38,13 @@ test "a packet that's lost or repeated is noticed" {
 test "a new picture replaces the old one" {
   var mirror = started()
   _ = mirror.apply(second_packet)
-  _ = mirror.apply(picture(11))
+  expect mirror.apply(picture(11)) == [1, 0]
   expect mirror == Mirror { ..started(), next_sequence: 12 }
+}
+
+test "a picture of a smaller city reports the stations that are gone" {
+  var mirror = started()
+  expect mirror.apply([0b01, 10, 0, 1, 0]) == [1] and mirror.station_count() == 1
 }
 
 test "a picture may skip ahead, even past the wrap, but never go back" {

@@ -1,7 +1,7 @@
 // A link that loses, repeats and reorders packets. The proofs of the feed's promises suppose one
 // that doesn't.
 
-import dockfeed { Feed, Mirror, OutOfSequence, Station }
+import dockfeed { Feed, Mirror, OutOfSequence, Station, Subscriber }
 import ./helpers { Client, caught_up, city, next_packet, stocked }
 
 type Small = Int where 0 <= it <= 2
@@ -15,8 +15,8 @@ type Step =
   | send(Small)
   | deliver(u8)
 
-// A packet, and the state of the listed stations when it was filled.
-type Sent { bytes: List<u8>, stations: List<Station?> }
+// A packet, how many records it has, and the state of the listed stations when it was filled.
+type Sent { bytes: List<u8>, record_count: Size, stations: List<Station?> }
 
 fn Sent.starts_picture(self) -> Bool { @bytes[0] & 1 == 1 }
 
@@ -33,9 +33,8 @@ test "a bad link never takes a mirror back in time, and a resync mends it" (step
       }
       :request(number) => if is_listed[number] { feed.request(client.subscriber, number) }
       :send(extra) => {
-        bytes = next_packet(edit feed, client.subscriber, 20 + 9 * extra)
-        stations = listed_stations(feed, is_listed)
-        if not bytes.is_empty() { sent.push(Sent { bytes, stations }) }
+        packet = send(edit feed, client.subscriber, 20 + 9 * extra, is_listed)
+        if not packet.bytes.is_empty() { sent.push(packet) }
       }
       :deliver(back) => if not sent.is_empty() {
         index = sent.size - 1 - Int(back) % sent.size
@@ -51,22 +50,29 @@ test "a bad link never takes a mirror back in time, and a resync mends it" (step
   }
 
   feed.resync(client.subscriber)
-  bytes = next_packet(edit feed, client.subscriber, 100)
-  apply_and_check(edit client.mirror, Sent { bytes, stations: listed_stations(feed, is_listed) })
+  apply_and_check(edit client.mirror, send(edit feed, client.subscriber, 100, is_listed))
   expect client.mirror.is_caught_up and client.mirror.has_full_picture()
 
   feed.choose_all_stations(client.subscriber)
   client.drain(edit feed)
 }
 
-fn listed_stations(feed: Feed, is_listed: [Bool; 3]) -> List<Station?> {
-  List.filled_by(3, number => if is_listed[number] { feed.get(number) } else { none })
+fn send(edit feed: Feed, subscriber: Subscriber, size: Size, is_listed: [Bool; 3]) -> Sent {
+  backlog = feed.backlog(subscriber)
+  bytes = next_packet(edit feed, subscriber, size)
+  stations = List.filled_by(3, number => if is_listed[number] { feed.get(number) } else { none })
+  Sent { bytes, record_count: backlog - feed.backlog(subscriber), stations }
 }
 
 fn apply_and_check(edit mirror: Mirror, packet: Sent) {
   var display = List.filled_by(3, number => mirror.get(number))
-  for number in mirror.apply(packet.bytes) {
-    expect mirror.get(number) == packet.stations[number]
+  for place, number in mirror.apply(packet.bytes) {
+    if place < packet.record_count {
+      expect mirror.get(number) == packet.stations[number]
+    } else {
+      expect packet.starts_picture() and display[number] is not none and mirror.get(number) is none
+    }
+
     display[number] = mirror.get(number)
   }
 

@@ -35,7 +35,8 @@ test "a resync queues only listed stations, in order of number behind those that
   var (feed, sign) = with_sign()
   feed.publish(4, Station { ..start, ebikes: 1 })
   feed.resync(sign.subscriber)
-  expect sign.receive(edit feed, 23) == [4, 2] and not sign.mirror.has_full_picture()
+  expect deliver(edit sign, edit feed, 23) == (23, [4, 2, 7])
+  expect sign.mirror.get(7) is none and not sign.mirror.has_full_picture()
   expect sign.receive(edit feed) == [7]
   expect_settled(sign, edit feed, [2, 4, 7])
 }
@@ -110,7 +111,7 @@ test "a notice keeps its place through a resync" {
 test "a station that was sent before a resync still gets a notice when it's dropped" {
   var (feed, sign) = with_sign()
   feed.resync(sign.subscriber)
-  if each(false, true) { expect sign.receive(edit feed, 20) == [2] }
+  if each(false, true) { expect deliver(edit sign, edit feed, 20) == (14, [2, 4, 7]) }
   feed.choose_stations(sign.subscriber, [])
   expect feed.backlog(sign.subscriber) == 3
   expect sign.receive(edit feed).sorted() == [2, 4, 7]

@@ -18,6 +18,7 @@ type PlainQueue {
   packets_sent: Int = 0,
   starts_picture: Bool = true,
   said_more: Bool = false,
+  carried: List<Int> = [],  // The stations of the last packet.
 }
 
 fn numbers(s: Station) -> List<Int> {
@@ -98,6 +99,7 @@ fn PlainQueue.remove(edit self, station: Int) {
     _ = @held.swap_remove(station)
   }
 
+  @carried.push(station)
   if @requested == station { @requested = none }
   @waiting.retain(entry => entry.station != station)
   @urgent.retain(other => other != station)
@@ -116,6 +118,7 @@ fn PlainQueue.may_go_first(self, first: [Int], stations: [Station], room: Int) -
 fn PlainQueue.packet(edit self, stations: [Station], size: Int) -> List<u8> {
   if @waiting.is_empty() and not @starts_picture and not @said_more { return [] }
   if @starts_picture { @held = Set() }
+  @carried = []
 
   var header = [u8(Int(@starts_picture))] + two_bytes(@packets_sent), body = List<u8>()
   if @starts_picture { header += two_bytes(stations.size) }
@@ -202,6 +205,7 @@ fn World.request(edit self, index: Int, station: Int) {
 fn World.receive(edit self, index: Int, size: Size) {
   edit client = @clients[index]
   requested = client.plain.requested
+  replaced = if client.plain.starts_picture { client.plain.held.keys().sorted() } else { [] }
   var packet = List.filled(size, u8(0xee))
   packet.truncate(@feed.fill_packet(client.subscriber, edit packet))
   expect packet == client.plain.packet(@stations, size)
@@ -212,7 +216,9 @@ fn World.receive(edit self, index: Int, size: Size) {
   var wanted = List<Station?>.filled(@stations.size, none)
   for station in client.plain.list { wanted[station] = @stations[station] }
   if not packet.is_empty() {
-    sent = client.mirror.apply(packet)
+    sent = client.plain.carried
+    expect client.mirror.apply(packet).map(station => Int(station))
+      == sent + replaced.filter(station => not sent.has(station))
     for station in sent { expect client.mirror.get(station) == wanted[station] }
     expect Set.of(sent).size == sent.size
     if requested is some(station) and size >= 35 { expect sent[0] == station }

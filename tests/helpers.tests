@@ -43,6 +43,10 @@ pub fn rent(edit feed: Feed, number: Int) {
   feed.publish(number, Station { bikes: before.bikes - 1, free_docks: before.free_docks + 1 })
 }
 
+pub fn rent_everywhere(edit feed: Feed) {
+  for number in 0..feed.station_count() { rent(edit feed, number) }
+}
+
 pub fn run_empty(edit feed: Feed, number: Int) { feed.publish(number, Station { free_docks: 20 }) }
 
 // Delivers one packet, and returns its size and its stations.

@@ -2,7 +2,8 @@
 
 import dockfeed { Feed, Percent, Station, max_stations, min_packet_size }
 import ./helpers {
-  Client, caught_up, deliver, expect_settled, next_packet, rent, run_empty, stations,
+  Client, caught_up, deliver, expect_settled, next_packet, rent, rent_everywhere, run_empty,
+  stations,
 }
 
 const all = [0, 1, 2, 3, 4, 5, 6, 7, 8, 9]
@@ -155,6 +156,25 @@ test "a request that can't go beside the oldest station waits for a packet with 
   // Each record takes 9 bytes, and the header 3.
   expect phone.receive(edit feed, 20) == [1]
   expect phone.receive(edit feed, 21) == [8, 2]
+}
+
+test "an urgent station that can't go first as a request still goes as urgent, which ends that" {
+  var feed = stations(500), phone = Client { subscriber: feed.subscribe() }
+  expect deliver(edit phone, edit feed, 20) == (14, [0])
+  run_empty(edit feed, 0)
+  feed.request(phone.subscriber, 0)
+  expect deliver(edit phone, edit feed, 20) == (17, [0, 1])
+  expect phone.mirror.get(0) == feed.get(0) and feed.backlog(phone.subscriber) == 498
+  expect phone.receive(edit feed, 20) == [2]
+}
+
+test "an urgent station whose request was replaced still fits in a small share" {
+  var feed = stations(500), phone = caught_up(edit feed, 15)
+  rent_everywhere(edit feed)
+  run_empty(edit feed, 499)
+  for number in [499, 3] { feed.request(phone.subscriber, number) }
+  expect deliver(edit phone, edit feed, 51) == (47, [3, 499, 0, 1, 2, 4, 5, 6])
+  expect phone.mirror.get(499) == feed.get(499) and feed.backlog(phone.subscriber) == 492
 }
 
 test "asking before every packet can't starve the others" (share: Percent, extra: u8) {

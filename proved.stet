@@ -335,6 +335,21 @@ pub fn requested_station_goes_first(
   )
 }
 
+// Asking for a station moves nothing in my queue, and makes no waiting record bigger.
+pub fn asking_changes_no_record(edit feed: Feed, me: Subscriber, number: Int) {
+  claim if (old feed).has(me) {
+    before = (old feed).queue(me)
+    feed.has(me)
+      and before.waiting.is_prefix_of(feed.queue(me).waiting)
+      and before.urgent == feed.queue(me).urgent
+      and every station in before.waiting {
+        feed.queue(me).record(station, feed.values()) == before.record(station, (old feed).values())
+      }
+  }
+
+  feed.request(me, number)
+}
+
 // The rest of this file plays the events.
 
 fn join_and_play(

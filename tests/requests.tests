@@ -177,6 +177,39 @@ test "an urgent station whose request was replaced still fits in a small share" 
   expect phone.mirror.get(499) == feed.get(499) and feed.backlog(phone.subscriber) == 492
 }
 
+type Number = Int where 0 <= it < 10
+type Count = u16 where it == 0 or it == 4 or it == 300
+type SmallPacket = Size where min_packet_size <= it <= 36
+
+// Two phones join together, get some of the picture and miss the same changes. Only one of them
+// asks, perhaps for another station straight after.
+test "a station that I ask for arrives no later than if I hadn't, with its current values" (
+  share: Percent,
+  size: SmallPacket,
+  packets_before: Number,
+  changes: List<(Number, Count, Count)>,
+  asked: Number,
+  next: Number?,
+) {
+  var feed = stations(10)
+  var asker = Client { subscriber: feed.subscribe(share) }
+  var other = Client { subscriber: feed.subscribe(share) }
+  for _ in 0..packets_before {
+    expect asker.receive(edit feed, size) == other.receive(edit feed, size)
+  }
+
+  for (number, bikes, free_docks) in changes { feed.publish(number, Station { bikes, free_docks }) }
+  feed.publish(asked, Station { ebikes: 1 })
+  feed.request(asker.subscriber, asked)
+  if next is some(number) {
+    for subscriber in [asker.subscriber, other.subscriber] { feed.request(subscriber, number) }
+  }
+
+  while not other.receive(edit feed, size).has(u16(asked)) { _ = asker.receive(edit feed, size) }
+  _ = asker.receive(edit feed, size)
+  expect asker.mirror.get(asked) == feed.get(asked)
+}
+
 test "asking before every packet can't starve the others" (share: Percent, extra: u8) {
   var feed = stations(10), phone = caught_up(edit feed, share)
   wide = Station { bikes: 300, ebikes: 1, free_docks: 1, broken_bikes: 1, broken_docks: 1 }

@@ -1,7 +1,7 @@
 # Notes
 
 ## Open questions
-- **Which goes, if a packet can't hold both the requested station and the one that has waited longest?** The ticket puts a request first, but a phone that asked before each such packet would then never be sent anything else, against rule 6. So the oldest goes, and the request stays open for a packet with room for both, or for its ordinary turn. That takes a buffer of under 35 bytes, or under 23 while no value is above 255. The alternative is to take turns, which answers a request within two packets, but can double every other station's wait.
+None.
 
 ## Rules that must always hold
 1. Once my backlog is 0, my mirror holds exactly the current state of the stations on my list, and no other station, however my list has changed, and even if I joined while stations were changing.
@@ -14,12 +14,13 @@
 8. My queue is mine alone. Nobody else's packets, list, requests, arrival or departure change it.
 9. A station that I ask for arrives with its current values, and no packet carries it twice.
 10. If I redraw just the stations that are reported, my display always agrees with my mirror.
+11. Asking for a station never makes its urgent record bigger.
 
 ## Other rules that a user would notice
 - Links keep each packet's size. One that's cut at the end of a record is accepted, and padding can be read as records.
 - Nothing is acknowledged or resent. A mirror notices a loss when the next packet arrives, and a resync mends it.
 - Each subscription needs a new mirror, and belongs to one feed.
-- If a packet can't hold both the oldest station and an urgent one, the oldest goes, even at a share of 100%.
+- If a packet can't hold both the oldest station and a requested or urgent one, the oldest goes, even at a share of 100%.
 - The share limits only what goes *first*. Beyond it, an empty or full station still goes in its ordinary turn.
 - The number of stations is fixed when the feed is made.
 - Only *becoming* empty or full while listed is urgent. A station that stays so, recovers or closes takes its ordinary turn, as does one that was already empty or full when it was listed.
@@ -39,10 +40,11 @@
 - A mirror has the full picture when it holds every station that was listed as its last packet was filled. It counts the whole city's stations, and is never handed the list.
 - If a new list leaves nothing waiting, and the last packet said that more was to come, one packet without records tells the mirror that it has caught up.
 - A list with an unknown station is refused whole, naming the first such number. One for a subscriber that has left is refused for that, whatever is on it. A refusal changes nothing, and subscribes nobody.
-- A requested station is sent whole, even if nothing has changed. It goes ahead of the urgent ones, and uses none of their share, even if it's urgent too. The share is still of all the bytes after the header.
+- The open request goes first and whole, even if nothing has changed, in any packet with room for that beside the oldest station. It goes ahead of the urgent ones, and uses none of their share, even if it's urgent too. The share is still of all the bytes after the header.
+- In any other turn, a station whose request is open or replaced carries just the fields that it would have without the request. If there are none, it's sent whole.
 - An urgent record that can't fit beside the requested one and the oldest is too big to go first in that packet.
-- A requested station counts once in the backlog. It keeps its places if it was waiting, or else joins the back of the queue. Sending it ends the request.
-- A new request replaces one that's still open. The earlier station keeps its places, and is still sent whole. Repeating an open request changes nothing.
+- A requested station counts once in the backlog. It keeps its places if it was waiting, or else joins the back of the queue. Sending it in any turn ends the request.
+- A new request replaces one that's still open. The earlier station keeps its places. Repeating an open request changes nothing.
 - A resync keeps a request, and so does a new list that has the station. Dropping the station ends it, even if it's listed again.
 - A request is refused for a subscriber that has left, else for an unknown station, else for one that isn't on the list. A refusal changes nothing.
 - Sequence numbers have 16 bits, so the loss of an exact multiple of 65,536 packets in a row goes unnoticed, as does a picture's first packet that turns up more than 32,767 packets late.

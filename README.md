@@ -110,9 +110,9 @@ A mirror follows one subscription, so start a new `Mirror` with each `subscribe`
 A resync makes up for as many as 32,767 packets lost in a row. If the mirror goes on failing with `OutOfSequence` after a resync, start a new one and resync again.
 
 ## What goes in a packet
-First comes the requested station, if there is one. Then come the stations that have become empty or full, in the order that they did, up to the subscriber's share of the bytes after the header. The requested record uses none of that share. The rest is filled in the order that stations began to wait. The one that has waited longest is in every packet, even at a share of 100%, so with n stations, none waits for more than n packets. That comes before requests and urgency, so in a packet with room for just one record, nothing goes ahead of it. Packets of 35 bytes always have room for two.
+First comes the requested station, if there is one, with all of its fields. Then come the stations that have become empty or full, in the order that they did, up to the subscriber's share of the bytes after the header. The requested record uses none of that share. The rest is filled in the order that stations began to wait. The one that has waited longest is in every packet, even at a share of 100%, so with n stations, none waits for more than n packets. That comes before requests and urgency, so in a packet with room for just one record, nothing goes ahead of it. Packets of 35 bytes always have room for two.
 
-A subscriber has one open request at most, until that station is sent or dropped. A new request replaces it, and the earlier station keeps its places and is still sent whole. A request that doesn't fit beside the oldest station stays open, and at worst goes in its ordinary turn. So give a subscriber that asks packets of at least 35 bytes, or 23 if no value is above 255.
+A subscriber has one open request at most, until that station is sent or dropped. A new request replaces it, and the earlier station keeps its places. A request that doesn't fit whole beside the oldest station stays open, and the station still has its urgent and ordinary turns. In those it carries just what has changed, or every field if nothing has. To have every request go first, give a subscriber that asks packets of at least 35 bytes, or 23 if no value is above 255.
 
 A newly listed station joins the back of the queue, and is sent whole. One that's dropped after it was sent waits as a notice, which makes the mirror forget it. If a new list leaves nothing waiting when the last packet said that more was to come, one packet without records says that the mirror has caught up. So call `fill_packet` until it returns 0, even if the backlog is 0. A subscriber that's given a list needs a `Mirror` from this version of the package or later, since older ones refuse its packets. NOTES.md has the exact rules.
 
@@ -138,7 +138,8 @@ The proofs suppose a new mirror, and a link that delivers each packet once, in o
 - A station or a notice with n others ahead of it is sent within n + 1 packets, unless the station is dropped without ever having been sent.
 - A change never moves a station that's already waiting, in the ordinary order or the urgent one.
 - A new list keeps what's waiting in order, and ahead of all that it adds, apart from dropped stations that were never sent. A station on both lists has the same fields waiting, and a new one waits whole. The urgent order only loses the dropped stations.
-- A request stays open until its station is sent or dropped, or the subscriber asks for another. The station is sent whole, and is first in any packet that has room for both it and the one that has waited longest. A packet of 35 bytes always has. In smaller ones, asking can make an urgent station arrive later, since its record grows.
+- A request stays open until its station is sent or dropped, or the subscriber asks for another. The station is first, and whole, in any packet that has room for that and the one that has waited longest. A packet of 35 bytes always has. In any turn, it arrives with its current values.
+- Asking moves no waiting station, and doesn't change what any of them carries in its urgent or ordinary turn.
 - After the requested station come those that have become empty or full, in the order that they did. They stop at the first that would go over the share, or leave no room for the station that has waited longest. One that would do so even by itself is passed over. The requested record uses none of the share. The rest of the packet goes strictly by waiting order.
 - No packet carries a station twice.
 
@@ -160,6 +161,7 @@ The rest hold for every call, whatever the link does:
 
 ## What's only tested
 - That a resync mends a mirror after packets were lost, repeated or reordered, or the mirror itself was lost (tests/bad_link.tests, tests/subscribers.tests).
+- That a station arrives no later for being asked for, if no other request was open (tests/requests.tests).
 - That a malformed packet is refused.
 - That a refused list's error names the first unknown station.
 - That the format which the proofs use is the one at the top of core/wire.stet. It has examples worked by hand, and runs of up to 500 stations and 1,200 bytes are compared byte for byte with a plain version in tests/model.tests.

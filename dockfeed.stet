@@ -285,9 +285,10 @@ pub fn Feed.resync(edit self, subscriber: Subscriber) fails FeedError {
   @groups[subscriber.group()].queue_picture(subscriber.lane())
 }
 
-// Asks for a station on a subscriber's list. It's sent whole, even if nothing has changed, and goes
-// first in the next packet that has room for both it and the station that has waited longest. This
-// replaces any open request, whose station keeps its places and is still sent whole.
+// Asks for a station on a subscriber's list, even if nothing has changed. It goes first and whole
+// in the next packet that has room for both it and the station that has waited longest, unless its
+// urgent or ordinary turn comes sooner. This replaces any open request, whose station keeps its
+// places.
 pub fn Feed.request(edit self, subscriber: Subscriber, number: Int) fails FeedError {
   claim if not (old self).has(subscriber) {
     fails :unknown_subscriber

@@ -9,7 +9,7 @@ import ./core/mirror as mirrors {
   are_usable, covers_list, is_next, is_update, known_stations, starting_point, takes_picture,
   may_come_next,
 }
-import ./core/queue { Queue }
+import ./core/queue { Queue, whole_record }
 import ./core/rings { has_no_repeats, joined, without, without_first }
 import ./core/station {
   Mask, Values, all_fields, field_count, from_values, has_field, is_open_field,
@@ -265,9 +265,9 @@ spec fn is_too_much(
   share: Int,
 ) -> Bool {
   oldest = queue.waiting.first() else return false
-  asked = queue.sent_on_request(current, size)
+  others = if queue.requested == oldest { stations } else { joined(stations, oldest) }
   queue.bytes(stations, current).size * 100 > queue.room(size) * share
-    or queue.bytes(joined(asked + stations, oldest), current).size > queue.room(size)
+    or queue.answer(current, size).size + queue.bytes(others, current).size > queue.room(size)
 }
 
 // My request is open from when it's accepted until its station is sent or dropped, or I ask for
@@ -302,9 +302,9 @@ spec fn open_request(before: Queue, me: Subscriber, event: Event, sent: [u16]) -
   if is_left_out or sent.has(station) { none } else { station }
 }
 
-// The station that I've asked for is waiting whole. It's first in my packet, with its current
-// values, if there's room for it beside the oldest, as there always is in 35 bytes. No packet
-// carries a station twice.
+// The station that I've asked for is waiting, and arrives with its current values in any turn. It's
+// first in my packet, and whole, if there's room for that beside the oldest, as there always is in
+// 35 bytes. No packet carries a station twice.
 pub fn requested_station_goes_first(
   edit feed: Feed,
   choice: Choice,
@@ -324,15 +324,18 @@ pub fn requested_station_goes_first(
     has_no_repeats(sent)
       and if queue.requested is some(station) {
         queue.waiting.has(station)
-          and queue.record(station, current).mask == all_fields
           and (if sent.has(station) { mirror.get(station) == feed.get(station) })
-          and if size >= 35
-              or queue.bytes(joined([station], queue.waiting[0]), current).size
-                <= queue.room(size) {
-                  sent.first() == station
-                }
+          and if size >= 35 or fits_whole_beside_oldest(station, queue, current, size) {
+            sent.first() == station and queue.records(current, size)[0].mask == all_fields
+          }
       }
   )
+}
+
+spec fn fits_whole_beside_oldest(station: u16, queue: Queue, current: [Values], size: Int) -> Bool {
+  oldest = queue.waiting.first() else return true
+  other = if oldest == station { 0 } else { queue.record(oldest, current).bytes().size }
+  whole_record(station, current).bytes().size + other <= queue.room(size)
 }
 
 // Asking for a station moves nothing in my queue, and makes no waiting record bigger.
@@ -542,10 +545,10 @@ fn receive(
 
   spec sent = before.sent(current, size)
   spec header = before.header(sent)
-  spec records = before.records(sent, current)
+  spec records = before.records(current, size)
   proof is_acceptable(mirror, before, current, size)
   stations = accept(edit mirror, buffer[..used], proof_only(header), proof_only(records))
-  proof stays_in_step(old mirror, mirror, before, current, sent)
+  proof stays_in_step(old mirror, mirror, before, current, size)
   proof flag_is_right(mirror, feed.queue(me), current)
   stations
 }

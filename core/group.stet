@@ -28,7 +28,7 @@ pub type Group {
   lists: Lists,
 
   // The unsent fields, by station and then by lane. In a lane that's in use, a listed station is
-  // waiting exactly when its mask isn't 0. The other masks mean nothing.
+  // waiting if its mask isn't 0, or if it has been asked for. The other masks mean nothing.
   masks: List<[Mask; lane_count]>,
 
   // The stations, in the order that they began to wait. One that isn't listed waits as a notice.
@@ -47,8 +47,12 @@ pub type Group {
     if has_lane(@in_use, lane) {
       every station in 0..@masks.size {
         standing = @lists.of(lane)[station]
-        @waiting.order(lane).has(u16(station))
-          == if standing.is_listed { @masks[station][lane] != 0 } else { standing.is_sent }
+        is_waiting = @waiting.order(lane).has(u16(station))
+        if standing.is_listed {
+          is_waiting or @masks[station][lane] == 0
+        } else {
+          is_waiting == standing.is_sent
+        }
       }
     } else {
       @waiting.order(lane).size == 0
@@ -63,7 +67,7 @@ pub type Group {
     if has_lane(@in_use, lane) and @streams[lane].requested is some(station) {
       station < @masks.size
         and @lists.of(lane)[station].is_listed
-        and @masks[station][lane] == all_fields
+        and @waiting.order(lane).has(station)
     }
   }
 
@@ -255,7 +259,6 @@ pub fn Group.request(edit self, station: u16, lane: Lane) {
   claim @queue(lane) == (old self).queue(lane).with_request(station)
 
   @streams[lane].requested = station
-  @masks[station][lane] = all_fields
   @waiting.join(station, only(lane))
 }
 
@@ -301,26 +304,27 @@ pub fn Group.fill(edit self, lane: Lane, current: [Values], edit packet: [u8]) -
   var header = Header { sequence: stream.sequence, station_count, is_drained: false }
   start = header.size()
   var size = @send_first(lane, current, edit packet, start)
-  spec var sent = before.sent_first(current, packet.size)
+  spec asked = before.sent_on_request(current, packet.size)
+  spec answer = before.answer(current, packet.size)
+  spec var sent = before.sent_as_urgent(current, packet.size)
 
   // This stops at the first record that doesn't fit, so that small ones can't overtake it.
   while @waiting.first(lane) is some(station) {
     invariant @is_open(lane) and @differs_only_in(lane, old self)
-    invariant @queue(lane) == before.without(sent)
-    invariant before.sent_on_request(current, packet.size).is_prefix_of(sent)
-    invariant start <= size <= packet.size and packet[start..size] == before.bytes(sent, current)
-    invariant before.sent(current, packet.size)
+    invariant @queue(lane) == before.without(asked + sent)
+    invariant start <= size <= packet.size
+    invariant packet[start..size] == answer + before.bytes(sent, current)
+    invariant before.sent_in_turn(current, packet.size)
       == sent + before.fitting(@waiting.order(lane), current, packet.size - size)
 
     proof without_first(@waiting.order(lane))
-    proof before.without_one_more(sent, station)
-    proof before.open_request_has_no_room(sent, current, packet.size)
+    proof before.without_one_more(asked + sent, station)
     prove @queue(lane).record(station, current) == before.record(station, current)
-    size = @send(station, lane, current, edit packet, size) else break
+    size = @send(@record(station, lane, current), lane, edit packet, size) else break
     spec sent = sent + [station]
   }
 
-  prove sent == before.sent(current, packet.size)
+  prove sent == before.sent_in_turn(current, packet.size)
 
   header.is_drained = @backlog(lane) == 0
   header.covers_list = @lists.is_covered(lane)
@@ -349,10 +353,13 @@ inline fn Group.send_first(
   proved require packet.size - start == @queue(lane).room(packet.size)
 
   spec before = (old self).queue(lane)
-  spec first = before.sent_first(current, packet.size)
+  spec asked = before.sent_on_request(current, packet.size)
+  spec answer = before.answer(current, packet.size)
+  spec first = before.sent_as_urgent(current, packet.size)
   claim @is_open(lane) and @differs_only_in(lane, old self)
-  claim @queue(lane) == before.without(first)
-  claim start <= result <= packet.size and packet[start..result] == before.bytes(first, current)
+  claim @queue(lane) == before.without(asked + first)
+  claim start <= result <= packet.size
+  claim packet[start..result] == answer + before.bytes(first, current)
 
   proof before.without_nothing()
   requested = @streams[lane].requested
@@ -369,32 +376,31 @@ inline fn Group.send_first(
   with_oldest = urgent_room(packet.size - start, share, urgent_start - start)
   without_oldest = urgent_room(packet.size - start, share, urgent_start - start + reserved)
 
-  spec var sent = before.sent_on_request(current, packet.size)
-  prove @urgent.order(lane) == without(before.urgent, sent)
-  prove first
-    == sent + before.fitting_first(
-      before.each_fitting(@urgent.order(lane), current, without_oldest, with_oldest),
-      current,
-      without_oldest,
-      with_oldest,
-    )
+  prove @urgent.order(lane) == without(before.urgent, asked)
+  prove first == before.fitting_first(
+    before.each_fitting(@urgent.order(lane), current, without_oldest, with_oldest),
+    current,
+    without_oldest,
+    with_oldest,
+  )
 
   // This saves going through all of the urgent stations for nothing, as with a share of 0.
-  prove every station in @urgent.order(lane) { before.masks[station] != 0 }
+  prove every station in @urgent.order(lane) { before.is_listed(station) }
   prove with_oldest >= wire.min_record_size
     or before.each_fitting(@urgent.order(lane), current, without_oldest, with_oldest) == []
   if with_oldest < wire.min_record_size { return urgent_start }
 
   var size = urgent_start, limit = urgent_start + without_oldest, next = @urgent.first(lane)
+  spec var sent = List<u16>()
   spec var passed = List<u16>()
   spec var left = @urgent.order(lane)
   while next is some(station) {
     decreases left.size
     invariant @is_open(lane) and @differs_only_in(lane, old self)
-    invariant @queue(lane) == before.without(sent)
+    invariant @queue(lane) == before.without(asked + sent)
     invariant @urgent.order(lane) == passed + left and next == left.first()
     invariant start <= size <= limit <= urgent_start + with_oldest
-    invariant packet[start..size] == before.bytes(sent, current)
+    invariant packet[start..size] == answer + before.bytes(sent, current)
     invariant {
       able = before.each_fitting(left, current, without_oldest, with_oldest)
       first
@@ -409,13 +415,14 @@ inline fn Group.send_first(
 
     // A record that's too big even by itself would hold back all the others, packet after packet.
     room = if station == oldest { with_oldest } else { without_oldest }
-    if @record(station, lane, current).size() > room {
+    record = @record(station, lane, current)
+    if record.size() > room {
       spec passed = passed + [station]
     } else {
       if station == oldest { limit = urgent_start + with_oldest }
       proof without_one(@urgent.order(lane), passed.size)
-      proof before.without_one_more(sent, station)
-      size = @send(station, lane, current, edit packet[..limit], size) else break
+      proof before.without_one_more(asked + sent, station)
+      size = @send(record, lane, edit packet[..limit], size) else break
       spec sent = sent + [station]
     }
 
@@ -426,9 +433,8 @@ inline fn Group.send_first(
   size
 }
 
-// Writes the requested station, if it leaves the reserved bytes free, and returns where its record
-// ends. Otherwise the request stays open, since no other turn of this packet has room for it
-// either.
+// Writes the requested station whole, if that leaves the reserved bytes free, and returns where its
+// record ends. Otherwise the station still has its other turns.
 inline fn Group.send_requested(
   edit self,
   lane: Lane,
@@ -446,14 +452,14 @@ inline fn Group.send_requested(
   claim @is_open(lane) and @differs_only_in(lane, old self)
   claim @queue(lane) == before.without(asked)
   claim start <= result <= packet.size - reserved
-  claim packet[start..result] == before.bytes(asked, current)
+  claim packet[start..result] == before.answer(current, packet.size)
 
   proof before.without_nothing()
   station = @streams[lane].requested else return start
-  if start + @record(station, lane, current).size() + reserved > packet.size { return start }
+  record = Record { station, mask: all_fields, values: current[station] }
+  if start + record.size() + reserved > packet.size { return start }
 
-  @streams[lane].requested = none
-  @send(station, lane, current, edit packet, start) else panic("the record fits")
+  @send(record, lane, edit packet, start) else panic("the record fits")
 }
 
 // Returns how many of a packet's bytes for records may go to urgent stations first, if some are
@@ -468,38 +474,45 @@ fn urgent_room(room: Size, share: Percent, reserved: Size) -> Size {
   min(room * share / 100, room - reserved)
 }
 
+// What a waiting station carries in its urgent or ordinary turn.
 inline fn Group.record(self, station: u16, lane: Lane, current: [Values]) -> Record {
   proved require station < @station_count()
 
-  mask: Mask = if @lists.is_listed(station, lane) { @masks[station][lane] } else { 0 }
+  var mask: Mask = 0
+  if @lists.is_listed(station, lane) {
+    mask = @masks[station][lane]
+
+    // One that waits only because it was asked for would otherwise have nothing to send.
+    if mask == 0 { mask = all_fields }
+  }
+
   Record { station, mask, values: current[station], is_notice: mask == 0 }
 }
 
-// Moves a station from the queue to the packet if it fits, and returns where its record ends.
+// Moves a station from the queue to the packet if its record fits, and returns where that ends.
 inline fn Group.send(
   edit self,
-  station: u16,
+  record: Record,
   lane: Lane,
-  current: [Values],
   edit packet: [u8],
   offset: Size,
 ) -> Size? {
-  proved require @is_open(lane) and station < @station_count() == current.size
-  proved require @streams[lane].requested != station
-    or offset + @queue(lane).record(station, current).bytes().size > packet.size
+  proved require @is_open(lane) and record.station < @station_count()
 
-  spec bytes = (old self).queue(lane).record(station, current).bytes()
+  spec bytes = record.bytes()
   claim @is_open(lane) and @differs_only_in(lane, old self)
   claim (result is none) == (offset + bytes.size > packet.size)
   claim if result is some(end) {
     end == offset + bytes.size
       and packet[..end] == (old packet)[..offset] + bytes
-      and @queue(lane) == (old self).queue(lane).without([station])
+      and @queue(lane) == (old self).queue(lane).without([record.station])
   } else {
     packet == old packet and identical(self, old self)
   }
 
-  end = try @record(station, lane, current).write(edit packet, offset)
+  end = try record.write(edit packet, offset)
+  station = record.station
+  if @streams[lane].requested == station { @streams[lane].requested = none }
   @lists.note_record(station, lane)
   @masks[station][lane] = 0
   @waiting.leave(station, lane)

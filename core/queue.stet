@@ -18,17 +18,17 @@ pub spec data Queue {
   promised_more: Bool,
 }
 
-// A station waits exactly when it has unsent fields or needs a notice, and then has just one place.
+// A station waits if it has unsent fields, is requested or needs a notice, and has just one place.
 pub spec fn Queue.is_sound(self) -> Bool {
   @standings.size == @masks.size <= 65_535
     and has_no_repeats(@waiting)
     and has_no_repeats(@urgent)
     and (every station in @waiting { station < @masks.size })
     and (every station in @urgent { @waiting.has(station) and @is_listed(station) })
-    and (if @requested is some(station) { @is_listed(station) and @masks[station] == all_fields })
+    and (if @requested is some(station) { @is_listed(station) and @waiting.has(station) })
     and every station in 0..@masks.size {
       if @is_listed(station) {
-        @waiting.has(u16(station)) == (@masks[station] != 0)
+        @waiting.has(u16(station)) or @masks[station] == 0
       } else {
         @waiting.has(u16(station)) == @standing(station).is_sent and @masks[station] == 0
       }
@@ -78,14 +78,7 @@ pub spec fn Queue.with_change(self, station: u16, changed: Mask, is_urgent: Bool
 }
 
 pub spec fn Queue.with_request(self, station: u16) -> Queue {
-  require station < @masks.size
-
-  Queue {
-    ..self,
-    waiting: joined(@waiting, station),
-    masks: @masks.with_item_at(station, all_fields),
-    requested: station,
-  }
+  Queue { ..self, waiting: joined(@waiting, station), requested: station }
 }
 
 pub spec fn Queue.with_picture(self) -> Queue {
@@ -176,8 +169,8 @@ pub spec fn Queue.packet(self, current: [Values], size: Int) -> [u8] {
   require @masks.size <= 65_535
 
   if @is_idle() { return [] }
-  sent = @sent(current, size)
-  @header(sent).bytes() + @bytes(sent, current)
+  header = @header(@sent(current, size))
+  header.bytes() + @answer(current, size) + @bytes(@sent_in_turn(current, size), current)
 }
 
 pub spec fn Queue.after_packet(self, current: [Values], size: Int) -> Queue {
@@ -198,9 +191,14 @@ pub spec fn Queue.sent(self, current: [Values], size: Int) -> [u16] {
     has_no_repeats(result) and every station in result { @waiting.has(station) }
   }
 
-  first = @sent_first(current, size)
-  room = @room(size) - @bytes(first, current).size
-  first + @fitting(without(@waiting, first), current, room)
+  @sent_on_request(current, size) + @sent_in_turn(current, size)
+}
+
+// Those that go in their urgent or ordinary turn.
+pub spec fn Queue.sent_in_turn(self, current: [Values], size: Int) -> [u16] {
+  urgent = @sent_as_urgent(current, size)
+  room = @room(size) - @answer(current, size).size - @bytes(urgent, current).size
+  urgent + @fitting(without(@waiting, @sent_first(current, size)), current, room)
 }
 
 pub spec fn Queue.sent_first(self, current: [Values], size: Int) -> [u16] {
@@ -211,16 +209,22 @@ pub spec fn Queue.sent_first(self, current: [Values], size: Int) -> [u16] {
   @sent_on_request(current, size) + @sent_as_urgent(current, size)
 }
 
-// The requested station, if there is one and it leaves room for the oldest.
+// The requested station, if there is one and its whole record leaves room for the oldest.
 pub spec fn Queue.sent_on_request(self, current: [Values], size: Int) -> [u16] {
   station = @requested else return []
-  needed = @record(station, current).bytes().size + @reserved(current)
+  needed = whole_record(station, current).bytes().size + @reserved(current)
   if needed <= @room(size) { [station] } else { [] }
+}
+
+// The bytes of the requested station, if it goes first.
+pub spec fn Queue.answer(self, current: [Values], size: Int) -> [u8] {
+  station = @sent_on_request(current, size).first() else return []
+  whole_record(station, current).bytes()
 }
 
 pub spec fn Queue.sent_as_urgent(self, current: [Values], size: Int) -> [u16] {
   asked = @sent_on_request(current, size)
-  left = @room(size) - @bytes(asked, current).size
+  left = @room(size) - @answer(current, size).size
   with_oldest = min(@room(size) * @urgent_share / 100, left)
   without_oldest = min(with_oldest, left - @reserved(current))
   able = @each_fitting(without(@urgent, asked), current, without_oldest, with_oldest)
@@ -298,13 +302,23 @@ pub spec fn Queue.header(self, sent: [u16]) -> Header {
   }
 }
 
-pub spec fn Queue.record(self, station: u16, current: [Values]) -> Record {
-  mask = @masks.get(station) else 0
-  Record { station, mask, values: current.get(station) else [0; 6], is_notice: mask == 0 }
+pub spec fn whole_record(station: u16, current: [Values]) -> Record {
+  Record { station, mask: all_fields, values: current.get(station) else [0; 6] }
 }
 
-pub spec fn Queue.records(self, stations: [u16], current: [Values]) -> [Record] {
-  stations.map(station => @record(station, current))
+// What a station carries in its urgent or ordinary turn: a notice, or its unsent fields, or all of
+// them if it has none.
+pub spec fn Queue.record(self, station: u16, current: [Values]) -> Record {
+  whole = whole_record(station, current)
+  if not @is_listed(station) { return Record { ..whole, mask: 0, is_notice: true } }
+  mask = @masks.get(station) else 0
+  if mask == 0 { whole } else { Record { ..whole, mask } }
+}
+
+// A packet's records.
+pub spec fn Queue.records(self, current: [Values], size: Int) -> [Record] {
+  @sent_on_request(current, size).map(station => whole_record(station, current))
+    + @sent_in_turn(current, size).map(station => @record(station, current))
 }
 
 pub spec fn Queue.bytes(self, stations: [u16], current: [Values]) -> [u8] {
@@ -334,23 +348,6 @@ pub proof fn Queue.without_one_more(self, sent: [u16], station: u16) {
   // The same goes for both orders.
   without_twice(@waiting, sent, [station])
   without_twice(@urgent, sent, [station])
-}
-
-// A request that couldn't go first doesn't fit behind the oldest station either.
-pub proof fn Queue.open_request_has_no_room(self, sent: [u16], current: [Values], size: Int) {
-  claim if @without(sent).requested is some(station)
-      and without(@waiting, sent).first() == station
-      and @sent_on_request(current, size) == [] {
-    @bytes(sent + [station], current).size > @room(size)
-  }
-
-  if @waiting.first() is some(oldest) {
-    if sent.find(oldest) is some(place) {
-      prove sent == sent[..place] + [oldest] + sent[place + 1..]
-    } else {
-      prove without(@waiting, sent).first() == oldest
-    }
-  }
 }
 
 pub proof fn Queue.each_fitting_splits(

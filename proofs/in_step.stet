@@ -83,35 +83,30 @@ proof fn is_acceptable(mirror: Mirror, queue: Queue, current: [Values], size: In
 
   spec sent = queue.sent(current, size)
   spec header = queue.header(sent)
-  spec records = queue.records(sent, current)
+  spec records = queue.records(current, size)
   claim queue.packet(current, size) == header.bytes() + records_bytes(records)
   claim may_come_next(mirror, header) and are_usable(records, starting_point(mirror, header))
   claim records.map(record => record.station) == sent and records.size <= 65_535
 
   pigeonhole_in_range(sent, station => Int(station), 0, queue.masks.size)
+  in_turn = queue.sent_in_turn(current, size)
   flat_map_same(
-    sent,
+    in_turn,
     station => queue.record(station, current).bytes(),
-    records,
+    in_turn.map(station => queue.record(station, current)),
     record => record.bytes(),
   )
 }
 
-proof fn stays_in_step(
-  before: Mirror,
-  after: Mirror,
-  queue: Queue,
-  current: [Values],
-  sent: [u16],
-) {
+proof fn stays_in_step(before: Mirror, after: Mirror, queue: Queue, current: [Values], size: Int) {
   require queue.is_sound(), is_in_step(before, queue, current)
   require is_update(
-    starting_point(before, queue.header(sent)),
+    starting_point(before, queue.header(queue.sent(current, size))),
     known_stations(after),
-    queue.records(sent, current),
+    queue.records(current, size),
   )
-  require every station in sent { queue.waiting.has(station) }
 
+  spec sent = queue.sent(current, size)
   claim every station in sent {
     known_stations(after)[station]
       == if queue.is_listed(station) { some(current[station]) } else { none }

@@ -25,7 +25,7 @@ proof fn oldest_is_sent(queue: Queue, current: [Values], size: PacketSize) {
 
   first = queue.sent_first(current, size)
   asked = queue.sent_on_request(current, size)
-  left = queue.room(size) - queue.bytes(asked, current).size
+  left = queue.room(size) - queue.answer(current, size).size
   with_oldest = min(queue.room(size) * queue.urgent_share / 100, left)
   without_oldest = min(with_oldest, left - queue.reserved(current))
   able = queue.each_fitting(without(queue.urgent, asked), current, without_oldest, with_oldest)
@@ -47,7 +47,7 @@ proof fn first_is_the_most_allowed(queue: Queue, current: [Values], size: Packet
 
   if queue.waiting.size > 0 {
     asked = queue.sent_on_request(current, size)
-    left = queue.room(size) - queue.bytes(asked, current).size
+    left = queue.room(size) - queue.answer(current, size).size
     with_oldest = min(queue.room(size) * queue.urgent_share / 100, left)
     without_oldest = min(with_oldest, left - queue.reserved(current))
     prove every station in queue.urgent {
@@ -75,7 +75,7 @@ proof fn too_much_is_what_doesnt_fit(
 ) {
   require queue.waiting.size > 0, queue.urgent_share >= 0
 
-  spec left = queue.room(size) - queue.bytes(queue.sent_on_request(current, size), current).size
+  spec left = queue.room(size) - queue.answer(current, size).size
   spec with_oldest = min(queue.room(size) * queue.urgent_share / 100, left)
   spec without_oldest = min(with_oldest, left - queue.reserved(current))
   claim is_too_much(stations, queue, current, size, queue.urgent_share)

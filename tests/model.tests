@@ -4,7 +4,7 @@
 import dockfeed { Feed, Mirror, Percent, Station, Subscriber }
 import random
 
-// An entry with no fields is a notice.
+// An entry that isn't on the list is a notice. Any other with no fields was only asked for.
 type Entry { station: Int, fields: Set<Int> = Set() }
 
 type PlainQueue {
@@ -74,14 +74,15 @@ fn PlainQueue.add_change(edit self, station: Int, before: Station, after: Statio
 }
 
 fn PlainQueue.request(edit self, station: Int) {
-  @add_whole(station)
+  if not @waiting.any(entry => entry.station == station) { @waiting.push(Entry { station }) }
   @requested = station
 }
 
-fn PlainQueue.record(self, station: Int, stations: [Station]) -> List<u8> {
+fn PlainQueue.record(self, station: Int, stations: [Station], is_answer: Bool = false) -> List<u8> {
   entry = @waiting.first_where(entry => entry.station == station) else panic("it isn't waiting")
-  if entry.fields.is_empty() { return two_bytes(station) + [128] }
-  fields = entry.fields.keys().sorted()
+  if not @list.has(station) { return two_bytes(station) + [128] }
+  is_whole = is_answer or entry.fields.is_empty()
+  fields = [0, 1, 2, 3, 4, 5].filter(field => is_whole or entry.fields.has(field))
   values = fields.map(field => numbers(stations[station])[field])
   is_wide = values.any(value => value > 255)
   flags = fields.sum(field => 2.pow(field)) + if is_wide { 64 } else { 0 }
@@ -105,14 +106,19 @@ fn PlainQueue.remove(edit self, station: Int) {
   @urgent.retain(other => other != station)
 }
 
-// Whether these stations fit in one packet with the one that has waited longest, and those of them
-// that weren't asked for fit in the share.
-fn PlainQueue.may_go_first(self, first: [Int], stations: [Station], room: Int) -> Bool {
-  var with_oldest = copy first
+// Whether these stations fit in one packet with the one that has waited longest, and the urgent
+// ones fit in the share.
+fn PlainQueue.may_go_first(
+  self,
+  asked: [Int],
+  urgent: [Int],
+  stations: [Station],
+  room: Int,
+) -> Bool {
+  var with_oldest = asked + urgent
   with_oldest.push_unique(@waiting[0].station)
-  urgent = first.filter(station => @requested != station)
   urgent.sum(station => @record(station, stations).size) * 100 <= room * @share
-    and with_oldest.sum(station => @record(station, stations).size) <= room
+    and with_oldest.sum(station => @record(station, stations, asked.has(station)).size) <= room
 }
 
 fn PlainQueue.packet(edit self, stations: [Station], size: Int) -> List<u8> {
@@ -124,17 +130,19 @@ fn PlainQueue.packet(edit self, stations: [Station], size: Int) -> List<u8> {
   if @starts_picture { header += two_bytes(stations.size) }
   room = size - header.size
   var asked = List<Int>()
-  if @requested is some(station) and @may_go_first([station], stations, room) { asked = [station] }
+  if @requested is some(station) and @may_go_first([station], [], stations, room) {
+    asked = [station]
+  }
 
-  var first = copy asked
+  var first = List<Int>()
   for station in @urgent {
-    if asked.has(station) or not @may_go_first(asked + [station], stations, room) { continue }
-    if not @may_go_first(first + [station], stations, room) { break }
+    if asked.has(station) or not @may_go_first(asked, [station], stations, room) { continue }
+    if not @may_go_first(asked, first + [station], stations, room) { break }
     first.push(station)
   }
 
-  for station in first {
-    body += @record(station, stations)
+  for station in asked + first {
+    body += @record(station, stations, asked.has(station))
     @remove(station)
   }
 

@@ -80,7 +80,7 @@ test "the share is still of all the bytes after the header" {
   expect phone.receive(edit feed, 100) == [2, 3, 6, 1, 7]
 }
 
-test "a new request replaces an open one, whose station keeps its place and is sent whole" {
+test "a new request replaces an open one, whose unchanged station keeps its place and is whole" {
   var (feed, phone) = with_phone()
   rent(edit feed, 1)
   feed.request(phone.subscriber, 6)
@@ -96,7 +96,29 @@ test "the earlier station keeps its urgent place too" {
   rent(edit feed, 1)
   for number in [3, 6] { run_empty(edit feed, number) }
   for number in [3, 8] { feed.request(phone.subscriber, number) }
-  expect deliver(edit phone, edit feed) == (31, [8, 3, 6, 1])
+  expect deliver(edit phone, edit feed) == (27, [8, 3, 6, 1])
+}
+
+test "if the earlier station changes while it waits, it carries just the change" {
+  var (feed, phone) = with_phone()
+  for number in [6, 8] { feed.request(phone.subscriber, number) }
+  rent(edit feed, 6)
+  expect deliver(edit phone, edit feed) == (17, [8, 6])
+  expect_settled(phone, edit feed, all)
+}
+
+test "a request that's answered in an ordinary turn carries just the change, and ends" {
+  var (feed, phone) = with_phone()
+  feed.request(phone.subscriber, 1)
+  rent(edit feed, 8)
+  feed.request(phone.subscriber, 8)
+
+  // Station 1 takes 9 of the 17 bytes, which leaves no room for all of station 8.
+  expect deliver(edit phone, edit feed, 20) == (17, [1, 8])
+  expect_settled(phone, edit feed, all)
+
+  for number in [1, 8] { rent(edit feed, number) }
+  expect deliver(edit phone, edit feed) == (13, [1, 8])
 }
 
 test "sending the station ends the request" {

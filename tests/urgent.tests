@@ -1,5 +1,7 @@
 import dockfeed { Feed, Percent, Station, max_stations, min_packet_size }
-import ./helpers { Client, caught_up, city, stocked }
+import ./helpers {
+  Client, caught_up, city, deliver, rent, rent_everywhere, run_empty, start, stations, stocked,
+}
 
 // A packet of this size has room for ten records of one field each.
 const ten_records = 3 + 10 * 4
@@ -29,6 +31,25 @@ test "what counts as becoming empty or full" {
   feed.publish(0, stocked(4))
   feed.publish(1, after)
   expect client.receive(edit feed) == if goes_first { [1, 0] } else { [0, 1] }
+}
+
+test "a station that closes goes ahead of a rental at every station" {
+  var feed = stations(500), client = caught_up(edit feed)
+  rent_everywhere(edit feed)
+  feed.publish(499, Station { bikes: 4, free_docks: 16, is_open: false })
+  expect client.receive(edit feed, 51) == [499, 0, 1, 2, 3, 4, 5, 6, 7]
+}
+
+test "closing and running empty share one order, and reopening and refilling aren't urgent" {
+  var feed = stations(10), client = caught_up(edit feed)
+  rent(edit feed, 1)
+  feed.publish(6, Station { ..start, is_open: false })
+  run_empty(edit feed, 3)
+  expect deliver(edit client, edit feed, 51) == (17, [6, 3, 1])
+
+  rent(edit feed, 1)
+  for number in [6, 3] { feed.publish(number, start) }
+  expect deliver(edit client, edit feed, 51) == (17, [1, 6, 3])
 }
 
 test "they go first only up to their share" {

@@ -127,6 +127,25 @@ pub fn change_moves_nothing(edit feed: Feed, me: Subscriber, number: Int, state:
   feed.publish(number, state)
 }
 
+// If riders could take a bike at a station on my list, or leave one, and now can't, it's urgent.
+pub fn bad_news_is_urgent(edit feed: Feed, me: Subscriber, number: u16, state: Station) {
+  claim if (old feed).has(me)
+      and (old feed).queue(me).is_listed(number)
+      and (old feed).get(number) is some(before)
+      and ((can_take_bike(before) and not can_take_bike(state))
+        or (can_leave_bike(before) and not can_leave_bike(state))) {
+    feed.has(me) and feed.queue(me).urgent.has(number)
+  }
+
+  feed.publish(number, state)
+}
+
+spec fn can_take_bike(station: Station) -> Bool {
+  station.is_open and station.bikes + station.ebikes > 0
+}
+
+spec fn can_leave_bike(station: Station) -> Bool { station.is_open and station.free_docks > 0 }
+
 // A new list leaves what's waiting in order, and ahead of all that it adds, apart from stations
 // that it drops before they were sent. A station on both lists has the same fields waiting, if any.
 // A new one waits whole, and the urgent order only loses those that were dropped.

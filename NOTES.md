@@ -8,8 +8,8 @@ None.
 2. What a packet tells me was true when it was filled. I'm never sent an old value, or values for a station that isn't on my list.
 3. However slow my link is, and however often my list changes, my backlog has at most one entry for each station, and the feed's memory doesn't grow.
 4. A station never loses its place by changing again.
-5. Stations that become empty or full go first, after any that I've asked for, but only up to their share of a packet. One that's too big to go first holds back none of the others.
-6. No station waits for ever, however many others keep running empty or full, or are asked for.
+5. Stations that become empty, full or closed go first, after any that I've asked for, but only up to their share of a packet. One that's too big to go first holds back none of the others.
+6. No station waits for ever, however many others keep running empty or full, close, or are asked for.
 7. A packet that's malformed or out of sequence is refused whole, and can't crash a subscriber. A picture's first packet may skip ahead, but never go back.
 8. My queue is mine alone. Nobody else's packets, list, requests, arrival or departure change it.
 9. A station that I ask for arrives with its current values, and no packet carries it twice.
@@ -21,9 +21,10 @@ None.
 - Nothing is acknowledged or resent. A mirror notices a loss when the next packet arrives, and a resync mends it.
 - Each subscription needs a new mirror, and belongs to one feed.
 - If a packet can't hold both the oldest station and a requested or urgent one, the oldest goes, even at a share of 100%.
-- The share limits only what goes *first*. Beyond it, an empty or full station still goes in its ordinary turn.
+- The share limits only what goes *first*. Beyond it, an urgent station still goes in its ordinary turn.
 - The number of stations is fixed when the feed is made.
-- Only *becoming* empty or full while listed is urgent. A station that stays so, recovers or closes takes its ordinary turn, as does one that was already empty or full when it was listed.
+- Only *becoming* empty, full or closed while listed is urgent. A station that stays so, reopens or is refilled takes its ordinary turn, as does one that was already so when it was listed.
+- Each of the three counts by itself, so a closed station that runs empty is urgent, as is an empty one that closes.
 - An urgent station that recovers before it's sent still goes first, with its current values.
 - Once a station has been sent, by either turn, its next change starts at the back of the queue.
 - A field that changes and changes back before it's sent is still sent. A report that changes nothing sends nothing.

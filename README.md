@@ -110,7 +110,7 @@ A mirror follows one subscription, so start a new `Mirror` with each `subscribe`
 A resync makes up for as many as 32,767 packets lost in a row. If the mirror goes on failing with `OutOfSequence` after a resync, start a new one and resync again.
 
 ## What goes in a packet
-First comes the requested station, if there is one, with all of its fields. Then come the stations that have become empty or full, in the order that they did, up to the subscriber's share of the bytes after the header. The requested record uses none of that share. The rest is filled in the order that stations began to wait. The one that has waited longest is in every packet, even at a share of 100%, so with n stations, none waits for more than n packets. That comes before requests and urgency, so in a packet with room for just one record, nothing goes ahead of it. Packets of 35 bytes always have room for two.
+First comes the requested station, if there is one, with all of its fields. Then come the urgent stations, which have become empty, full or closed, in the order that they did, up to the subscriber's share of the bytes after the header. The requested record uses none of that share. The rest is filled in the order that stations began to wait. The one that has waited longest is in every packet, even at a share of 100%, so with n stations, none waits for more than n packets. That comes before requests and urgency, so in a packet with room for just one record, nothing goes ahead of it. Packets of 35 bytes always have room for two.
 
 A subscriber has one open request at most, until that station is sent or dropped. A new request replaces it, and the earlier station keeps its places. A request that doesn't fit whole beside the oldest station stays open, and the station still has its urgent and ordinary turns. In those it carries just what has changed, or every field if nothing has. To have every request go first, give a subscriber that asks packets of at least 35 bytes, or 23 if no value is above 255.
 
@@ -140,7 +140,8 @@ The proofs suppose a new mirror, and a link that delivers each packet once, in o
 - A new list keeps what's waiting in order, and ahead of all that it adds, apart from dropped stations that were never sent. A station on both lists has the same fields waiting, and a new one waits whole. The urgent order only loses the dropped stations.
 - A request stays open until its station is sent or dropped, or the subscriber asks for another. The station is first, and whole, in any packet that has room for that and the one that has waited longest. A packet of 35 bytes always has. In any turn, it arrives with its current values.
 - Asking moves no waiting station, and doesn't change what any of them carries in its urgent or ordinary turn.
-- After the requested station come those that have become empty or full, in the order that they did. They stop at the first that would go over the share, or leave no room for the station that has waited longest. One that would do so even by itself is passed over. The requested record uses none of the share. The rest of the packet goes strictly by waiting order.
+- A listed station becomes urgent whenever riders could take a bike there, or leave one, and now can't.
+- After the requested station come the urgent ones, in the order that they became so. They stop at the first that would go over the share, or leave no room for the station that has waited longest. One that would do so even by itself is passed over. The requested record uses none of the share. The rest of the packet goes strictly by waiting order.
 - No packet carries a station twice.
 
 The rest hold for every call, whatever the link does:

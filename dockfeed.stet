@@ -136,9 +136,9 @@ pub fn Feed.publish(edit self, number: Int, state: Station) fails FeedError {
   }
 }
 
-// Adds a subscriber to all stations, and queues the full picture for it. Stations that become empty
-// or full go first, after any that it has asked for, in up to urgent_share percent of each packet's
-// room for records.
+// Adds a subscriber to all stations, and queues the full picture for it. Stations that become
+// empty, full or closed go first, after any that it has asked for, in up to urgent_share percent of
+// each packet's room for records.
 pub fn Feed.subscribe(edit self, urgent_share: Percent = 50) -> Subscriber {
   claim @has(result) and not (old self).has(result)
   claim @queue(result) == Queue.empty(@station_count(), urgent_share).with_all_listed()

@@ -236,10 +236,10 @@ spec fn withdraws(event: Event, queue: Queue, station: u16) -> Bool {
 
 spec fn ahead_of(station: u16, waiting: [u16]) -> Int { waiting.find(station) else waiting.size }
 
-// After any requested station, my packet starts with those that have become empty or full, in the
-// order that they did, as far as the share that I asked for allows. The requested one uses none of
-// it. One that's too big to go first even by itself holds back none of the others. The rest of the
-// packet goes strictly by waiting order.
+// After any requested station, my packet starts with the urgent ones, in the order that they became
+// so, as far as the share that I asked for allows. The requested one uses none of it. One that's
+// too big to go first even by itself holds back none of the others. The rest of the packet goes
+// strictly by waiting order.
 pub fn urgent_go_first_within_their_share(
   edit feed: Feed,
   choice: Choice,

@@ -34,8 +34,8 @@ pub type Group {
   // The stations, in the order that they began to wait. One that isn't listed waits as a notice.
   waiting: Rings,
 
-  // Those of them that have become empty or full, in the order that they did. They stay in waiting
-  // too, and go by whichever turn comes first.
+  // Those of them that have become empty, full or closed, in the order that they did. They stay in
+  // waiting too, and go by whichever turn comes first.
   urgent: Rings,
 
   // Room to note which stations are on a new list, so that replacing one allocates nothing.

@@ -8,7 +8,7 @@ import ./wire { Header, Record }
 
 pub spec data Queue {
   waiting: List<u16>,  // In the order that they began to wait.
-  urgent: List<u16>,   // In the order that they became empty or full.
+  urgent: List<u16>,   // In the order that they became empty, full or closed.
   masks: List<Mask>,   // Each station's unsent fields.
   standings: List<Standing>,
   requested: u16?,
@@ -61,8 +61,9 @@ pub spec fn Queue.with_report(self, station: u16, before: Station, after: Statio
   if after == before { return self }
   becomes_empty = before.bikes + before.ebikes > 0 and after.bikes + after.ebikes == 0
   becomes_full = before.free_docks > 0 and after.free_docks == 0
+  closes = before.is_open and not after.is_open
   changed = changed_fields(before.values(), after.values())
-  @with_change(station, changed, becomes_empty or becomes_full)
+  @with_change(station, changed, becomes_empty or becomes_full or closes)
 }
 
 pub spec fn Queue.with_change(self, station: u16, changed: Mask, is_urgent: Bool) -> Queue {

@@ -27,9 +27,11 @@ pub fn Station.is_empty(self) -> Bool { @bikes == 0 and @ebikes == 0 }
 
 pub fn Station.is_full(self) -> Bool { @free_docks == 0 }
 
-// Whether a change leaves a station empty or full when it wasn't before.
+// Whether a change leaves a station empty, full or closed when it wasn't before.
 pub fn is_urgent(before: Station, after: Station) -> Bool {
-  (after.is_empty() and not before.is_empty()) or (after.is_full() and not before.is_full())
+  (after.is_empty() and not before.is_empty())
+    or (after.is_full() and not before.is_full())
+    or (before.is_open and not after.is_open)
 }
 
 pub fn Station.values(self) -> Values {

@@ -71,6 +71,7 @@ fn PlainQueue.add_change(edit self, station: Int, before: Station, after: Statio
 
   if was[0] + was[1] > 0 and now[0] + now[1] == 0 { @urgent.push_unique(station) }
   if was[2] > 0 and now[2] == 0 { @urgent.push_unique(station) }
+  if was[5] == 1 and now[5] == 0 { @urgent.push_unique(station) }
 }
 
 fn PlainQueue.request(edit self, station: Int) {

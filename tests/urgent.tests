@@ -6,6 +6,8 @@ import ./helpers {
 // A packet of this size has room for ten records of one field each.
 const ten_records = 3 + 10 * 4
 
+fn closed(station: Station) -> Station { Station { ..station, is_open: false } }
+
 test "stations that become empty or full go first, in the order that they did" {
   var feed = city(5), client = caught_up(edit feed)
   for number in 0..4 { feed.publish(number, stocked(4)) }
@@ -14,7 +16,7 @@ test "stations that become empty or full go first, in the order that they did" {
   expect client.receive(edit feed) == [4, 2, 0, 1, 3]
 }
 
-test "what counts as becoming empty or full" {
+test "what counts as becoming empty, full or closed" {
   (before, after, goes_first) = each(
     (stocked(1), stocked(0), true),
     (Station { ebikes: 1, free_docks: 1 }, Station { broken_bikes: 1, free_docks: 1 }, true),
@@ -24,7 +26,11 @@ test "what counts as becoming empty or full" {
     (stocked(0), Station { free_docks: 9 }, false),
     (Station { bikes: 10 }, Station { bikes: 9 }, false),
     (stocked(0), stocked(1), false),
-    (stocked(1), Station { ..stocked(1), is_open: false }, false),
+    (stocked(1), closed(stocked(1)), true),
+    (Station {}, closed(Station {}), true),
+    (closed(stocked(1)), closed(stocked(0)), true),
+    (closed(stocked(1)), closed(stocked(2)), false),
+    (closed(stocked(0)), stocked(0), false),
   )
 
   var feed = Feed.new([stocked(5), before]), client = caught_up(edit feed)
@@ -43,7 +49,7 @@ test "a station that closes goes ahead of a rental at every station" {
 test "closing and running empty share one order, and reopening and refilling aren't urgent" {
   var feed = stations(10), client = caught_up(edit feed)
   rent(edit feed, 1)
-  feed.publish(6, Station { ..start, is_open: false })
+  feed.publish(6, closed(start))
   run_empty(edit feed, 3)
   expect deliver(edit client, edit feed, 51) == (17, [6, 3, 1])
 
@@ -110,7 +116,8 @@ test "a station that runs empty during a newcomer's picture goes first, with all
   expect client.receive(edit feed, 32) == [49, 0, 1] and client.mirror.get(49) == stocked(0)
 }
 
-test "a storm of empty stations can't starve the others" (share: Percent, extra: u8) {
+test "a storm of empty or closing stations can't starve the others" (share: Percent, extra: u8) {
+  unusable = each(stocked(0), closed(stocked(1)))
   var feed = city(40), client = caught_up(edit feed, share)
   wide = Station { bikes: 300, ebikes: 1, free_docks: 1, broken_bikes: 1, broken_docks: 1 }
   for number in 0..5 { feed.publish(number, wide) }
@@ -118,7 +125,7 @@ test "a storm of empty stations can't starve the others" (share: Percent, extra:
   for round in 0..5 {
     for number in 5..40 {
       feed.publish(number, stocked(1))
-      feed.publish(number, stocked(0))
+      feed.publish(number, unusable)
     }
 
     _ = client.receive(edit feed, min_packet_size + Int(extra))

@@ -1,7 +1,10 @@
 // Subscribers that choose their stations.
 
 import dockfeed { Feed, Station, max_stations }
-import ./helpers { Client, deliver, expect_settled, next_packet, rent, run_empty, start, stations }
+import ./helpers {
+  Client, caught_up, deliver, expect_settled, next_packet, rent, rent_everywhere, run_empty, start,
+  stations,
+}
 
 // A feed of ten stations, and a sign that has been sent 7, 2 and 4.
 fn with_sign() -> (Feed, Client) {
@@ -80,6 +83,27 @@ test "a station that's listed again takes its notice's place, and is sent whole"
   expect deliver(edit sign, edit feed) == (22, [4, 2, 7])
   expect sign.mirror.get(2) == Station { bikes: 0, free_docks: 20 }
   expect_settled(sign, edit feed, [2, 4, 7])
+}
+
+test "an empty station that's dropped and listed again still goes first" {
+  var feed = stations(500), phone = caught_up(edit feed)
+  rent_everywhere(edit feed)
+  run_empty(edit feed, 499)
+  feed.choose_stations(phone.subscriber, List.filled_by(499, number => number))
+  feed.choose_all_stations(phone.subscriber)
+  expect deliver(edit phone, edit feed, 51) == (47, [499, 0, 1, 2, 3, 4, 5, 6])
+  expect phone.mirror.get(499) == feed.get(499)
+}
+
+test "so does one that ran empty while its notice waited, but not one that's new to the list" {
+  var (feed, van) = with_sign()
+  rent(edit feed, 4)
+  feed.choose_stations(van.subscriber, [7, 4])
+  rent(edit feed, 7)
+  for number in [2, 9] { run_empty(edit feed, number) }
+  feed.choose_stations(van.subscriber, [9, 2, 7, 4])
+  expect deliver(edit van, edit feed, 51) == (31, [2, 4, 7, 9])
+  expect_settled(van, edit feed, [2, 4, 7, 9])
 }
 
 test "a station that's dropped, listed and dropped again still needs its notice" {

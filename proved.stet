@@ -132,12 +132,16 @@ pub fn bad_news_is_urgent(edit feed: Feed, me: Subscriber, number: u16, state: S
   claim if (old feed).has(me)
       and (old feed).queue(me).is_listed(number)
       and (old feed).get(number) is some(before)
-      and ((can_take_bike(before) and not can_take_bike(state))
-        or (can_leave_bike(before) and not can_leave_bike(state))) {
+      and is_bad_news(before, state) {
     feed.has(me) and feed.queue(me).urgent.has(number)
   }
 
   feed.publish(number, state)
+}
+
+spec fn is_bad_news(before: Station, after: Station) -> Bool {
+  (can_take_bike(before) and not can_take_bike(after))
+    or (can_leave_bike(before) and not can_leave_bike(after))
 }
 
 spec fn can_take_bike(station: Station) -> Bool {
@@ -145,6 +149,31 @@ spec fn can_take_bike(station: Station) -> Bool {
 }
 
 spec fn can_leave_bike(station: Station) -> Bool { station.is_open and station.free_docks > 0 }
+
+// Whatever has happened, if my mirror says that riders can take a bike at a station on my list, or
+// leave one, and they can't, then that station is urgent.
+pub fn false_hope_is_urgent(
+  edit feed: Feed,
+  choice: Choice,
+  share: Percent,
+  events: [Event],
+) -> ProofOnly<Bool> {
+  claim succeeds and result
+
+  var mirror = Mirror.new()
+  me = join_and_play(edit feed, choice, share, edit mirror, events)
+  spec list = my_list(choice, events, feed.station_count())
+  proof_only(
+    every number: u16 {
+      if list.has(number)
+          and mirror.get(number) is some(shown)
+          and feed.get(number) is some(actual)
+          and is_bad_news(shown, actual) {
+        feed.queue(me).urgent.has(number)
+      }
+    }
+  )
+}
 
 // A new list leaves what's waiting in order, and ahead of all that it adds, apart from stations
 // that it drops before they were sent. A station on both lists has the same fields waiting, if any.

@@ -9,7 +9,7 @@ None.
 3. However slow my link is, and however often my list changes, my backlog has at most one entry for each station, and the feed's memory doesn't grow.
 4. A station never loses its place by changing again.
 5. Stations that become empty, full or closed go first, after any that I've asked for, but only up to their share of a packet. One that's too big to go first holds back none of the others.
-6. No station waits for ever, however many others keep running empty or full, close, or are asked for.
+6. No station waits for ever, however many others keep running empty or full, close, are listed again or are asked for.
 7. A packet that's malformed or out of sequence is refused whole, and can't crash a subscriber. A picture's first packet may skip ahead, but never go back.
 8. My queue is mine alone. Nobody else's packets, list, requests, arrival or departure change it.
 9. A station that I ask for arrives with its current values, and no packet carries it twice.
@@ -23,7 +23,7 @@ None.
 - If a packet can't hold both the oldest station and a requested or urgent one, the oldest goes, even at a share of 100%.
 - The share limits only what goes *first*. Beyond it, an urgent station still goes in its ordinary turn.
 - The number of stations is fixed when the feed is made.
-- Only *becoming* empty, full or closed while listed is urgent. A station that stays so, reopens or is refilled takes its ordinary turn, as does one that was already so when it was listed.
+- *Becoming* empty, full or closed while listed is urgent. A station that stays so, reopens or is refilled takes its ordinary turn.
 - Each of the three counts by itself, so a closed station that runs empty is urgent, as is an empty one that closes.
 - An urgent station that recovers before it's sent still goes first, with its current values.
 - Once a station has been sent, by either turn, its next change starts at the back of the queue.
@@ -36,6 +36,7 @@ None.
 - A station that was sent before a resync still counts as sent, until its notice has gone.
 - A notice takes its station's ordinary place if that was waiting. Other notices join behind the newly listed stations, in order of number.
 - A station that's listed again while its notice waits keeps that place, and is sent whole instead. Until then the mirror keeps its old values, which count toward the full picture.
+- Such a station is urgent if it's then empty, full or closed, whenever it became so. It joins the back of the urgent order, in the list's order. Any other newly listed station isn't urgent.
 - A resync queues only listed stations. Whatever is waiting, notices too, keeps its place, and the rest follow in order of number.
 - When a resync's first packet arrives, the mirror forgets all that it knew, and doesn't show values that may be wrong. It reports the packet's stations, and then, in order of number, every other station that it knew until then.
 - A mirror has the full picture when it holds every station that was listed as its last packet was filled. It counts the whole city's stations, and is never handed the list.

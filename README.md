@@ -114,7 +114,7 @@ First comes the requested station, if there is one, with all of its fields. Then
 
 A subscriber has one open request at most, until that station is sent or dropped. A new request replaces it, and the earlier station keeps its places. A request that doesn't fit whole beside the oldest station stays open, and the station still has its urgent and ordinary turns. In those it carries just what has changed, or every field if nothing has. To have every request go first, give a subscriber that asks packets of at least 35 bytes, or 23 if no value is above 255.
 
-A newly listed station joins the back of the queue, and is sent whole. One that's dropped after it was sent waits as a notice, which makes the mirror forget it. If a new list leaves nothing waiting when the last packet said that more was to come, one packet without records says that the mirror has caught up. So call `fill_packet` until it returns 0, even if the backlog is 0. A subscriber that's given a list needs a `Mirror` from this version of the package or later, since older ones refuse its packets. NOTES.md has the exact rules.
+A newly listed station joins the back of the queue, and is sent whole. One that's dropped after it was sent waits as a notice, which makes the mirror forget it. If it's listed again while the notice waits, it's sent whole in the notice's place, and is urgent too if it's then empty, full or closed. If a new list leaves nothing waiting when the last packet said that more was to come, one packet without records says that the mirror has caught up. So call `fill_packet` until it returns 0, even if the backlog is 0. A subscriber that's given a list needs a `Mirror` from this version of the package or later, since older ones refuse its packets. NOTES.md has the exact rules.
 
 A header takes 3 bytes, or 5 at the start of a full picture. A record takes 4 to 15, and 5 for a typical rental. A notice takes 3. The share is never rounded up, so with tiny packets choose one that has room for a record. An urgent record that's too big to go first even by itself is passed over. It keeps its place for a roomier packet, or goes in its ordinary turn. The format is at the top of core/wire.stet.
 
@@ -137,10 +137,10 @@ The proofs suppose a new mirror, and a link that delivers each packet once, in o
 - Right after a packet, the mirror knows how many stations the city has. `has_full_picture` says whether it holds every station on the list, and `is_caught_up` says whether the backlog is 0. If `fill_packet` has nothing to send, the mirror is caught up.
 - A station or a notice with n others ahead of it is sent within n + 1 packets, unless the station is dropped without ever having been sent.
 - A change never moves a station that's already waiting, in the ordinary order or the urgent one.
-- A new list keeps what's waiting in order, and ahead of all that it adds, apart from dropped stations that were never sent. A station on both lists has the same fields waiting, and a new one waits whole. The urgent order only loses the dropped stations.
+- A new list keeps what's waiting in order, and ahead of all that it adds, apart from dropped stations that were never sent. A station on both lists has the same fields waiting, and a new one waits whole. The urgent order only loses the dropped stations, and only gains, at the back, those that are listed again while their notice waits and are then empty, full or closed.
 - A request stays open until its station is sent or dropped, or the subscriber asks for another. The station is first, and whole, in any packet that has room for that and the one that has waited longest. A packet of 35 bytes always has. In any turn, it arrives with its current values.
 - Asking moves no waiting station, and doesn't change what any of them carries in its urgent or ordinary turn.
-- A listed station becomes urgent whenever riders could take a bike there, or leave one, and now can't.
+- A listed station becomes urgent whenever riders could take a bike there, or leave one, and now can't. And whenever the mirror says that they can at a listed station where they can't, that station is urgent, however the list has changed.
 - After the requested station come the urgent ones, in the order that they became so. They stop at the first that would go over the share, or leave no room for the station that has waited longest. One that would do so even by itself is passed over. The requested record uses none of the share. The rest of the packet goes strictly by waiting order.
 - No packet carries a station twice.
 

@@ -141,13 +141,13 @@ pub fn Feed.publish(edit self, number: Int, state: Station) fails FeedError {
 // each packet's room for records.
 pub fn Feed.subscribe(edit self, urgent_share: Percent = 50) -> Subscriber {
   claim @has(result) and not (old self).has(result)
-  claim @queue(result) == Queue.empty(@station_count(), urgent_share).with_all_listed()
+  claim @queue(result) == Queue.empty(@station_count(), urgent_share).with_all_listed(@current)
   claim @differs_only_for(result, old self) and @grew_only_if_full(old self)
   claim never panics
   claim terminates
 
   subscriber = @admit(urgent_share)
-  @groups[subscriber.group()].list_all(subscriber.lane())
+  @groups[subscriber.group()].list_all(subscriber.lane(), @current)
   subscriber
 }
 
@@ -159,7 +159,8 @@ pub fn Feed.subscribe_to(edit self, numbers: [Int], urgent_share: Percent = 50) 
   claim if succeeds {
     @has(result)
       and not (old self).has(result)
-      and @queue(result) == Queue.empty(@station_count(), urgent_share).with_each_listed(numbers)
+      and @queue(result)
+        == Queue.empty(@station_count(), urgent_share).with_each_listed(numbers, @current)
       and @differs_only_for(result, old self)
   } else {
     identical(self, old self)
@@ -171,7 +172,7 @@ pub fn Feed.subscribe_to(edit self, numbers: [Int], urgent_share: Percent = 50) 
 
   @check_stations(numbers)
   subscriber = @admit(urgent_share)
-  @groups[subscriber.group()].list_each(subscriber.lane(), numbers)
+  @groups[subscriber.group()].list_each(subscriber.lane(), numbers, @current)
   subscriber
 }
 
@@ -228,11 +229,13 @@ pub fn Feed.has(self, subscriber: Subscriber) -> Bool {
 
 // Replaces a subscriber's list. A station that's on both lists is untouched, and the new ones are
 // queued in this order. One that's dropped after it was sent waits as a notice, which makes the
-// mirror forget it.
+// mirror forget it. If it's listed again before that has gone, and is then empty, full or closed,
+// it's urgent.
 pub fn Feed.choose_stations(edit self, subscriber: Subscriber, numbers: [Int]) fails FeedError {
   claim fails == (not (old self).has(subscriber) or not (old self).has_stations(numbers))
   claim if succeeds {
-    @has(subscriber) and @queue(subscriber) == (old self).queue(subscriber).with_list(numbers)
+    @has(subscriber)
+      and @queue(subscriber) == (old self).queue(subscriber).with_list(numbers, @current)
   } else {
     identical(self, old self)
   }
@@ -244,7 +247,7 @@ pub fn Feed.choose_stations(edit self, subscriber: Subscriber, numbers: [Int]) f
 
   @check(subscriber)
   @check_stations(numbers)
-  @groups[subscriber.group()].list_each(subscriber.lane(), numbers)
+  @groups[subscriber.group()].list_each(subscriber.lane(), numbers, @current)
   @groups[subscriber.group()].drop_others(subscriber.lane(), numbers)
 }
 
@@ -252,7 +255,8 @@ pub fn Feed.choose_stations(edit self, subscriber: Subscriber, numbers: [Int]) f
 pub fn Feed.choose_all_stations(edit self, subscriber: Subscriber) fails FeedError {
   claim fails == (not (old self).has(subscriber))
   claim if succeeds {
-    @has(subscriber) and @queue(subscriber) == (old self).queue(subscriber).with_all_listed()
+    @has(subscriber)
+      and @queue(subscriber) == (old self).queue(subscriber).with_all_listed(@current)
   } else {
     identical(self, old self)
   }
@@ -263,7 +267,7 @@ pub fn Feed.choose_all_stations(edit self, subscriber: Subscriber) fails FeedErr
   claim terminates
 
   @check(subscriber)
-  @groups[subscriber.group()].list_all(subscriber.lane())
+  @groups[subscriber.group()].list_all(subscriber.lane(), @current)
 }
 
 // Queues every listed station again, for a subscriber that has lost a packet or its mirror.

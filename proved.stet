@@ -177,18 +177,20 @@ pub fn false_hope_is_urgent(
 
 // A new list leaves what's waiting in order, and ahead of all that it adds, apart from stations
 // that it drops before they were sent. A station on both lists has the same fields waiting, if any.
-// A new one waits whole, and the urgent order only loses those that were dropped.
+// A new one waits whole. The urgent order only loses those that were dropped, and only gains, at
+// the back, those that are listed again while their notice waits and are empty, full or closed.
 pub fn new_list_keeps_places(edit feed: Feed, me: Subscriber, choice: Choice) {
   claim if succeeds {
     (old feed).has(me)
       and feed.has(me)
       and is_relisted(feed.queue(me), (old feed).queue(me), choice)
       and keeps_places(feed.queue(me), (old feed).queue(me), choice)
+      and has_right_urgent(feed.queue(me), (old feed).queue(me), choice, feed.values())
   }
 
   choose(edit feed, me, choice)
-  proof choice_relists((old feed).queue(me), choice)
-  proof choice_keeps_places((old feed).queue(me), choice)
+  proof choice_relists((old feed).queue(me), choice, feed.values())
+  proof choice_keeps_places((old feed).queue(me), choice, feed.values())
 }
 
 // Whether just the chosen stations are listed, the new ones wait whole, and the rest of them have
@@ -207,7 +209,15 @@ spec fn keeps_places(after: Queue, before: Queue, choice: Choice) -> Bool {
   staying =
     before.waiting.filter(station => choice.has(station) or before.standing(station).is_sent)
   staying.is_prefix_of(after.waiting)
-    and after.urgent == before.urgent.filter(station => choice.has(station))
+    and before.urgent.filter(station => choice.has(station)).is_prefix_of(after.urgent)
+}
+
+spec fn has_right_urgent(after: Queue, before: Queue, choice: Choice, current: [Values]) -> Bool {
+  every station: u16 {
+    after.urgent.has(station)
+      == (choice.has(station)
+        and (before.urgent.has(station) or before.is_urgent_if_listed(station, current)))
+  }
 }
 
 // A station with n others ahead of it reaches me within n + 1 packets, whatever happens meanwhile,
@@ -244,7 +254,7 @@ pub fn no_station_waits_for_ever(
       spec packets_without_it += 1
     }
 
-    proof choice_event_moves_nothing_back(before, event, station)
+    proof choice_event_moves_nothing_back(before, event, current, station)
     spec is_withdrawn = is_withdrawn or withdraws(event, before, station)
   }
 
@@ -439,9 +449,9 @@ fn join(edit feed: Feed, choice: Choice, share: Percent, mirror: Mirror) -> Subs
   claim lists_just(feed.queue(result), my_list(choice, [], feed.station_count()))
 
   spec empty = Queue.empty(feed.station_count(), share)
-  proof listing_each(empty, range_list(0, feed.station_count()))
+  proof listing_each(empty, range_list(0, feed.station_count()), feed.values())
   :only(numbers) = choice else return feed.subscribe(share)
-  proof listing_each(empty, numbers)
+  proof listing_each(empty, numbers, feed.values())
   feed.subscribe_to(numbers, share) catch _ { feed.subscribe(share) }
 }
 
@@ -453,9 +463,9 @@ spec fn has_same_list(after: Queue, before: Queue) -> Bool {
   every number in 0..before.masks.size { after.is_listed(number) == before.is_listed(number) }
 }
 
-spec fn with_choice(queue: Queue, choice: Choice) -> Queue {
-  :only(numbers) = choice else return queue.with_all_listed()
-  queue.with_list(numbers)
+spec fn with_choice(queue: Queue, choice: Choice, current: [Values]) -> Queue {
+  :only(numbers) = choice else return queue.with_all_listed(current)
+  queue.with_list(numbers, current)
 }
 
 // Returns the stations that I was sent.
@@ -483,7 +493,7 @@ fn play(
       result == before.sent((old feed).values(), size)
         and feed.queue(me).waiting == without(before.waiting, result)
     } else if event is :choose(choice) and choice.is_valid(feed.station_count()) {
-      feed.queue(me) == with_choice(before, choice)
+      feed.queue(me) == with_choice(before, choice, feed.values())
     } else {
       before.waiting.is_prefix_of(feed.queue(me).waiting)
     }
@@ -494,8 +504,9 @@ fn play(
     :subscribe(:only(numbers), share) => _ = feed.subscribe_to(numbers, share) catch _ { me }
     :choose(choice) => {
       choose(edit feed, me, choice) catch _ { return proof_only([]) }
-      proof choice_relists(before, choice)
-      proof choice_keeps_request(before, choice)
+      proof choice_relists(before, choice, feed.values())
+      proof choice_keeps_request(before, choice, feed.values())
+      proof choice_keeps_places(before, choice, feed.values())
       proof choice_keeps_step(mirror, before, feed.queue(me), feed.values(), choice)
     }
     :choose_for_other(other, choice) => if other != me {
@@ -520,7 +531,7 @@ fn choose(edit feed: Feed, subscriber: Subscriber, choice: Choice) {
   claim fails == (not (old feed).has(subscriber) or not choice.is_valid((old feed).station_count()))
   claim if succeeds {
     feed.has(subscriber)
-      and feed.queue(subscriber) == with_choice((old feed).queue(subscriber), choice)
+      and feed.queue(subscriber) == with_choice((old feed).queue(subscriber), choice, feed.values())
   } else {
     identical(feed, old feed)
   }

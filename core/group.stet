@@ -7,7 +7,7 @@ import ./queue { Queue, all_joined }
 import ./rings {
   Lane, Lanes, Rings, has_lane, lane_count, only, without, without_first, without_one,
 }
-import ./station { Mask, Values, all_fields }
+import ./station { Mask, Values, all_fields, from_values, is_unusable }
 import ./wire { Header, Record }
 
 pub type Percent = Int where 0 <= it <= 100
@@ -34,8 +34,8 @@ pub type Group {
   // The stations, in the order that they began to wait. One that isn't listed waits as a notice.
   waiting: Rings,
 
-  // Those of them that have become empty, full or closed, in the order that they did. They stay in
-  // waiting too, and go by whichever turn comes first.
+  // Those of them that have become empty, full or closed, or were so when they were listed again,
+  // oldest first. They stay in waiting too, and go by whichever turn comes first.
   urgent: Rings,
 
   // Room to note which stations are on a new list, so that replacing one allocates nothing.
@@ -122,26 +122,28 @@ pub fn Group.close(edit self, lane: Lane) {
   }
 }
 
-pub fn Group.list_all(edit self, lane: Lane) {
-  require @is_open(lane)
+pub fn Group.list_all(edit self, lane: Lane, current: [Values]) {
+  require @is_open(lane) and current.size == @masks.size
 
   claim @is_open(lane) and @differs_only_in(lane, old self)
-  claim @queue(lane) == (old self).queue(lane).with_all_listed()
+  claim @queue(lane) == (old self).queue(lane).with_all_listed(current)
 
   for station in 0..@masks.size {
-    invariant @queue(lane) == (old self).queue(lane).with_each_listed(range_list(0, station))
+    invariant @queue(lane)
+      == (old self).queue(lane).with_each_listed(range_list(0, station), current)
 
-    @list(u16(station), lane)
+    @list(u16(station), lane, current)
   }
 }
 
-pub fn Group.list_each(edit self, lane: Lane, numbers: [Int]) {
-  require @is_open(lane) and numbers.all(number => 0 <= number < @masks.size)
+pub fn Group.list_each(edit self, lane: Lane, numbers: [Int], current: [Values]) {
+  require @is_open(lane) and current.size == @masks.size
+  require numbers.all(number => 0 <= number < @masks.size)
 
   claim @is_open(lane) and @differs_only_in(lane, old self)
-  claim @queue(lane) == (old self).queue(lane).with_each_listed(numbers)
+  claim @queue(lane) == (old self).queue(lane).with_each_listed(numbers, current)
 
-  for number in numbers { @list(u16(number), lane) }
+  for number in numbers { @list(u16(number), lane, current) }
 }
 
 pub fn Group.drop_others(edit self, lane: Lane, numbers: [Int]) {
@@ -167,11 +169,11 @@ fn note_stations(edit is_noted: [Bool], numbers: [Int]) {
   for number in numbers { is_noted[number] = true }
 }
 
-inline fn Group.list(edit self, station: u16, lane: Lane) {
-  proved require @is_open(lane) and station < @station_count()
+inline fn Group.list(edit self, station: u16, lane: Lane, current: [Values]) {
+  proved require @is_open(lane) and station < @station_count() == current.size
 
   claim @is_open(lane) and @differs_only_in(lane, old self)
-  claim @queue(lane) == (old self).queue(lane).with_listed(station)
+  claim @queue(lane) == (old self).queue(lane).with_listed(station, current)
 
   standing = @lists.get(station, lane)
   if standing.is_listed { return }
@@ -179,6 +181,11 @@ inline fn Group.list(edit self, station: u16, lane: Lane) {
   @lists.set(station, lane, Standing { ..standing, is_listed: true })
   @masks[station][lane] = all_fields
   @waiting.join(station, only(lane))
+
+  // Its notice hasn't gone, so the mirror may still offer bikes or docks that riders can't have.
+  if standing.is_sent and is_unusable(from_values(current[station])) {
+    @urgent.join(station, only(lane))
+  }
 }
 
 inline fn Group.drop(edit self, station: u16, lane: Lane) {

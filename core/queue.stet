@@ -3,12 +3,12 @@
 
 import ./lists { Standing, is_covered }
 import ./rings { has_no_repeats, joined, without, without_twice }
-import ./station { Mask, Station, Values, all_fields, changed_fields }
+import ./station { Mask, Station, Values, all_fields, changed_fields, from_values }
 import ./wire { Header, Record }
 
 pub spec data Queue {
   waiting: List<u16>,  // In the order that they began to wait.
-  urgent: List<u16>,   // In the order that they became empty, full or closed.
+  urgent: List<u16>,   // In the order that they became urgent.
   masks: List<Mask>,   // Each station's unsent fields.
   standings: List<Standing>,
   requested: u16?,
@@ -111,25 +111,42 @@ pub spec fn all_joined(order: [u16], standings: [Standing], count: Int) -> [u16]
 
 // What a list does to the queue.
 
-pub spec fn Queue.with_list(self, numbers: [Int]) -> Queue {
-  @with_each_listed(numbers).with_others_dropped(numbers, @masks.size)
+pub spec fn Queue.with_list(self, numbers: [Int], current: [Values]) -> Queue {
+  @with_each_listed(numbers, current).with_others_dropped(numbers, @masks.size)
 }
 
-pub spec fn Queue.with_all_listed(self) -> Queue { @with_each_listed(range_list(0, @masks.size)) }
+pub spec fn Queue.with_all_listed(self, current: [Values]) -> Queue {
+  @with_each_listed(range_list(0, @masks.size), current)
+}
 
-pub spec fn Queue.with_each_listed(self, numbers: [Int]) -> Queue {
+pub spec fn Queue.with_each_listed(self, numbers: [Int], current: [Values]) -> Queue {
   last = numbers.last() else return self
-  @with_each_listed(numbers[..numbers.size - 1]).with_listed(last)
+  @with_each_listed(numbers[..numbers.size - 1], current).with_listed(last, current)
 }
 
-pub spec fn Queue.with_listed(self, station: Int) -> Queue {
+pub spec fn Queue.with_listed(self, station: Int, current: [Values]) -> Queue {
   if not @has_station(station) or @is_listed(station) { return self }
   Queue {
     ..self,
     waiting: joined(@waiting, u16(station)),
+    urgent: if @is_urgent_if_listed(station, current) {
+      joined(@urgent, u16(station))
+    } else {
+      @urgent
+    },
     masks: @masks.with_item_at(station, all_fields),
     standings: @standings.with_item_at(station, Standing { ..@standing(station), is_listed: true }),
   }
+}
+
+// Whether a station's notice is waiting, and it's empty, full or closed.
+pub spec fn Queue.is_urgent_if_listed(self, station: Int, current: [Values]) -> Bool {
+  values = current.get(station) else return false
+  state = from_values(values)
+  @has_station(station)
+    and not @is_listed(station)
+    and @standing(station).is_sent
+    and (state.bikes + state.ebikes == 0 or state.free_docks == 0 or not state.is_open)
 }
 
 // Drops the stations below count that aren't among the numbers, from the lowest up.

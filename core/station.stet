@@ -34,6 +34,10 @@ pub fn is_urgent(before: Station, after: Station) -> Bool {
     or (before.is_open and not after.is_open)
 }
 
+pub fn is_unusable(state: Station) -> Bool {
+  state.is_empty() or state.is_full() or not state.is_open
+}
+
 pub fn Station.values(self) -> Values {
   claim from_values(result) == self
 

@@ -4,6 +4,7 @@ part of proved
 
 spec fn is_in_step(mirror: Mirror, queue: Queue, current: [Values]) -> Bool {
   known = known_stations(mirror)
+  if not hurries_bad_news(queue, known, current) { return false }
   if queue.starts_picture {
     takes_picture(mirror, queue.sequence)
       and (known.size == 0 or known.size == current.size)
@@ -18,6 +19,19 @@ spec fn is_in_step(mirror: Mirror, queue: Queue, current: [Values]) -> Bool {
     is_next(mirror, queue.sequence)
       and mirror.is_caught_up == (not queue.promised_more)
       and covers_differences(queue, known, current)
+  }
+}
+
+// Whether each listed station where a mirror offers what riders can't have is urgent.
+spec fn hurries_bad_news(queue: Queue, known: [Values?], current: [Values]) -> Bool {
+  every station: u16 {
+    if station < known.size
+        and station < current.size
+        and queue.is_listed(station)
+        and known[station] is some(shown)
+        and is_bad_news(from_values(shown), from_values(current[station])) {
+      queue.urgent.has(station)
+    }
   }
 }
 
@@ -44,6 +58,7 @@ proof fn choice_keeps_step(
   choice: Choice,
 ) {
   require is_in_step(mirror, before, current), is_relisted(after, before, choice)
+  require before.is_sound(), has_right_urgent(after, before, choice, current)
 
   claim is_in_step(mirror, after, current)
 }
@@ -113,4 +128,5 @@ proof fn stays_in_step(before: Mirror, after: Mirror, queue: Queue, current: [Va
   }
 
   claim covers_differences(queue.without(sent), known_stations(after), current)
+  claim hurries_bad_news(queue.without(sent), known_stations(after), current)
 }

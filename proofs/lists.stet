@@ -16,27 +16,33 @@ spec fn has_same_stream(after: Queue, before: Queue) -> Bool {
     and after.promised_more == before.promised_more
 }
 
-proof fn choice_relists(queue: Queue, choice: Choice) {
+proof fn choice_relists(queue: Queue, choice: Choice, current: [Values]) {
   require has_room_for_lists(queue)
 
-  claim is_relisted(with_choice(queue, choice), queue, choice)
+  claim is_relisted(with_choice(queue, choice, current), queue, choice)
 
   match choice {
-    :all => listing_each(queue, range_list(0, queue.masks.size))
+    :all => listing_each(queue, range_list(0, queue.masks.size), current)
     :only(numbers) => {
-      listing_each(queue, numbers)
-      dropping_others(queue.with_each_listed(numbers), numbers, queue.masks.size)
+      listing_each(queue, numbers, current)
+      dropping_others(queue.with_each_listed(numbers, current), numbers, queue.masks.size)
     }
   }
 }
 
-proof fn listing_each(queue: Queue, numbers: [Int]) {
+proof fn listing_each(queue: Queue, numbers: [Int], current: [Values]) {
   require has_room_for_lists(queue)
   decreases numbers.size
 
-  spec after = queue.with_each_listed(numbers)
+  spec after = queue.with_each_listed(numbers, current)
   claim has_same_stream(after, queue) and after.requested == queue.requested
-  claim after.urgent == queue.urgent and queue.waiting.is_prefix_of(after.waiting)
+  claim queue.urgent.is_prefix_of(after.urgent) and queue.waiting.is_prefix_of(after.waiting)
+  claim every station: u16 {
+    after.urgent.has(station)
+      == (queue.urgent.has(station)
+        or (numbers.has(station) and queue.is_urgent_if_listed(station, current)))
+  }
+
   claim every station in 0..queue.masks.size {
     was = queue.standings[station]
     is_new = numbers.has(station) and not was.is_listed
@@ -44,7 +50,7 @@ proof fn listing_each(queue: Queue, numbers: [Int]) {
       and after.masks[station] == if is_new { all_fields } else { queue.masks[station] }
   }
 
-  if numbers.size > 0 { listing_each(queue, numbers[..numbers.size - 1]) }
+  if numbers.size > 0 { listing_each(queue, numbers[..numbers.size - 1], current) }
 }
 
 proof fn dropping_others(queue: Queue, numbers: [Int], count: Int) {
@@ -70,36 +76,39 @@ proof fn dropping_others(queue: Queue, numbers: [Int], count: Int) {
   if count > 0 { dropping_others(queue, numbers, count - 1) }
 }
 
-proof fn choice_keeps_request(queue: Queue, choice: Choice) {
+proof fn choice_keeps_request(queue: Queue, choice: Choice, current: [Values]) {
   require queue.is_sound()
 
-  claim with_choice(queue, choice).requested
+  claim with_choice(queue, choice, current).requested
     == if queue.requested is some(station) and choice.has(station) { queue.requested } else { none }
 
   match choice {
-    :all => listing_each(queue, range_list(0, queue.masks.size))
+    :all => listing_each(queue, range_list(0, queue.masks.size), current)
     :only(numbers) => {
-      listing_each(queue, numbers)
-      dropping_others(queue.with_each_listed(numbers), numbers, queue.masks.size)
+      listing_each(queue, numbers, current)
+      dropping_others(queue.with_each_listed(numbers, current), numbers, queue.masks.size)
     }
   }
 }
 
-proof fn choice_keeps_places(queue: Queue, choice: Choice) {
+proof fn choice_keeps_places(queue: Queue, choice: Choice, current: [Values]) {
   require queue.is_sound()
 
-  claim keeps_places(with_choice(queue, choice), queue, choice)
+  claim keeps_places(with_choice(queue, choice, current), queue, choice)
+  claim has_right_urgent(with_choice(queue, choice, current), queue, choice, current)
 
   match choice {
-    :all => listing_each(queue, range_list(0, queue.masks.size))
+    :all => listing_each(queue, range_list(0, queue.masks.size), current)
     :only(numbers) => {
-      listed = queue.with_each_listed(numbers)
-      listing_each(queue, numbers)
+      listed = queue.with_each_listed(numbers, current)
+      listing_each(queue, numbers, current)
       dropping_keeps_places(listed, queue.waiting, numbers, queue.masks.size)
       prove queue.waiting.filter(station => choice.has(station) or queue.standing(station).is_sent)
         == staying(queue.waiting, listed, numbers, queue.masks.size)
       prove queue.urgent.filter(station => choice.has(station))
         == undropped(queue.urgent, listed, numbers, queue.masks.size)
+      prove undropped(queue.urgent, listed, numbers, queue.masks.size)
+        .is_prefix_of(undropped(listed.urgent, listed, numbers, queue.masks.size))
     }
   }
 }
@@ -166,14 +175,19 @@ proof fn removing_keeps_prefix(front: [u16], order: [u16], gone: [u16]) {
 }
 
 // A waiting station stays, and no further back, unless it's dropped before it was ever sent.
-proof fn choice_event_moves_nothing_back(queue: Queue, event: Event, station: u16) {
+proof fn choice_event_moves_nothing_back(
+  queue: Queue,
+  event: Event,
+  current: [Values],
+  station: u16,
+) {
   require queue.is_sound()
 
   claim if event is :choose(choice)
       and choice.is_valid(queue.masks.size)
       and queue.waiting.has(station)
       and not withdraws(event, queue, station) {
-    after = with_choice(queue, choice).waiting
+    after = with_choice(queue, choice, current).waiting
     after.has(station) and ahead_of(station, after) <= ahead_of(station, queue.waiting)
   }
 
@@ -181,24 +195,24 @@ proof fn choice_event_moves_nothing_back(queue: Queue, event: Event, station: u1
       and choice.is_valid(queue.masks.size)
       and queue.waiting.has(station)
       and not withdraws(event, queue, station) {
-    choice_moves_nothing_back(queue, choice, station)
+    choice_moves_nothing_back(queue, choice, current, station)
   }
 }
 
-proof fn choice_moves_nothing_back(queue: Queue, choice: Choice, station: u16) {
+proof fn choice_moves_nothing_back(queue: Queue, choice: Choice, current: [Values], station: u16) {
   require has_room_for_lists(queue), station < queue.masks.size, queue.waiting.has(station)
   require choice.has(station) or queue.standing(station).is_sent
 
-  spec after = with_choice(queue, choice)
+  spec after = with_choice(queue, choice, current)
   claim after.waiting.has(station)
     and ahead_of(station, after.waiting) <= ahead_of(station, queue.waiting)
 
   match choice {
-    :all => listing_each(queue, range_list(0, queue.masks.size))
+    :all => listing_each(queue, range_list(0, queue.masks.size), current)
     :only(numbers) => {
-      listing_each(queue, numbers)
+      listing_each(queue, numbers, current)
       dropping_moves_nothing_back(
-        queue.with_each_listed(numbers),
+        queue.with_each_listed(numbers, current),
         numbers,
         queue.masks.size,
         station,

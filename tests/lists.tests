@@ -1,6 +1,6 @@
 // Subscribers that choose their stations.
 
-import dockfeed { Feed, Station, max_stations }
+import dockfeed { Feed, Percent, Station, max_stations, min_packet_size }
 import ./helpers {
   Client, caught_up, deliver, expect_settled, next_packet, rent, rent_everywhere, run_empty, start,
   stations,
@@ -77,11 +77,11 @@ test "a station that's listed again takes its notice's place, and is sent whole"
   rent(edit feed, 4)
   feed.choose_stations(sign.subscriber, [7, 4])
   rent(edit feed, 7)
-  run_empty(edit feed, 2)
+  rent(edit feed, 2)
   feed.choose_stations(sign.subscriber, [2, 7, 4])
   expect feed.backlog(sign.subscriber) == 3
   expect deliver(edit sign, edit feed) == (22, [4, 2, 7])
-  expect sign.mirror.get(2) == Station { bikes: 0, free_docks: 20 }
+  expect sign.mirror.get(2) == Station { bikes: 4, free_docks: 16 }
   expect_settled(sign, edit feed, [2, 4, 7])
 }
 
@@ -104,6 +104,48 @@ test "so does one that ran empty while its notice waited, but not one that's new
   feed.choose_stations(van.subscriber, [9, 2, 7, 4])
   expect deliver(edit van, edit feed, 51) == (31, [2, 4, 7, 9])
   expect_settled(van, edit feed, [2, 4, 7, 9])
+}
+
+test "those that are listed again join the back of the urgent order, and keep their places" {
+  share = each(100, 0)
+  var feed = stations(10)
+  feed.publish(1, Station { ..start, is_open: false })
+  feed.publish(2, Station { bikes: 20 })
+  var van = caught_up(edit feed, share)
+  for number in [3, 4] { run_empty(edit feed, number) }
+  feed.choose_stations(van.subscriber, [4, 5, 6, 7, 8, 9])
+
+  // Station 3 has its bikes back, and 1 and 2 have been closed and full all along.
+  feed.publish(3, start)
+  feed.choose_stations(van.subscriber, [0, 3, 2, 1, 4, 5, 6, 7, 8, 9])
+  expect van.receive(edit feed) == if share == 100 { [4, 2, 1, 3, 0] } else { [3, 4, 0, 1, 2] }
+}
+
+test "an empty station that's listed again after its notice has gone isn't urgent" {
+  var (feed, sign) = with_sign()
+  run_empty(edit feed, 2)
+  feed.choose_stations(sign.subscriber, [7, 4])
+  expect deliver(edit sign, edit feed) == (6, [2])
+  rent(edit feed, 4)
+  feed.choose_stations(sign.subscriber, [2, 7, 4])
+  expect sign.receive(edit feed) == [4, 2]
+}
+
+test "listing empty stations again before every packet can't starve the others" (
+  share: Percent,
+  extra: u8,
+) {
+  var feed = stations(40), phone = caught_up(edit feed, share)
+  wide = Station { bikes: 300, free_docks: 1 }
+  for number in 0..5 { feed.publish(number, wide) }
+  for number in 5..40 { run_empty(edit feed, number) }
+
+  for round in 0..5 {
+    feed.choose_stations(phone.subscriber, [0, 1, 2, 3, 4])
+    feed.choose_all_stations(phone.subscriber)
+    _ = phone.receive(edit feed, min_packet_size + Int(extra))
+    expect phone.mirror.get(round) == wide
+  }
 }
 
 test "a station that's dropped, listed and dropped again still needs its notice" {
@@ -191,6 +233,18 @@ test "one that has left can't choose, and passes nothing on to the one that take
   feed.choose_stations(van.subscriber, [1])
   expect van.receive(edit feed) == [1]
   expect_settled(van, edit feed, [1])
+}
+
+test "the most stations that can be listed again as urgent" {
+  var feed = Feed.new(List.filled(max_stations, Station { free_docks: 20 }))
+  var van = caught_up(edit feed, 100)
+  backward = List.filled_by(max_stations, place => max_stations - 1 - place)
+  feed.choose_stations(van.subscriber, [])
+  feed.choose_stations(van.subscriber, backward)
+  expect van.receive(edit feed, 600_000) == backward.map(number => u16(number))
+
+  feed.resync(van.subscriber)
+  expect van.receive(edit feed, 20) == backward.reversed().map(number => u16(number))
 }
 
 test "the longest list, and the most notices" {

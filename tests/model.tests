@@ -43,9 +43,17 @@ fn PlainQueue.add_picture(edit self) {
   for station in @list.sorted() { @add_whole(station) }
 }
 
-fn PlainQueue.replace_list(edit self, list: [Int]) {
+fn PlainQueue.replace_list(edit self, list: [Int], stations: [Station]) {
   dropped = @list.filter(station => not list.has(station)).sorted()
-  for station in list.filter(station => not @list.has(station)) { @add_whole(station) }
+  for station in list.filter(station => not @list.has(station)) {
+    now = numbers(stations[station])
+    if @sent.has(station) and (now[0] + now[1] == 0 or now[2] == 0 or now[5] == 0) {
+      @urgent.push_unique(station)
+    }
+
+    @add_whole(station)
+  }
+
   @list = []
   for station in list { @list.push_unique(station) }
 
@@ -191,7 +199,7 @@ fn World.picked(self, picks: [u8]) -> List<Int> { picks.map(pick => Int(pick) % 
 
 fn World.add(edit self, subscriber: Subscriber, share: Int, list: [Int]) {
   var plain = PlainQueue { share }
-  plain.replace_list(list)
+  plain.replace_list(list, @stations)
   @clients.push(Client { subscriber, plain })
 }
 
@@ -261,13 +269,13 @@ fn World.step(edit self, step: Step) {
       list = @picked(picks)
       edit client = @clients[Int(pick) % @clients.size]
       @feed.choose_stations(client.subscriber, list)
-      client.plain.replace_list(list)
+      client.plain.replace_list(list, @stations)
     }
     :choose_all(pick) => {
       list = @all()
       edit client = @clients[Int(pick) % @clients.size]
       @feed.choose_all_stations(client.subscriber)
-      client.plain.replace_list(list)
+      client.plain.replace_list(list, @stations)
     }
     :leave(pick) => if @clients.size > 1 {
       @feed.unsubscribe(@clients.remove(Int(pick) % @clients.size).subscriber)

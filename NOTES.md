@@ -18,7 +18,7 @@ None.
 
 ## Other rules that a user would notice
 - Links keep each packet's size. One that's cut at the end of a record is accepted, and padding can be read as records.
-- Nothing is acknowledged or resent. A mirror notices a loss when the next packet arrives, and a resync mends it.
+- Nothing is acknowledged or resent. A mirror notices a loss when the next packet arrives, and a resync mends it. Until then it may have old values and say that it's caught up.
 - Each subscription needs a new mirror, and belongs to one feed.
 - If a packet can't hold both the oldest station and a requested or urgent one, the oldest goes, even at a share of 100%.
 - The share limits only what goes *first*. Beyond it, an urgent station still goes in its ordinary turn.

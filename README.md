@@ -103,9 +103,11 @@ A `Station` has `bikes`, `ebikes`, `free_docks`, `broken_bikes` and `broken_dock
 | `mirror.apply(packet)` | Applies a packet, and returns the numbers of its stations, including those that it drops. If the packet starts a full picture, every other station that the mirror knew until then follows, in order of number. If it fails with `OutOfSequence` or `Malformed`, have the sender call `resync`. |
 | `mirror.get(number)`, `feed.get(number)` | Returns a station's state, if it's known. |
 | `mirror.has_full_picture()` | Says whether it holds every station that was listed as its last packet was filled. |
-| `mirror.is_caught_up` | Says whether the last packet applied drained the queue. |
+| `mirror.is_caught_up` | Says whether the last packet applied drained the queue. It stays true if a later one is lost. |
 
 A mirror follows one subscription, so start a new `Mirror` with each `subscribe`. An old one would take the new packet 0 for a repeat, and could then accept a later packet and call itself caught up with old values. Likewise, when you replace a `Feed`, drop its `Subscriber`s, since the new feed can take them for its own.
+
+A mirror only notices a lost packet when the next one arrives. So on a quiet list it can show old values for hours, while `is_caught_up` is true and the backlog is 0. On a link that loses packets, ask for any listed station now and then. That always brings a packet, which the mirror refuses as `OutOfSequence` if an earlier one was lost, and a resync then mends it. With an empty list there's nothing to ask for, so resync if the mirror still knows a station.
 
 A resync makes up for as many as 32,767 packets lost in a row. If the mirror goes on failing with `OutOfSequence` after a resync, start a new one and resync again.
 
@@ -162,6 +164,7 @@ The rest hold for every call, whatever the link does:
 
 ## What's only tested
 - That a resync mends a mirror after packets were lost, repeated or reordered, or the mirror itself was lost (tests/bad_link.tests, tests/subscribers.tests).
+- That asking for a station reveals a lost packet (tests/lists.tests).
 - That a station arrives no later for being asked for, if no other request was open (tests/requests.tests).
 - That a malformed packet is refused.
 - That a refused list's error names the first unknown station.

@@ -16,7 +16,8 @@ pub type Mirror {
   next_sequence: u16? = none,
   covers_list: Bool = false,  // As the last packet's header said.
 
-  // Whether the last packet that was applied left the feed with nothing more to send.
+  // Whether the last packet that was applied left the feed with nothing more to send. It stays true
+  // if a later one is lost, so on a link that loses packets, ask for a listed station now and then.
   pub readonly is_caught_up: Bool = false,
 }
   claim @stations.size <= 65_535

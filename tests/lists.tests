@@ -1,6 +1,6 @@
 // Subscribers that choose their stations.
 
-import dockfeed { Feed, Percent, Station, max_stations, min_packet_size }
+import dockfeed { Feed, OutOfSequence, Percent, Station, max_stations, min_packet_size }
 import ./helpers {
   Client, caught_up, deliver, expect_settled, next_packet, rent, rent_everywhere, run_empty, start,
   stations,
@@ -164,6 +164,24 @@ test "a resync makes up for a lost notice, and reports the station that it dropp
   feed.resync(sign.subscriber)
   expect deliver(edit sign, edit feed) == (23, [4, 7, 2])
   expect_settled(sign, edit feed, [4, 7])
+}
+
+test "a sign on a quiet list can't know that a packet was lost, until it asks for a station" {
+  var (feed, sign) = with_sign()
+  run_empty(edit feed, 7)
+  _ = next_packet(edit feed, sign.subscriber, 51)
+  expect next_packet(edit feed, sign.subscriber, 51) == []
+  expect sign.mirror.is_caught_up and sign.mirror.get(7) == start
+
+  feed.request(sign.subscriber, 2)
+  answer = next_packet(edit feed, sign.subscriber, 51)
+  expect answer.size == 12
+  expect sign.mirror.apply(answer) fails OutOfSequence { .. }
+
+  feed.resync(sign.subscriber)
+  expect deliver(edit sign, edit feed, 51) == (32, [2, 4, 7])
+  expect sign.mirror.get(7) == Station { bikes: 0, free_docks: 20 }
+  expect_settled(sign, edit feed, [2, 4, 7])
 }
 
 test "a notice keeps its place through a resync" {

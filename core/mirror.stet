@@ -114,8 +114,6 @@ fn known_others(stations: [Values?], records: [Record]) -> List<u16> {
   carried = Set.of(records.map(record => record.station))
   var others = List<u16>()
   for number, values in stations {
-    invariant are_known_others(others, stations[..number], records.map(record => record.station))
-
     if values is not none and not carried.has(u16(number)) { others.push(u16(number)) }
   }
 

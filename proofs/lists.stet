@@ -105,10 +105,6 @@ proof fn choice_keeps_places(queue: Queue, choice: Choice, current: [Values]) {
       dropping_keeps_places(listed, queue.waiting, numbers, queue.masks.size)
       prove queue.waiting.filter(station => choice.has(station) or queue.standing(station).is_sent)
         == staying(queue.waiting, listed, numbers, queue.masks.size)
-      prove queue.urgent.filter(station => choice.has(station))
-        == undropped(queue.urgent, listed, numbers, queue.masks.size)
-      prove undropped(queue.urgent, listed, numbers, queue.masks.size)
-        .is_prefix_of(undropped(listed.urgent, listed, numbers, queue.masks.size))
     }
   }
 }

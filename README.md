@@ -95,7 +95,7 @@ A `Station` has `bikes`, `ebikes`, `free_docks`, `broken_bikes` and `broken_dock
 | `feed.subscribe_to(numbers, urgent_share)` | Adds a subscriber to just these stations, and queues them in this order. The list may be empty, or repeat a number. |
 | `feed.choose_stations(subscriber, numbers)` | Replaces a subscriber's list. Here and on joining, a list with an unknown station is refused whole. |
 | `feed.choose_all_stations(subscriber)` | Replaces its list with all stations. |
-| `feed.request(subscriber, number)` | Asks for a station to be sent first and whole, even if nothing has changed. It fails with `unknown_subscriber`, else `unknown_station`, else `unlisted_station`, and then changes nothing. |
+| `feed.request(subscriber, number)` | Asks for a station to be sent first, even if nothing has changed. It fails with `unknown_subscriber`, else `unknown_station`, else `unlisted_station`, and then changes nothing. |
 | `feed.fill_packet(subscriber, edit buffer)` | Writes the next packet and returns its size, or 0 if there's nothing to send. The buffer needs at least 20 bytes, and its size can differ from call to call. |
 | `feed.backlog(subscriber)` | Says how many stations are waiting, as values or as notices. |
 | `feed.resync(subscriber)` | Queues every listed station again. |
@@ -118,7 +118,7 @@ A subscriber has one open request at most, until that station is sent or dropped
 
 A newly listed station joins the back of the queue, and is sent whole. One that's dropped after it was sent waits as a notice, which makes the mirror forget it. If it's listed again while the notice waits, it's sent whole in the notice's place, and is urgent too if it's then empty, full or closed. If a new list leaves nothing waiting when the last packet said that more was to come, one packet without records says that the mirror has caught up. So call `fill_packet` until it returns 0, even if the backlog is 0. A subscriber that's given a list needs a `Mirror` from this version of the package or later, since older ones refuse its packets. NOTES.md has the exact rules.
 
-A header takes 3 bytes, or 5 at the start of a full picture. A record takes 4 to 15, and 5 for a typical rental. A notice takes 3. The share is never rounded up, so with tiny packets choose one that has room for a record. An urgent record that's too big to go first even by itself is passed over. It keeps its place for a roomier packet, or goes in its ordinary turn. The format is at the top of core/wire.stet.
+A header takes 3 bytes, or 5 at the start of a full picture. A record takes 4 to 15, and 5 for a typical rental. A notice takes 3. The share is never rounded up, so with tiny packets choose one that has room for a record. A station that's listed again is whole, and needs 9 bytes, or 15 if a value is above 255. An urgent record that's too big to go first even by itself is passed over. It keeps its place for a roomier packet, or goes in its ordinary turn. The format is at the top of core/wire.stet.
 
 ## Speed and memory
 Memory is just under 10 bytes for each station and subscriber, whatever its list. It's allocated for 64 subscribers at a time, and reused when they leave. These times are from one core, with 600 stations and no lists:
@@ -128,7 +128,7 @@ Memory is just under 10 bytes for each station and subscriber, whatever its list
 | 1,000 | 6 MB | 0.8 µs | 8 µs | 17 to 33 ns |
 | 100,000 | 590 MB | 0.2 ms | 1.5 ms | 25 to 175 ns |
 
-A change is merged for subscribers that are behind, and queued for those that have caught up. Each time is for all of the subscribers. Records are cheapest if you serve subscribers in the order that they joined. A packet also spends 5 to 25 ns on each urgent record that it passes over, which can happen only if it has less than 15 bytes for them. A request takes 10 to 150 ns. Replacing a list goes through all of the city's stations, and takes 2 to 16 µs with 600. To measure it yourself, run `stet build bench/main.stet -o tmp/bench && tmp/bench 600 1000 2000`.
+A change is merged for subscribers that are behind, and queued for those that have caught up. Each time is for all of the subscribers. Records are cheapest if you serve subscribers in the order that they joined. A packet also spends 5 to 25 ns on each urgent record that it passes over, which can happen only if it has less than 15 bytes for them. If every station is urgent and too big for the share, as when a city of empty ones is listed again and packets have 20 bytes, draining the queue takes 2 ms with 600 stations, and two minutes with 65,535. A request takes 10 to 150 ns. Replacing a list goes through all of the city's stations, and takes 2 to 16 µs with 600. To measure it yourself, run `stet build bench/main.stet -o tmp/bench && tmp/bench 600 1000 2000`.
 
 ## What's proved
 These promises are proved in proved.stet, of a real `Feed` and `Mirror` and the bytes between them. They hold for a subscriber that joins at any time, with a list or without, whatever it and the other subscribers do afterward.

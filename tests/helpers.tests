@@ -3,7 +3,7 @@ import dockfeed { Feed, Mirror, Percent, Station, Subscriber }
 // A subscriber together with its own end of the link.
 pub data Client { subscriber: Subscriber, mirror: Mirror = Mirror.new() }
 
-pub fn stocked(bikes: u16) -> Station { Station { bikes, free_docks: 10 } }
+pub fn stocked(bikes: u16) -> Station { Station { bikes, free_docks: 15 } }
 
 pub fn city(station_count: Size) -> Feed { Feed.new(List.filled(station_count, stocked(5))) }
 
@@ -32,11 +32,6 @@ pub fn caught_up(edit feed: Feed, urgent_share: Percent = 50) -> Client {
   client.drain(edit feed)
   client
 }
-
-// The tickets' cases start from stations like this.
-pub const start = Station { bikes: 5, free_docks: 15 }
-
-pub fn stations(count: Size) -> Feed { Feed.new(List.filled(count, start)) }
 
 pub fn rent(edit feed: Feed, number: Int) {
   before = feed.get(number) else panic("the number is in range")

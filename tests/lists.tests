@@ -2,13 +2,13 @@
 
 import dockfeed { Feed, OutOfSequence, Percent, Station, max_stations, min_packet_size }
 import ./helpers {
-  Client, caught_up, deliver, expect_settled, next_packet, rent, rent_everywhere, run_empty, start,
-  stations,
+  Client, caught_up, city, deliver, expect_settled, next_packet, rent, rent_everywhere, run_empty,
+  stocked,
 }
 
 // A feed of ten stations, and a sign that has been sent 7, 2 and 4.
 fn with_sign() -> (Feed, Client) {
-  var feed = stations(10), sign = Client { subscriber: feed.subscribe_to([7, 2, 7, 4]) }
+  var feed = city(10), sign = Client { subscriber: feed.subscribe_to([7, 2, 7, 4]) }
   expect feed.backlog(sign.subscriber) == 3
   expect deliver(edit sign, edit feed) == (32, [7, 2, 4])
   run_empty(edit feed, 0)
@@ -21,13 +21,13 @@ test "a newcomer is sent just its list, in order, and each station once" {
 }
 
 test "a newcomer with an empty list learns how many stations there are" {
-  var feed = stations(10), sign = Client { subscriber: feed.subscribe_to([]) }
+  var feed = city(10), sign = Client { subscriber: feed.subscribe_to([]) }
   expect deliver(edit sign, edit feed) == (5, [])
   expect_settled(sign, edit feed, [])
 }
 
 test "a mirror has the full picture once it holds its list, though more is waiting" {
-  var feed = stations(10), van = Client { subscriber: feed.subscribe_to([3, 1]) }
+  var feed = city(10), van = Client { subscriber: feed.subscribe_to([3, 1]) }
   expect van.receive(edit feed, 20) == [3] and not van.mirror.has_full_picture()
   feed.publish(3, Station { bikes: 300, ebikes: 1, free_docks: 1 })
   expect van.receive(edit feed, 20) == [1]
@@ -36,7 +36,7 @@ test "a mirror has the full picture once it holds its list, though more is waiti
 
 test "a resync queues only listed stations, in order of number behind those that wait" {
   var (feed, sign) = with_sign()
-  feed.publish(4, Station { ..start, ebikes: 1 })
+  feed.publish(4, Station { ..stocked(5), ebikes: 1 })
   feed.resync(sign.subscriber)
   expect deliver(edit sign, edit feed, 23) == (23, [4, 2, 7])
   expect sign.mirror.get(7) is none and not sign.mirror.has_full_picture()
@@ -45,7 +45,7 @@ test "a resync queues only listed stations, in order of number behind those that
 }
 
 test "a newcomer's list with an unknown station subscribes nobody" {
-  var feed = stations(10), untouched = stations(10)
+  var feed = city(10), untouched = city(10)
   expect feed.subscribe_to([1, 10, -1]) fails :unknown_station(10)
   expect feed.subscribe_to([-1, 10]) fails :unknown_station(-1)
   expect feed.subscribe_to([65_537]) fails :unknown_station(65_537)
@@ -86,7 +86,7 @@ test "a station that's listed again takes its notice's place, and is sent whole"
 }
 
 test "an empty station that's dropped and listed again still goes first" {
-  var feed = stations(500), phone = caught_up(edit feed)
+  var feed = city(500), phone = caught_up(edit feed)
   rent_everywhere(edit feed)
   run_empty(edit feed, 499)
   feed.choose_stations(phone.subscriber, List.filled_by(499, number => number))
@@ -108,15 +108,15 @@ test "so does one that ran empty while its notice waited, but not one that's new
 
 test "those that are listed again join the back of the urgent order, and keep their places" {
   share = each(100, 0)
-  var feed = stations(10)
-  feed.publish(1, Station { ..start, is_open: false })
+  var feed = city(10)
+  feed.publish(1, Station { ..stocked(5), is_open: false })
   feed.publish(2, Station { bikes: 20 })
   var van = caught_up(edit feed, share)
   for number in [3, 4] { run_empty(edit feed, number) }
   feed.choose_stations(van.subscriber, [4, 5, 6, 7, 8, 9])
 
   // Station 3 has its bikes back, and 1 and 2 have been closed and full all along.
-  feed.publish(3, start)
+  feed.publish(3, stocked(5))
   feed.choose_stations(van.subscriber, [0, 3, 2, 1, 4, 5, 6, 7, 8, 9])
   expect van.receive(edit feed) == if share == 100 { [4, 2, 1, 3, 0] } else { [3, 4, 0, 1, 2] }
 }
@@ -135,7 +135,7 @@ test "listing empty stations again before every packet can't starve the others" 
   share: Percent,
   extra: u8,
 ) {
-  var feed = stations(40), phone = caught_up(edit feed, share)
+  var feed = city(40), phone = caught_up(edit feed, share)
   wide = Station { bikes: 300, free_docks: 1 }
   for number in 0..5 { feed.publish(number, wide) }
   for number in 5..40 { run_empty(edit feed, number) }
@@ -171,7 +171,7 @@ test "a sign on a quiet list can't know that a packet was lost, until it asks fo
   run_empty(edit feed, 7)
   _ = next_packet(edit feed, sign.subscriber, 51)
   expect next_packet(edit feed, sign.subscriber, 51) == []
-  expect sign.mirror.is_caught_up and sign.mirror.get(7) == start
+  expect sign.mirror.is_caught_up and sign.mirror.get(7) == stocked(5)
 
   feed.request(sign.subscriber, 2)
   answer = next_packet(edit feed, sign.subscriber, 51)
@@ -217,7 +217,7 @@ test "a bad list, then the empty list, and then all stations" {
 }
 
 test "a list that leaves nothing waiting brings one packet, to say that the mirror has caught up" {
-  var feed = stations(10), van = Client { subscriber: feed.subscribe_to([3, 1]) }
+  var feed = city(10), van = Client { subscriber: feed.subscribe_to([3, 1]) }
   expect van.receive(edit feed, 20) == [3]
   expect not van.mirror.is_caught_up and not van.mirror.has_full_picture()
   feed.choose_stations(van.subscriber, [3])
@@ -232,7 +232,7 @@ test "a list that leaves nothing waiting brings one packet, to say that the mirr
 }
 
 test "a list that's given before the first packet leaves its stations in their places" {
-  var feed = stations(500), sign = Client { subscriber: feed.subscribe() }
+  var feed = city(500), sign = Client { subscriber: feed.subscribe() }
   feed.choose_stations(sign.subscriber, [499, 498, 497, 496, 495])
   expect feed.backlog(sign.subscriber) == 5
   expect deliver(edit sign, edit feed, 51) == (50, [495, 496, 497, 498, 499])
@@ -266,7 +266,7 @@ test "the most stations that can be listed again as urgent" {
 }
 
 test "the longest list, and the most notices" {
-  var feed = stations(max_stations)
+  var feed = city(max_stations)
   backward = List.filled_by(max_stations, place => max_stations - 1 - place)
   var van = Client { subscriber: feed.subscribe_to(backward + backward) }
   expect van.receive(edit feed, 600_000) == backward.map(number => u16(number))

@@ -2,22 +2,21 @@
 
 import dockfeed { Feed, Percent, Station, max_stations, min_packet_size }
 import ./helpers {
-  Client, caught_up, deliver, expect_settled, next_packet, rent, rent_everywhere, run_empty,
-  stations,
+  Client, caught_up, city, deliver, expect_settled, next_packet, rent, rent_everywhere, run_empty,
 }
 
 const all = [0, 1, 2, 3, 4, 5, 6, 7, 8, 9]
 
 // A feed of ten stations, and a phone that has been sent all of them.
 fn with_phone(share: Percent = 50) -> (Feed, Client) {
-  var feed = stations(10)
+  var feed = city(10)
   phone = caught_up(edit feed, share)
   (feed, phone)
 }
 
 // The same, with a van that has been sent its list.
 fn with_van(list: [Int]) -> (Feed, Client) {
-  var feed = stations(10), van = Client { subscriber: feed.subscribe_to(list) }
+  var feed = city(10), van = Client { subscriber: feed.subscribe_to(list) }
   _ = van.receive(edit feed)
   expect_settled(van, edit feed, list)
   (feed, van)
@@ -43,7 +42,7 @@ test "a repeated request counts once, for me alone, and brings the newest values
 }
 
 test "a newcomer's request goes ahead of its picture" {
-  var feed = stations(10), phone = Client { subscriber: feed.subscribe() }
+  var feed = city(10), phone = Client { subscriber: feed.subscribe() }
   feed.request(phone.subscriber, 7)
   expect feed.backlog(phone.subscriber) == 10
   expect deliver(edit phone, edit feed, 32) == (32, [7, 0, 1])
@@ -181,7 +180,7 @@ test "a request that can't go beside the oldest station waits for a packet with 
 }
 
 test "an urgent station that can't go first as a request still goes as urgent, which ends that" {
-  var feed = stations(500), phone = Client { subscriber: feed.subscribe() }
+  var feed = city(500), phone = Client { subscriber: feed.subscribe() }
   expect deliver(edit phone, edit feed, 20) == (14, [0])
   run_empty(edit feed, 0)
   feed.request(phone.subscriber, 0)
@@ -191,7 +190,7 @@ test "an urgent station that can't go first as a request still goes as urgent, w
 }
 
 test "an urgent station whose request was replaced still fits in a small share" {
-  var feed = stations(500), phone = caught_up(edit feed, 15)
+  var feed = city(500), phone = caught_up(edit feed, 15)
   rent_everywhere(edit feed)
   run_empty(edit feed, 499)
   for number in [499, 3] { feed.request(phone.subscriber, number) }
@@ -213,7 +212,7 @@ test "a station that I ask for arrives no later than if I hadn't, with its curre
   asked: Number,
   next: Number?,
 ) {
-  var feed = stations(10)
+  var feed = city(10)
   var asker = Client { subscriber: feed.subscribe(share) }
   var other = Client { subscriber: feed.subscribe(share) }
   for _ in 0..packets_before {
@@ -233,7 +232,7 @@ test "a station that I ask for arrives no later than if I hadn't, with its curre
 }
 
 test "asking before every packet can't starve the others" (share: Percent, extra: u8) {
-  var feed = stations(10), phone = caught_up(edit feed, share)
+  var feed = city(10), phone = caught_up(edit feed, share)
   wide = Station { bikes: 300, ebikes: 1, free_docks: 1, broken_bikes: 1, broken_docks: 1 }
   for number in all { feed.publish(number, wide) }
 
@@ -269,7 +268,7 @@ test "an urgent record that's too big to go beside a request holds back no other
 }
 
 test "any station of the largest feed can be asked for" {
-  var feed = stations(max_stations), phone = Client { subscriber: feed.subscribe() }
+  var feed = city(max_stations), phone = Client { subscriber: feed.subscribe() }
   for round, number in [65_534, 32_768, 256] {
     feed.request(phone.subscriber, number)
     expect phone.receive(edit feed, 23) == [u16(number), u16(round)]

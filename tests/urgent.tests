@@ -1,7 +1,5 @@
 import dockfeed { Feed, Percent, Station, max_stations, min_packet_size }
-import ./helpers {
-  Client, caught_up, city, deliver, rent, rent_everywhere, run_empty, start, stations, stocked,
-}
+import ./helpers { Client, caught_up, city, deliver, rent, rent_everywhere, run_empty, stocked }
 
 // A packet of this size has room for ten records of one field each.
 const ten_records = 3 + 10 * 4
@@ -22,8 +20,8 @@ test "what counts as becoming empty, full or closed" {
     (Station { ebikes: 1, free_docks: 1 }, Station { broken_bikes: 1, free_docks: 1 }, true),
     (stocked(0), Station { bikes: 10 }, true),
     (Station { bikes: 10 }, stocked(0), true),
-    (stocked(1), Station { ebikes: 1, free_docks: 10 }, false),
-    (stocked(0), Station { free_docks: 9 }, false),
+    (stocked(1), Station { ebikes: 1, free_docks: 15 }, false),
+    (stocked(0), Station { free_docks: 14 }, false),
     (Station { bikes: 10 }, Station { bikes: 9 }, false),
     (stocked(0), stocked(1), false),
     (stocked(1), closed(stocked(1)), true),
@@ -40,21 +38,21 @@ test "what counts as becoming empty, full or closed" {
 }
 
 test "a station that closes goes ahead of a rental at every station" {
-  var feed = stations(500), client = caught_up(edit feed)
+  var feed = city(500), client = caught_up(edit feed)
   rent_everywhere(edit feed)
   feed.publish(499, Station { bikes: 4, free_docks: 16, is_open: false })
   expect client.receive(edit feed, 51) == [499, 0, 1, 2, 3, 4, 5, 6, 7]
 }
 
 test "closing and running empty share one order, and reopening and refilling aren't urgent" {
-  var feed = stations(10), client = caught_up(edit feed)
+  var feed = city(10), client = caught_up(edit feed)
   rent(edit feed, 1)
-  feed.publish(6, closed(start))
+  feed.publish(6, closed(stocked(5)))
   run_empty(edit feed, 3)
   expect deliver(edit client, edit feed, 51) == (17, [6, 3, 1])
 
   rent(edit feed, 1)
-  for number in [6, 3] { feed.publish(number, start) }
+  for number in [6, 3] { feed.publish(number, stocked(5)) }
   expect deliver(edit client, edit feed, 51) == (17, [1, 6, 3])
 }
 

@@ -54,7 +54,7 @@ test "a bad link never takes a mirror back in time, and a resync mends it" (step
   expect client.mirror.is_caught_up and client.mirror.has_full_picture()
 
   feed.choose_all_stations(client.subscriber)
-  client.drain(edit feed)
+  client.settle(edit feed)
 }
 
 fn send(edit feed: Feed, subscriber: Subscriber, size: Size, is_listed: [Bool; 3]) -> Sent {
@@ -97,5 +97,5 @@ test "a resync makes up for 32,767 lost packets, and after more a new mirror doe
     feed.resync(client.subscriber)
   }
 
-  client.drain(edit feed)
+  client.settle(edit feed)
 }

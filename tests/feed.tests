@@ -38,7 +38,7 @@ test "a newcomer gets the full picture though every station changes between pack
   }
 
   expect client.mirror.has_full_picture() and not client.mirror.is_caught_up
-  client.drain(edit feed)
+  client.settle(edit feed)
 }
 
 test "a feed with no stations still tells a newcomer so" {
@@ -67,5 +67,5 @@ test "a call that's refused loses nothing" {
   expect feed.publish(-1, stocked(1)) fails :unknown_station(-1)
   expect feed.publish(2, stocked(1)) fails :unknown_station(2)
   expect next_packet(edit feed, client.subscriber, min_packet_size - 1) fails :buffer_too_small
-  client.drain(edit feed)
+  client.settle(edit feed)
 }

@@ -1,29 +1,26 @@
 // Subscribers that choose their stations.
 
 import dockfeed { Feed, OutOfSequence, Percent, Station, max_stations, min_packet_size }
-import ./helpers {
-  Client, caught_up, city, deliver, expect_settled, next_packet, rent, rent_everywhere, run_empty,
-  stocked,
-}
+import ./helpers { Client, caught_up, city, next_packet, rent, rent_everywhere, run_empty, stocked }
 
 // A feed of ten stations, and a sign that has been sent 7, 2 and 4.
 fn with_sign() -> (Feed, Client) {
   var feed = city(10), sign = Client { subscriber: feed.subscribe_to([7, 2, 7, 4]) }
   expect feed.backlog(sign.subscriber) == 3
-  expect deliver(edit sign, edit feed) == (32, [7, 2, 4])
+  expect sign.receive(edit feed) == [7, 2, 4] and sign.last_size == 32
   run_empty(edit feed, 0)
   (feed, sign)
 }
 
 test "a newcomer is sent just its list, in order, and each station once" {
   var (feed, sign) = with_sign()
-  expect_settled(sign, edit feed, [2, 4, 7])
+  sign.expect_settled(edit feed, [2, 4, 7])
 }
 
 test "a newcomer with an empty list learns how many stations there are" {
   var feed = city(10), sign = Client { subscriber: feed.subscribe_to([]) }
-  expect deliver(edit sign, edit feed) == (5, [])
-  expect_settled(sign, edit feed, [])
+  expect sign.receive(edit feed) == [] and sign.last_size == 5
+  sign.expect_settled(edit feed, [])
 }
 
 test "a mirror has the full picture once it holds its list, though more is waiting" {
@@ -38,10 +35,10 @@ test "a resync queues only listed stations, in order of number behind those that
   var (feed, sign) = with_sign()
   feed.publish(4, Station { ..stocked(5), ebikes: 1 })
   feed.resync(sign.subscriber)
-  expect deliver(edit sign, edit feed, 23) == (23, [4, 2, 7])
+  expect sign.receive(edit feed, 23) == [4, 2, 7] and sign.last_size == 23
   expect sign.mirror.get(7) is none and not sign.mirror.has_full_picture()
   expect sign.receive(edit feed) == [7]
-  expect_settled(sign, edit feed, [2, 4, 7])
+  sign.expect_settled(edit feed, [2, 4, 7])
 }
 
 test "a newcomer's list with an unknown station subscribes nobody" {
@@ -58,8 +55,8 @@ test "a new list keeps what's waiting, and then adds its new stations and its no
   rent(edit feed, 7)
   feed.choose_stations(sign.subscriber, [9, 7, 4])
   expect feed.backlog(sign.subscriber) == 4
-  expect deliver(edit sign, edit feed) == (25, [4, 7, 9, 2])
-  expect_settled(sign, edit feed, [4, 7, 9])
+  expect sign.receive(edit feed) == [4, 7, 9, 2] and sign.last_size == 25
+  sign.expect_settled(edit feed, [4, 7, 9])
 }
 
 test "a notice takes its station's ordinary place, and is never urgent" {
@@ -69,7 +66,7 @@ test "a notice takes its station's ordinary place, and is never urgent" {
   run_empty(edit feed, 7)
   feed.choose_stations(sign.subscriber, [4, 7])
   expect sign.receive(edit feed, 100) == [7, 4, 2]
-  expect_settled(sign, edit feed, [4, 7])
+  sign.expect_settled(edit feed, [4, 7])
 }
 
 test "a station that's listed again takes its notice's place, and is sent whole" {
@@ -80,9 +77,9 @@ test "a station that's listed again takes its notice's place, and is sent whole"
   rent(edit feed, 2)
   feed.choose_stations(sign.subscriber, [2, 7, 4])
   expect feed.backlog(sign.subscriber) == 3
-  expect deliver(edit sign, edit feed) == (22, [4, 2, 7])
+  expect sign.receive(edit feed) == [4, 2, 7] and sign.last_size == 22
   expect sign.mirror.get(2) == Station { bikes: 4, free_docks: 16 }
-  expect_settled(sign, edit feed, [2, 4, 7])
+  sign.expect_settled(edit feed, [2, 4, 7])
 }
 
 test "an empty station that's dropped and listed again still goes first" {
@@ -91,7 +88,7 @@ test "an empty station that's dropped and listed again still goes first" {
   run_empty(edit feed, 499)
   feed.choose_stations(phone.subscriber, List.filled_by(499, number => number))
   feed.choose_all_stations(phone.subscriber)
-  expect deliver(edit phone, edit feed, 51) == (47, [499, 0, 1, 2, 3, 4, 5, 6])
+  expect phone.receive(edit feed, 51) == [499, 0, 1, 2, 3, 4, 5, 6] and phone.last_size == 47
   expect phone.mirror.get(499) == feed.get(499)
 }
 
@@ -102,8 +99,8 @@ test "so does one that ran empty while its notice waited, but not one that's new
   rent(edit feed, 7)
   for number in [2, 9] { run_empty(edit feed, number) }
   feed.choose_stations(van.subscriber, [9, 2, 7, 4])
-  expect deliver(edit van, edit feed, 51) == (31, [2, 4, 7, 9])
-  expect_settled(van, edit feed, [2, 4, 7, 9])
+  expect van.receive(edit feed, 51) == [2, 4, 7, 9] and van.last_size == 31
+  van.expect_settled(edit feed, [2, 4, 7, 9])
 }
 
 test "those that are listed again join the back of the urgent order, and keep their places" {
@@ -125,7 +122,7 @@ test "an empty station that's listed again after its notice has gone isn't urgen
   var (feed, sign) = with_sign()
   run_empty(edit feed, 2)
   feed.choose_stations(sign.subscriber, [7, 4])
-  expect deliver(edit sign, edit feed) == (6, [2])
+  expect sign.receive(edit feed) == [2] and sign.last_size == 6
   rent(edit feed, 4)
   feed.choose_stations(sign.subscriber, [2, 7, 4])
   expect sign.receive(edit feed) == [4, 2]
@@ -153,8 +150,8 @@ test "a station that's dropped, listed and dropped again still needs its notice"
   feed.choose_stations(sign.subscriber, [7, 4])
   feed.choose_all_stations(sign.subscriber)
   feed.choose_stations(sign.subscriber, [7, 4])
-  expect deliver(edit sign, edit feed) == (6, [2])
-  expect_settled(sign, edit feed, [4, 7])
+  expect sign.receive(edit feed) == [2] and sign.last_size == 6
+  sign.expect_settled(edit feed, [4, 7])
 }
 
 test "a resync makes up for a lost notice, and reports the station that it dropped" {
@@ -162,8 +159,8 @@ test "a resync makes up for a lost notice, and reports the station that it dropp
   feed.choose_stations(sign.subscriber, [7, 4])
   expect next_packet(edit feed, sign.subscriber, 100) == [0b110, 1, 0, 2, 0, 0x80]
   feed.resync(sign.subscriber)
-  expect deliver(edit sign, edit feed) == (23, [4, 7, 2])
-  expect_settled(sign, edit feed, [4, 7])
+  expect sign.receive(edit feed) == [4, 7, 2] and sign.last_size == 23
+  sign.expect_settled(edit feed, [4, 7])
 }
 
 test "a sign on a quiet list can't know that a packet was lost, until it asks for a station" {
@@ -179,41 +176,45 @@ test "a sign on a quiet list can't know that a packet was lost, until it asks fo
   expect sign.mirror.apply(answer) fails OutOfSequence { .. }
 
   feed.resync(sign.subscriber)
-  expect deliver(edit sign, edit feed, 51) == (32, [2, 4, 7])
+  expect sign.receive(edit feed, 51) == [2, 4, 7] and sign.last_size == 32
   expect sign.mirror.get(7) == Station { bikes: 0, free_docks: 20 }
-  expect_settled(sign, edit feed, [2, 4, 7])
+  sign.expect_settled(edit feed, [2, 4, 7])
 }
 
 test "a notice keeps its place through a resync" {
   var (feed, sign) = with_sign()
   feed.choose_stations(sign.subscriber, [4, 2])
   feed.resync(sign.subscriber)
-  expect deliver(edit sign, edit feed) == (26, [7, 2, 4])
-  expect_settled(sign, edit feed, [2, 4])
+  expect sign.receive(edit feed) == [7, 2, 4] and sign.last_size == 26
+  sign.expect_settled(edit feed, [2, 4])
 }
 
 test "a station that was sent before a resync still gets a notice when it's dropped" {
   var (feed, sign) = with_sign()
   feed.resync(sign.subscriber)
-  if each(false, true) { expect deliver(edit sign, edit feed, 20) == (14, [2, 4, 7]) }
+  if each(false, true) {
+    expect sign.receive(edit feed, 20) == [2, 4, 7] and sign.last_size == 14
+  }
+
   feed.choose_stations(sign.subscriber, [])
   expect feed.backlog(sign.subscriber) == 3
   expect sign.receive(edit feed).sorted() == [2, 4, 7]
-  expect_settled(sign, edit feed, [])
+  sign.expect_settled(edit feed, [])
 }
 
 test "a bad list, then the empty list, and then all stations" {
   var (feed, sign) = with_sign()
   expect feed.choose_stations(sign.subscriber, [1, 10, -1]) fails :unknown_station(10)
-  expect_settled(sign, edit feed, [2, 4, 7])
+  sign.expect_settled(edit feed, [2, 4, 7])
 
   feed.choose_stations(sign.subscriber, [])
-  expect deliver(edit sign, edit feed) == (12, [2, 4, 7])
-  expect_settled(sign, edit feed, [])
+  expect sign.receive(edit feed) == [2, 4, 7] and sign.last_size == 12
+  sign.expect_settled(edit feed, [])
 
   feed.choose_all_stations(sign.subscriber)
-  expect deliver(edit sign, edit feed) == (93, List.filled_by(10, number => u16(number)))
-  expect_settled(sign, edit feed, List.filled_by(10, number => number))
+  expect sign.receive(edit feed) == List.filled_by(10, number => u16(number))
+  expect sign.last_size == 93
+  sign.expect_settled(edit feed)
 }
 
 test "a list that leaves nothing waiting brings one packet, to say that the mirror has caught up" {
@@ -222,21 +223,21 @@ test "a list that leaves nothing waiting brings one packet, to say that the mirr
   expect not van.mirror.is_caught_up and not van.mirror.has_full_picture()
   feed.choose_stations(van.subscriber, [3])
   expect feed.backlog(van.subscriber) == 0
-  expect deliver(edit van, edit feed, 20) == (3, [])
-  expect_settled(van, edit feed, [3])
+  expect van.receive(edit feed, 20) == [] and van.last_size == 3
+  van.expect_settled(edit feed, [3])
 
   // It isn't told again.
   feed.choose_stations(van.subscriber, [3, 1])
   feed.choose_stations(van.subscriber, [3])
-  expect_settled(van, edit feed, [3])
+  van.expect_settled(edit feed, [3])
 }
 
 test "a list that's given before the first packet leaves its stations in their places" {
   var feed = city(500), sign = Client { subscriber: feed.subscribe() }
   feed.choose_stations(sign.subscriber, [499, 498, 497, 496, 495])
   expect feed.backlog(sign.subscriber) == 5
-  expect deliver(edit sign, edit feed, 51) == (50, [495, 496, 497, 498, 499])
-  expect_settled(sign, edit feed, [495, 496, 497, 498, 499])
+  expect sign.receive(edit feed, 51) == [495, 496, 497, 498, 499] and sign.last_size == 50
+  sign.expect_settled(edit feed, [495, 496, 497, 498, 499])
 }
 
 test "one that has left can't choose, and passes nothing on to the one that takes its place" {
@@ -250,7 +251,7 @@ test "one that has left can't choose, and passes nothing on to the one that take
 
   feed.choose_stations(van.subscriber, [1])
   expect van.receive(edit feed) == [1]
-  expect_settled(van, edit feed, [1])
+  van.expect_settled(edit feed, [1])
 }
 
 test "the most stations that can be listed again as urgent" {
@@ -274,5 +275,5 @@ test "the longest list, and the most notices" {
 
   feed.choose_stations(van.subscriber, [65_534])
   expect van.receive(edit feed, 600_000) == List.filled_by(65_534, number => u16(number))
-  expect_settled(van, edit feed, [65_534])
+  van.expect_settled(edit feed, [65_534])
 }

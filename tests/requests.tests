@@ -1,11 +1,7 @@
 // Subscribers that ask for a station.
 
 import dockfeed { Feed, Percent, Station, max_stations, min_packet_size }
-import ./helpers {
-  Client, caught_up, city, deliver, expect_settled, next_packet, rent, rent_everywhere, run_empty,
-}
-
-const all = [0, 1, 2, 3, 4, 5, 6, 7, 8, 9]
+import ./helpers { Client, caught_up, city, next_packet, rent, rent_everywhere, run_empty }
 
 // A feed of ten stations, and a phone that has been sent all of them.
 fn with_phone(share: Percent = 50) -> (Feed, Client) {
@@ -18,7 +14,7 @@ fn with_phone(share: Percent = 50) -> (Feed, Client) {
 fn with_van(list: [Int]) -> (Feed, Client) {
   var feed = city(10), van = Client { subscriber: feed.subscribe_to(list) }
   _ = van.receive(edit feed)
-  expect_settled(van, edit feed, list)
+  van.expect_settled(edit feed, list)
   (feed, van)
 }
 
@@ -36,20 +32,20 @@ test "a repeated request counts once, for me alone, and brings the newest values
   expect feed.backlog(phone.subscriber) == 1 and feed.backlog(other.subscriber) == 0
 
   rent(edit feed, 4)
-  expect deliver(edit phone, edit feed) == (12, [4])
+  expect phone.receive(edit feed) == [4] and phone.last_size == 12
   expect phone.mirror.get(4) == Station { bikes: 4, free_docks: 16 }
-  expect_settled(phone, edit feed, all)
+  phone.expect_settled(edit feed)
 }
 
 test "a newcomer's request goes ahead of its picture" {
   var feed = city(10), phone = Client { subscriber: feed.subscribe() }
   feed.request(phone.subscriber, 7)
   expect feed.backlog(phone.subscriber) == 10
-  expect deliver(edit phone, edit feed, 32) == (32, [7, 0, 1])
+  expect phone.receive(edit feed, 32) == [7, 0, 1] and phone.last_size == 32
   expect phone.receive(edit feed, 32) == [2, 3, 4]
   expect phone.receive(edit feed, 32) == [5, 6, 8]
   expect phone.receive(edit feed, 32) == [9]
-  expect_settled(phone, edit feed, all)
+  phone.expect_settled(edit feed)
 }
 
 test "a request goes ahead of the urgent stations, and uses none of their share" {
@@ -57,8 +53,8 @@ test "a request goes ahead of the urgent stations, and uses none of their share"
   for number in [1, 2] { rent(edit feed, number) }
   for number in [3, 6] { run_empty(edit feed, number) }
   feed.request(phone.subscriber, 2)
-  expect deliver(edit phone, edit feed) == (27, [2, 3, 1, 6])
-  expect_settled(phone, edit feed, all)
+  expect phone.receive(edit feed, 100) == [2, 3, 1, 6] and phone.last_size == 27
+  phone.expect_settled(edit feed)
 }
 
 test "it uses none even if its station is urgent too" {
@@ -66,8 +62,8 @@ test "it uses none even if its station is urgent too" {
   rent(edit feed, 1)
   for number in [3, 6] { run_empty(edit feed, number) }
   feed.request(phone.subscriber, 3)
-  expect deliver(edit phone, edit feed) == (22, [3, 6, 1])
-  expect_settled(phone, edit feed, all)
+  expect phone.receive(edit feed, 100) == [3, 6, 1] and phone.last_size == 22
+  phone.expect_settled(edit feed)
 }
 
 test "the share is still of all the bytes after the header" {
@@ -86,8 +82,8 @@ test "a new request replaces an open one, whose unchanged station keeps its plac
   rent(edit feed, 2)
   feed.request(phone.subscriber, 8)
   expect feed.backlog(phone.subscriber) == 4
-  expect deliver(edit phone, edit feed) == (31, [8, 1, 6, 2])
-  expect_settled(phone, edit feed, all)
+  expect phone.receive(edit feed) == [8, 1, 6, 2] and phone.last_size == 31
+  phone.expect_settled(edit feed)
 }
 
 test "the earlier station keeps its urgent place too" {
@@ -95,15 +91,15 @@ test "the earlier station keeps its urgent place too" {
   rent(edit feed, 1)
   for number in [3, 6] { run_empty(edit feed, number) }
   for number in [3, 8] { feed.request(phone.subscriber, number) }
-  expect deliver(edit phone, edit feed) == (27, [8, 3, 6, 1])
+  expect phone.receive(edit feed) == [8, 3, 6, 1] and phone.last_size == 27
 }
 
 test "if the earlier station changes while it waits, it carries just the change" {
   var (feed, phone) = with_phone()
   for number in [6, 8] { feed.request(phone.subscriber, number) }
   rent(edit feed, 6)
-  expect deliver(edit phone, edit feed) == (17, [8, 6])
-  expect_settled(phone, edit feed, all)
+  expect phone.receive(edit feed) == [8, 6] and phone.last_size == 17
+  phone.expect_settled(edit feed)
 }
 
 test "a request that's answered in an ordinary turn carries just the change, and ends" {
@@ -113,11 +109,11 @@ test "a request that's answered in an ordinary turn carries just the change, and
   feed.request(phone.subscriber, 8)
 
   // Station 1 takes 9 of the 17 bytes, which leaves no room for all of station 8.
-  expect deliver(edit phone, edit feed, 20) == (17, [1, 8])
-  expect_settled(phone, edit feed, all)
+  expect phone.receive(edit feed, 20) == [1, 8] and phone.last_size == 17
+  phone.expect_settled(edit feed)
 
   for number in [1, 8] { rent(edit feed, number) }
-  expect deliver(edit phone, edit feed) == (13, [1, 8])
+  expect phone.receive(edit feed) == [1, 8] and phone.last_size == 13
 }
 
 test "sending the station ends the request" {
@@ -125,7 +121,7 @@ test "sending the station ends the request" {
   feed.request(phone.subscriber, 4)
   expect phone.receive(edit feed) == [4]
   for number in [1, 4] { rent(edit feed, number) }
-  expect deliver(edit phone, edit feed) == (13, [1, 4])
+  expect phone.receive(edit feed) == [1, 4] and phone.last_size == 13
 }
 
 test "dropping the station ends the request, and a list that has it doesn't" {
@@ -135,8 +131,9 @@ test "dropping the station ends the request, and a list that has it doesn't" {
   is_dropped = each(true, false)
   feed.choose_stations(van.subscriber, if is_dropped { [3, 1] } else { [3, 5] })
   feed.choose_stations(van.subscriber, [3, 1, 5])
-  expect deliver(edit van, edit feed) == if is_dropped { (17, [3, 5]) } else { (26, [5, 3, 1]) }
-  expect_settled(van, edit feed, [1, 3, 5])
+  expect van.receive(edit feed) == if is_dropped { [3, 5] } else { [5, 3, 1] }
+  expect van.last_size == if is_dropped { 17 } else { 26 }
+  van.expect_settled(edit feed, [1, 3, 5])
 }
 
 test "a resync keeps a request" {
@@ -144,8 +141,8 @@ test "a resync keeps a request" {
   rent(edit feed, 2)
   feed.request(phone.subscriber, 9)
   feed.resync(phone.subscriber)
-  expect deliver(edit phone, edit feed) == (95, [9, 2, 0, 1, 3, 4, 5, 6, 7, 8])
-  expect_settled(phone, edit feed, all)
+  expect phone.receive(edit feed) == [9, 2, 0, 1, 3, 4, 5, 6, 7, 8] and phone.last_size == 95
+  phone.expect_settled(edit feed)
 }
 
 test "refusals can be told apart, and leave a request open" {
@@ -154,8 +151,8 @@ test "refusals can be told apart, and leave a request open" {
   feed.request(van.subscriber, 1)
   expect feed.request(van.subscriber, 10) fails :unknown_station(10)
   expect feed.request(van.subscriber, 4) fails :unlisted_station(4)
-  expect deliver(edit van, edit feed) == (17, [1, 3])
-  expect_settled(van, edit feed, [1, 3])
+  expect van.receive(edit feed) == [1, 3] and van.last_size == 17
+  van.expect_settled(edit feed, [1, 3])
 
   feed.unsubscribe(van.subscriber)
   expect feed.request(van.subscriber, 10) fails :unknown_subscriber
@@ -181,10 +178,10 @@ test "a request that can't go beside the oldest station waits for a packet with 
 
 test "an urgent station that can't go first as a request still goes as urgent, which ends that" {
   var feed = city(500), phone = Client { subscriber: feed.subscribe() }
-  expect deliver(edit phone, edit feed, 20) == (14, [0])
+  expect phone.receive(edit feed, 20) == [0] and phone.last_size == 14
   run_empty(edit feed, 0)
   feed.request(phone.subscriber, 0)
-  expect deliver(edit phone, edit feed, 20) == (17, [0, 1])
+  expect phone.receive(edit feed, 20) == [0, 1] and phone.last_size == 17
   expect phone.mirror.get(0) == feed.get(0) and feed.backlog(phone.subscriber) == 498
   expect phone.receive(edit feed, 20) == [2]
 }
@@ -194,7 +191,7 @@ test "an urgent station whose request was replaced still fits in a small share" 
   rent_everywhere(edit feed)
   run_empty(edit feed, 499)
   for number in [499, 3] { feed.request(phone.subscriber, number) }
-  expect deliver(edit phone, edit feed, 51) == (47, [3, 499, 0, 1, 2, 4, 5, 6])
+  expect phone.receive(edit feed, 51) == [3, 499, 0, 1, 2, 4, 5, 6] and phone.last_size == 47
   expect phone.mirror.get(499) == feed.get(499) and feed.backlog(phone.subscriber) == 492
 }
 
@@ -234,7 +231,7 @@ test "a station that I ask for arrives no later than if I hadn't, with its curre
 test "asking before every packet can't starve the others" (share: Percent, extra: u8) {
   var feed = city(10), phone = caught_up(edit feed, share)
   wide = Station { bikes: 300, ebikes: 1, free_docks: 1, broken_bikes: 1, broken_docks: 1 }
-  for number in all { feed.publish(number, wide) }
+  for number in 0..10 { feed.publish(number, wide) }
 
   size = min_packet_size + Int(extra)
   for round in 0..10 {
@@ -274,20 +271,20 @@ test "any station of the largest feed can be asked for" {
     expect phone.receive(edit feed, 23) == [u16(number), u16(round)]
   }
 
-  phone.drain(edit feed, 600_000)
+  phone.settle(edit feed, 600_000)
 }
 
 test "a station whose notice is waiting can't be asked for" {
   var (feed, van) = with_van([3, 1])
   feed.choose_stations(van.subscriber, [3])
   expect feed.request(van.subscriber, 1) fails :unlisted_station(1)
-  expect deliver(edit van, edit feed) == (6, [1])
-  expect_settled(van, edit feed, [3])
+  expect van.receive(edit feed) == [1] and van.last_size == 6
+  van.expect_settled(edit feed, [3])
 }
 
 test "a number that's out of range is an unknown station" {
   var (feed, phone) = with_phone()
   number = each(-1, 10, 65_536, Int.min_value(), Int.max_value())
   expect feed.request(phone.subscriber, number) fails :unknown_station(named) and named == number
-  expect_settled(phone, edit feed, all)
+  phone.expect_settled(edit feed)
 }

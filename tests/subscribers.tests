@@ -1,5 +1,5 @@
 import dockfeed { Mirror, OutOfSequence, Subscriber }
-import ./helpers { Client, caught_up, city, deliver, next_packet, stocked }
+import ./helpers { Client, caught_up, city, next_packet, stocked }
 
 test "a subscriber that has left can't reach the one that takes its place" {
   var feed = city(3)
@@ -13,7 +13,7 @@ test "a subscriber that has left can't reach the one that takes its place" {
   expect feed.resync(gone) fails :unknown_subscriber
   expect feed.unsubscribe(gone) fails :unknown_subscriber
   expect next_packet(edit feed, gone, 100) fails :unknown_subscriber
-  client.drain(edit feed)
+  client.settle(edit feed)
 }
 
 test "a newcomer inherits nothing from the queue of one that left" {
@@ -38,25 +38,25 @@ test "a resync makes up for a lost packet, and waiting stations keep their place
   feed.publish(3, stocked(0))
   feed.resync(client.subscriber)
   expect client.receive(edit feed) == [3, 2, 0, 1]
-  client.drain(edit feed)
+  client.settle(edit feed)
 }
 
 test "a picture's first packet also reports the stations that it makes the mirror forget" {
   var feed = city(10), client = caught_up(edit feed)
   feed.resync(client.subscriber)
-  expect deliver(edit client, edit feed, 51) == (50, [0, 1, 2, 3, 4, 5, 6, 7, 8, 9])
+  expect client.receive(edit feed, 51) == [0, 1, 2, 3, 4, 5, 6, 7, 8, 9] and client.last_size == 50
   for number in 0..10 {
     expect (client.mirror.get(number) is not none) == (number < 5)
   }
 
-  expect deliver(edit client, edit feed, 51) == (48, [5, 6, 7, 8, 9])
+  expect client.receive(edit feed, 51) == [5, 6, 7, 8, 9] and client.last_size == 48
 }
 
 test "a resync serves a subscriber that has lost its mirror" {
   var feed = city(4), client = caught_up(edit feed)
   client.mirror = Mirror.new()
   feed.resync(client.subscriber)
-  client.drain(edit feed, 20)
+  client.settle(edit feed, 20)
 }
 
 test "a repeat of a picture's first packet can't bring back an old value" {
@@ -64,7 +64,7 @@ test "a repeat of a picture's first packet can't bring back an old value" {
   first = next_packet(edit feed, client.subscriber, 100)
   _ = client.mirror.apply(first)
   feed.publish(0, stocked(4))
-  client.drain(edit feed)
+  client.settle(edit feed)
 
   expect client.mirror.apply(first) fails OutOfSequence { expected: some(2), found: 0 }
   expect client.mirror.get(0) == stocked(4)
@@ -75,7 +75,7 @@ test "a picture that a later one has overtaken is refused" {
   late = next_packet(edit feed, client.subscriber, 100)
   feed.publish(0, stocked(4))
   feed.resync(client.subscriber)
-  client.drain(edit feed)
+  client.settle(edit feed)
 
   expect client.mirror.apply(late) fails OutOfSequence { expected: some(2), found: 0 }
 }
@@ -100,6 +100,6 @@ test "another feed's subscriber is refused where this feed's place is vacant" {
 
   var first = Client { subscriber: feed.subscribe() }
   var second = Client { subscriber: feed.subscribe() }
-  first.drain(edit feed)
-  second.drain(edit feed)
+  first.settle(edit feed)
+  second.settle(edit feed)
 }

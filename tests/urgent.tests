@@ -1,5 +1,5 @@
 import dockfeed { Feed, Percent, Station, max_stations, min_packet_size }
-import ./helpers { Client, caught_up, city, deliver, rent, rent_everywhere, run_empty, stocked }
+import ./helpers { Client, caught_up, city, rent, rent_everywhere, run_empty, stocked }
 
 // A packet of this size has room for ten records of one field each.
 const ten_records = 3 + 10 * 4
@@ -49,11 +49,11 @@ test "closing and running empty share one order, and reopening and refilling are
   rent(edit feed, 1)
   feed.publish(6, closed(stocked(5)))
   run_empty(edit feed, 3)
-  expect deliver(edit client, edit feed, 51) == (17, [6, 3, 1])
+  expect client.receive(edit feed, 51) == [6, 3, 1] and client.last_size == 17
 
   rent(edit feed, 1)
   for number in [6, 3] { feed.publish(number, stocked(5)) }
-  expect deliver(edit client, edit feed, 51) == (17, [1, 6, 3])
+  expect client.receive(edit feed, 51) == [1, 6, 3] and client.last_size == 17
 }
 
 test "they go first only up to their share" {

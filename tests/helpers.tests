@@ -53,8 +53,15 @@ pub fn Client.settle(edit self, edit feed: Feed, size: Size = roomy, list: List<
   @expect_settled(edit feed, list)
 }
 
-pub fn caught_up(edit feed: Feed, urgent_share: Percent = 50) -> Client {
-  var client = Client { subscriber: feed.subscribe(urgent_share) }
-  client.settle(edit feed)
+// Subscribes to a list, or to all stations if that's none, and delivers the full picture.
+pub fn caught_up(edit feed: Feed, share: Percent = 50, list: List<Int>? = none) -> Client {
+  subscriber = if list is some(numbers) {
+    feed.subscribe_to(numbers, share)
+  } else {
+    feed.subscribe(share)
+  }
+
+  var client = Client { subscriber }
+  client.settle(edit feed, list: list)
   client
 }

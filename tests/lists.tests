@@ -3,17 +3,23 @@
 import dockfeed { Feed, OutOfSequence, Percent, Station, max_stations, min_packet_size }
 import ./helpers { Client, caught_up, city, next_packet, rent, rent_everywhere, run_empty, stocked }
 
-// A feed of ten stations, and a sign that has been sent 7, 2 and 4.
+// Ten stations, and a sign that has been sent 7, 2 and 4. Station 0 has since run empty, so that
+// each test also shows that a change off the list, even an urgent one, leaves no trace in the
+// queue.
 fn with_sign() -> (Feed, Client) {
-  var feed = city(10), sign = Client { subscriber: feed.subscribe_to([7, 2, 7, 4]) }
-  expect feed.backlog(sign.subscriber) == 3
-  expect sign.receive(edit feed) == [7, 2, 4] and sign.last_size == 32
+  var feed = city(10)
+  sign = caught_up(edit feed, list: [7, 2, 4])
   run_empty(edit feed, 0)
   (feed, sign)
 }
 
 test "a newcomer is sent just its list, in order, and each station once" {
-  var (feed, sign) = with_sign()
+  var feed = city(10), sign = Client { subscriber: feed.subscribe_to([7, 2, 7, 4]) }
+  expect feed.backlog(sign.subscriber) == 3
+  expect sign.receive(edit feed) == [7, 2, 4] and sign.last_size == 32
+
+  // A station that isn't on the list is never sent, even if it's urgent.
+  run_empty(edit feed, 0)
   sign.expect_settled(edit feed, [2, 4, 7])
 }
 

@@ -1,32 +1,17 @@
 // Subscribers that ask for a station.
 
-import dockfeed { Feed, Percent, Station, max_stations, min_packet_size }
+import dockfeed { Percent, Station, max_stations, min_packet_size }
 import ./helpers { Client, caught_up, city, next_packet, rent, rent_everywhere, run_empty }
 
-// A feed of ten stations, and a phone that has been sent all of them.
-fn with_phone(share: Percent = 50) -> (Feed, Client) {
-  var feed = city(10)
-  phone = caught_up(edit feed, share)
-  (feed, phone)
-}
-
-// The same, with a van that has been sent its list.
-fn with_van(list: [Int]) -> (Feed, Client) {
-  var feed = city(10), van = Client { subscriber: feed.subscribe_to(list) }
-  _ = van.receive(edit feed)
-  van.expect_settled(edit feed, list)
-  (feed, van)
-}
-
 test "a requested station is sent whole, though nothing has changed" {
-  var (feed, phone) = with_phone()
+  var feed = city(10), phone = caught_up(edit feed)
   feed.request(phone.subscriber, 4)
   expect next_packet(edit feed, phone.subscriber, 100)
     == [0b10, 1, 0, 4, 0, 0b11_1111, 5, 0, 15, 0, 0, 1]
 }
 
 test "a repeated request counts once, for me alone, and brings the newest values" {
-  var (feed, phone) = with_phone()
+  var feed = city(10), phone = caught_up(edit feed)
   other = caught_up(edit feed)
   for _ in 0..3 { feed.request(phone.subscriber, 4) }
   expect feed.backlog(phone.subscriber) == 1 and feed.backlog(other.subscriber) == 0
@@ -49,7 +34,7 @@ test "a newcomer's request goes ahead of its picture" {
 }
 
 test "a request goes ahead of the urgent stations, and uses none of their share" {
-  var (feed, phone) = with_phone(share: 10)
+  var feed = city(10), phone = caught_up(edit feed, share: 10)
   for number in [1, 2] { rent(edit feed, number) }
   for number in [3, 6] { run_empty(edit feed, number) }
   feed.request(phone.subscriber, 2)
@@ -58,7 +43,7 @@ test "a request goes ahead of the urgent stations, and uses none of their share"
 }
 
 test "it uses none even if its station is urgent too" {
-  var (feed, phone) = with_phone(share: 10)
+  var feed = city(10), phone = caught_up(edit feed, share: 10)
   rent(edit feed, 1)
   for number in [3, 6] { run_empty(edit feed, number) }
   feed.request(phone.subscriber, 3)
@@ -68,7 +53,7 @@ test "it uses none even if its station is urgent too" {
 
 test "the share is still of all the bytes after the header" {
   // 11% of 97 bytes is room for two records, and 11% of the 88 after the request wouldn't be.
-  var (feed, phone) = with_phone(share: 11)
+  var feed = city(10), phone = caught_up(edit feed, share: 11)
   rent(edit feed, 1)
   for number in [3, 6, 7] { run_empty(edit feed, number) }
   feed.request(phone.subscriber, 2)
@@ -76,7 +61,7 @@ test "the share is still of all the bytes after the header" {
 }
 
 test "a new request replaces an open one, whose unchanged station keeps its place and is whole" {
-  var (feed, phone) = with_phone()
+  var feed = city(10), phone = caught_up(edit feed)
   rent(edit feed, 1)
   feed.request(phone.subscriber, 6)
   rent(edit feed, 2)
@@ -87,7 +72,7 @@ test "a new request replaces an open one, whose unchanged station keeps its plac
 }
 
 test "the earlier station keeps its urgent place too" {
-  var (feed, phone) = with_phone()
+  var feed = city(10), phone = caught_up(edit feed)
   rent(edit feed, 1)
   for number in [3, 6] { run_empty(edit feed, number) }
   for number in [3, 8] { feed.request(phone.subscriber, number) }
@@ -95,7 +80,7 @@ test "the earlier station keeps its urgent place too" {
 }
 
 test "if the earlier station changes while it waits, it carries just the change" {
-  var (feed, phone) = with_phone()
+  var feed = city(10), phone = caught_up(edit feed)
   for number in [6, 8] { feed.request(phone.subscriber, number) }
   rent(edit feed, 6)
   expect phone.receive(edit feed) == [8, 6] and phone.last_size == 17
@@ -103,7 +88,7 @@ test "if the earlier station changes while it waits, it carries just the change"
 }
 
 test "a request that's answered in an ordinary turn carries just the change, and ends" {
-  var (feed, phone) = with_phone()
+  var feed = city(10), phone = caught_up(edit feed)
   feed.request(phone.subscriber, 1)
   rent(edit feed, 8)
   feed.request(phone.subscriber, 8)
@@ -117,7 +102,7 @@ test "a request that's answered in an ordinary turn carries just the change, and
 }
 
 test "sending the station ends the request" {
-  var (feed, phone) = with_phone()
+  var feed = city(10), phone = caught_up(edit feed)
   feed.request(phone.subscriber, 4)
   expect phone.receive(edit feed) == [4]
   for number in [1, 4] { rent(edit feed, number) }
@@ -125,7 +110,7 @@ test "sending the station ends the request" {
 }
 
 test "dropping the station ends the request, and a list that has it doesn't" {
-  var (feed, van) = with_van([3, 1, 5])
+  var feed = city(10), van = caught_up(edit feed, list: [3, 1, 5])
   rent(edit feed, 3)
   feed.request(van.subscriber, 5)
   is_dropped = each(true, false)
@@ -137,7 +122,7 @@ test "dropping the station ends the request, and a list that has it doesn't" {
 }
 
 test "a resync keeps a request" {
-  var (feed, phone) = with_phone()
+  var feed = city(10), phone = caught_up(edit feed)
   rent(edit feed, 2)
   feed.request(phone.subscriber, 9)
   feed.resync(phone.subscriber)
@@ -146,7 +131,7 @@ test "a resync keeps a request" {
 }
 
 test "refusals can be told apart, and leave a request open" {
-  var (feed, van) = with_van([3, 1])
+  var feed = city(10), van = caught_up(edit feed, list: [3, 1])
   rent(edit feed, 3)
   feed.request(van.subscriber, 1)
   expect feed.request(van.subscriber, 10) fails :unknown_station(10)
@@ -159,7 +144,7 @@ test "refusals can be told apart, and leave a request open" {
 }
 
 test "a newcomer doesn't inherit the request of one that left" {
-  var (feed, gone) = with_phone()
+  var feed = city(10), gone = caught_up(edit feed)
   feed.request(gone.subscriber, 7)
   feed.unsubscribe(gone.subscriber)
   var van = Client { subscriber: feed.subscribe_to([3, 7]) }
@@ -168,7 +153,7 @@ test "a newcomer doesn't inherit the request of one that left" {
 }
 
 test "a request that can't go beside the oldest station waits for a packet with room for both" {
-  var (feed, phone) = with_phone()
+  var feed = city(10), phone = caught_up(edit feed)
   for number in [1, 2, 3, 8] { feed.request(phone.subscriber, number) }
 
   // Each record takes 9 bytes, and the header 3.
@@ -243,7 +228,7 @@ test "asking before every packet can't starve the others" (share: Percent, extra
 }
 
 test "urgent stations leave room for the oldest beside a request, unless it's the requested one" {
-  var (feed, phone) = with_phone(share: 100)
+  var feed = city(10), phone = caught_up(edit feed, share: 100)
   for number in [1, 2] { rent(edit feed, number) }
   for number in [3, 6, 7] { run_empty(edit feed, number) }
 
@@ -254,7 +239,7 @@ test "urgent stations leave room for the oldest beside a request, unless it's th
 }
 
 test "an urgent record that's too big to go beside a request holds back no other" {
-  var (feed, phone) = with_phone(share: 100)
+  var feed = city(10), phone = caught_up(edit feed, share: 100)
   for number in [1, 2] { rent(edit feed, number) }
   feed.publish(3, Station { free_docks: 300 })
   run_empty(edit feed, 6)
@@ -275,7 +260,7 @@ test "any station of the largest feed can be asked for" {
 }
 
 test "a station whose notice is waiting can't be asked for" {
-  var (feed, van) = with_van([3, 1])
+  var feed = city(10), van = caught_up(edit feed, list: [3, 1])
   feed.choose_stations(van.subscriber, [3])
   expect feed.request(van.subscriber, 1) fails :unlisted_station(1)
   expect van.receive(edit feed) == [1] and van.last_size == 6
@@ -283,7 +268,7 @@ test "a station whose notice is waiting can't be asked for" {
 }
 
 test "a number that's out of range is an unknown station" {
-  var (feed, phone) = with_phone()
+  var feed = city(10), phone = caught_up(edit feed)
   number = each(-1, 10, 65_536, Int.min_value(), Int.max_value())
   expect feed.request(phone.subscriber, number) fails :unknown_station(named) and named == number
   phone.expect_settled(edit feed)

@@ -315,15 +315,29 @@ test "the feed sends what the plain version does" (
   world.drain()
 }
 
-// Generated runs are short, and never have enough subscribers to fill a group of 64.
-test "a long run, with many subscribers taking turns" {
-  (client_count, seed) = each((2, 1), (5, 2), (70, 3), (130, 4))
+// Generated runs are short, and never have enough subscribers to fill a group of 64. This one takes
+// its steps from draw, which is also given a number for picking a station or a client.
+fn long_run(
+  client_count: Size,
+  seed: Int,
+  step_count: Size,
+  draw: fn(edit random.Rng, u8) -> Step,
+) {
   var world = World.new(12), rng = random.new(seed)
   for _ in 0..client_count { world.step(:join(rng.below(101))) }
 
-  for _ in 0..3000 {
+  for _ in 0..step_count {
     pick = u8(rng.below(256))
-    world.step(match rng.below(100) {
+    world.step(draw(edit rng, pick))
+  }
+
+  world.drain()
+}
+
+test "a long run, with many subscribers taking turns" {
+  (client_count, seed) = each((2, 1), (5, 2), (70, 3), (130, 4))
+  long_run(client_count, seed, step_count: 3000, (edit rng, pick) => {
+    match rng.below(100) {
       0 => :join(rng.below(101))
       1 => :leave(pick)
       2 => :resync(pick)
@@ -334,21 +348,15 @@ test "a long run, with many subscribers taking turns" {
       })
       7..=49 => :move_bikes(pick, rng.below(3), rng.below(3))
       else => :receive(pick, 20 + rng.below(40))
-    })
-  }
-
-  world.drain()
+    }
+  })
 }
 
 test "a long run, with lists that keep changing" {
   (client_count, seed) = each((1, 1), (3, 2), (70, 3))
-  var world = World.new(12), rng = random.new(seed)
-  for _ in 0..client_count { world.step(:join(rng.below(101))) }
-
-  for _ in 0..3000 {
-    pick = u8(rng.below(256))
+  long_run(client_count, seed, step_count: 3000, (edit rng, pick) => {
     list = List.filled_by(rng.below(16), _ => u8(rng.below(12)))
-    world.step(match rng.below(100) {
+    match rng.below(100) {
       0 => :join_with(rng.below(101), list)
       1 => :leave(pick)
       2..=5 => :resync(pick)
@@ -356,20 +364,14 @@ test "a long run, with lists that keep changing" {
       9..=29 => :choose(pick, list)
       30..=59 => :move_bikes(pick, rng.below(3), rng.below(3))
       else => :receive(pick, 20 + rng.below(40))
-    })
-  }
-
-  world.drain()
+    }
+  })
 }
 
 test "a long run, with many requests and small packets" {
   (client_count, seed) = each((1, 1), (3, 2), (70, 3))
-  var world = World.new(12), rng = random.new(seed)
-  for _ in 0..client_count { world.step(:join(rng.below(101))) }
-
-  for _ in 0..4000 {
-    pick = u8(rng.below(256))
-    world.step(match rng.below(100) {
+  long_run(client_count, seed, step_count: 4000, (edit rng, pick) => {
+    match rng.below(100) {
       0 => :join(rng.below(101))
       1 => :leave(pick)
       2 => :resync(pick)
@@ -379,10 +381,8 @@ test "a long run, with many requests and small packets" {
       16..=49 => :move_bikes(pick, rng.below(3), rng.below(3))
       50..=74 => :request(pick, u8(rng.below(12)))
       else => :receive(pick, 20 + rng.below(25))
-    })
-  }
-
-  world.drain()
+    }
+  })
 }
 
 test "a city of 500 stations, with packets of up to 1,200 bytes" {

@@ -46,7 +46,7 @@ test "a feed with no stations still tells a newcomer so" {
   _ = caught_up(edit feed)
 }
 
-test "the most stations that the format allows" {
+test "a feed can have the most stations that the format allows, and no more" {
   expect Feed.new(List.filled(max_stations + 1, Station {})) fails :too_many_stations
 
   var feed = city(max_stations), client = caught_up(edit feed)

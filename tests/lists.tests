@@ -98,7 +98,7 @@ test "an empty station that's dropped and listed again still goes first" {
   expect phone.mirror.get(499) == feed.get(499)
 }
 
-test "so does one that ran empty while its notice waited, but not one that's new to the list" {
+test "a station that ran empty while its notice waited is urgent when listed, but a new one isn't" {
   var (feed, van) = with_sign()
   rent(edit feed, 4)
   feed.choose_stations(van.subscriber, [7, 4])
@@ -109,7 +109,7 @@ test "so does one that ran empty while its notice waited, but not one that's new
   van.expect_settled(edit feed, [2, 4, 7, 9])
 }
 
-test "those that are listed again join the back of the urgent order, and keep their places" {
+test "unusable stations that are listed again go last in the urgent order, and keep their places" {
   share = each(100, 0)
   var feed = city(10)
   feed.publish(1, Station { ..stocked(5), is_open: false })
@@ -208,7 +208,7 @@ test "a station that was sent before a resync still gets a notice when it's drop
   sign.expect_settled(edit feed, [])
 }
 
-test "a bad list, then the empty list, and then all stations" {
+test "a refused list changes nothing, an empty one drops all, and all can then be chosen again" {
   var (feed, sign) = with_sign()
   expect feed.choose_stations(sign.subscriber, [1, 10, -1]) fails :unknown_station(10)
   sign.expect_settled(edit feed, [2, 4, 7])
@@ -246,7 +246,7 @@ test "a list that's given before the first packet leaves its stations in their p
   sign.expect_settled(edit feed, [495, 496, 497, 498, 499])
 }
 
-test "one that has left can't choose, and passes nothing on to the one that takes its place" {
+test "a subscriber that has left can't choose, and passes no list on to the next in its place" {
   var (feed, gone) = with_sign()
   feed.choose_stations(gone.subscriber, [7, 4])
   feed.unsubscribe(gone.subscriber)
@@ -260,7 +260,7 @@ test "one that has left can't choose, and passes nothing on to the one that take
   van.expect_settled(edit feed, [1])
 }
 
-test "the most stations that can be listed again as urgent" {
+test "every station of the largest feed can be listed again as urgent" {
   var feed = Feed.new(List.filled(max_stations, Station { free_docks: 20 }))
   var van = caught_up(edit feed, 100)
   backward = List.filled_by(max_stations, place => max_stations - 1 - place)
@@ -272,7 +272,7 @@ test "the most stations that can be listed again as urgent" {
   expect van.receive(edit feed, 20) == backward.reversed().map(number => u16(number))
 }
 
-test "the longest list, and the most notices" {
+test "every station of the largest feed can be listed twice over, and then dropped" {
   var feed = city(max_stations)
   backward = List.filled_by(max_stations, place => max_stations - 1 - place)
   var van = Client { subscriber: feed.subscribe_to(backward + backward) }

@@ -42,7 +42,7 @@ test "a request goes ahead of the urgent stations, and uses none of their share"
   phone.expect_settled(edit feed)
 }
 
-test "it uses none even if its station is urgent too" {
+test "a requested station uses none of the urgent share, even if it's urgent too" {
   var feed = city(10), phone = caught_up(edit feed, share: 10)
   rent(edit feed, 1)
   for number in [3, 6] { run_empty(edit feed, number) }
@@ -51,7 +51,7 @@ test "it uses none even if its station is urgent too" {
   phone.expect_settled(edit feed)
 }
 
-test "the share is still of all the bytes after the header" {
+test "beside a request, the urgent share is still of all the bytes after the header" {
   // 11% of 97 bytes is room for two records, and 11% of the 88 after the request wouldn't be.
   var feed = city(10), phone = caught_up(edit feed, share: 11)
   rent(edit feed, 1)
@@ -71,7 +71,7 @@ test "a new request replaces an open one, whose unchanged station keeps its plac
   phone.expect_settled(edit feed)
 }
 
-test "the earlier station keeps its urgent place too" {
+test "a station whose request was replaced keeps its urgent place" {
   var feed = city(10), phone = caught_up(edit feed)
   rent(edit feed, 1)
   for number in [3, 6] { run_empty(edit feed, number) }
@@ -79,7 +79,7 @@ test "the earlier station keeps its urgent place too" {
   expect phone.receive(edit feed) == [8, 3, 6, 1] and phone.last_size == 27
 }
 
-test "if the earlier station changes while it waits, it carries just the change" {
+test "a station whose request was replaced, and that then changes, carries just the change" {
   var feed = city(10), phone = caught_up(edit feed)
   for number in [6, 8] { feed.request(phone.subscriber, number) }
   rent(edit feed, 6)
@@ -101,7 +101,7 @@ test "a request that's answered in an ordinary turn carries just the change, and
   expect phone.receive(edit feed) == [1, 8] and phone.last_size == 13
 }
 
-test "sending the station ends the request" {
+test "sending a requested station ends the request" {
   var feed = city(10), phone = caught_up(edit feed)
   feed.request(phone.subscriber, 4)
   expect phone.receive(edit feed) == [4]
@@ -109,7 +109,7 @@ test "sending the station ends the request" {
   expect phone.receive(edit feed) == [1, 4] and phone.last_size == 13
 }
 
-test "dropping the station ends the request, and a list that has it doesn't" {
+test "dropping a requested station ends the request, and a list that has it doesn't" {
   var feed = city(10), van = caught_up(edit feed, list: [3, 1, 5])
   rent(edit feed, 3)
   feed.request(van.subscriber, 5)
@@ -130,7 +130,7 @@ test "a resync keeps a request" {
   phone.expect_settled(edit feed)
 }
 
-test "refusals can be told apart, and leave a request open" {
+test "refused requests can be told apart, and leave an earlier one open" {
   var feed = city(10), van = caught_up(edit feed, list: [3, 1])
   rent(edit feed, 3)
   feed.request(van.subscriber, 1)
@@ -267,7 +267,7 @@ test "a station whose notice is waiting can't be asked for" {
   van.expect_settled(edit feed, [3])
 }
 
-test "a number that's out of range is an unknown station" {
+test "a request for a number that's out of range is refused as an unknown station" {
   var feed = city(10), phone = caught_up(edit feed)
   number = each(-1, 10, 65_536, Int.min_value(), Int.max_value())
   expect feed.request(phone.subscriber, number) fails :unknown_station(named) and named == number

@@ -14,7 +14,7 @@ test "stations that become empty or full go first, in the order that they did" {
   expect client.receive(edit feed) == [4, 2, 0, 1, 3]
 }
 
-test "what counts as becoming empty, full or closed" {
+test "a change is urgent just if it makes a station empty, full or closed" {
   (before, after, goes_first) = each(
     (stocked(1), stocked(0), true),
     (Station { ebikes: 1, free_docks: 1 }, Station { broken_bikes: 1, free_docks: 1 }, true),
@@ -56,7 +56,7 @@ test "closing and running empty share one order, and reopening and refilling are
   expect client.receive(edit feed, 51) == [1, 6, 3] and client.last_size == 17
 }
 
-test "they go first only up to their share" {
+test "urgent stations go first only up to their share" {
   (share, count) = each((0, 0), (9, 0), (10, 1), (39, 3), (50, 5), (90, 9), (100, 9))
   var feed = city(40), client = caught_up(edit feed, share)
   for number in 0..20 { feed.publish(number, stocked(4)) }
@@ -65,7 +65,7 @@ test "they go first only up to their share" {
   expect client.receive(edit feed, ten_records) == expected
 }
 
-test "a station goes first whatever its number" {
+test "an urgent station goes first whatever its number" {
   var feed = city(max_stations), client = caught_up(edit feed)
   urgent: List<u16> = [65_534, 256, 255, 499, 32_768, 32_767]
   feed.publish(0, stocked(4))
@@ -73,7 +73,7 @@ test "a station goes first whatever its number" {
   expect client.receive(edit feed) == urgent + [0]
 }
 
-test "the share is of the whole packet, however large" {
+test "the urgent share is of the whole packet, however large" {
   // Each record takes 4 bytes. A phone's 1,200 have room for 299, and 70,003 for 17,500.
   (station_count, size, share, urgent_count, count) = each(
     (500, 1200, 25, 74, 299),
@@ -91,7 +91,7 @@ test "the share is of the whole packet, however large" {
   expect client.receive(edit feed, size) == expected
 }
 
-test "beyond their share they keep their ordinary turn, so no room is wasted" {
+test "urgent stations beyond their share keep their ordinary turn, so no room is wasted" {
   var feed = city(12), client = caught_up(edit feed, 20)
   for number in 0..12 {
     feed.publish(number, stocked(if number == 5 { 4 } else { 0 }))

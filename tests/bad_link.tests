@@ -2,7 +2,7 @@
 // that doesn't.
 
 import dockfeed { Feed, Mirror, OutOfSequence, Station, Subscriber }
-import ./helpers { Client, caught_up, city, next_packet, stocked }
+import ./helpers { Client, caught_up, city, next_packet, rent, stocked }
 
 type Small = Int where 0 <= it <= 2
 
@@ -98,4 +98,34 @@ test "a resync makes up for 32,767 lost packets, and after more a new mirror doe
   }
 
   client.settle(edit feed)
+}
+
+test "a packet that's only repeated needs no resync" {
+  var feed = city(10), client = caught_up(edit feed)
+  rent(edit feed, 1)
+  packet = next_packet(edit feed, client.subscriber, 51)
+  expect client.mirror.apply(packet) == [1]
+  expect client.mirror.apply(packet) fails OutOfSequence { expected: some(2), found: 1 }
+
+  rent(edit feed, 2)
+  expect client.receive(edit feed, 51) == [2] and client.last_size == 8
+  client.expect_settled(edit feed)
+}
+
+test "a request whose answer is lost has to be made again, even after a resync" {
+  var feed = city(10), phone = caught_up(edit feed)
+  feed.request(phone.subscriber, 9)
+  _ = next_packet(edit feed, phone.subscriber, 51)
+
+  // The mirror reports the stations that it forgets as well, so get shows which ones came.
+  feed.resync(phone.subscriber)
+  _ = phone.receive(edit feed, 51)
+  expect phone.last_size == 50
+  for number in 0..10 {
+    expect (phone.mirror.get(number) is not none) == (number < 5)
+  }
+
+  feed.request(phone.subscriber, 9)
+  expect phone.receive(edit feed, 51) == [9, 5, 6, 7, 8] and phone.last_size == 48
+  phone.expect_settled(edit feed)
 }

@@ -1,6 +1,6 @@
 // Subscribers that choose their stations.
 
-import dockfeed { Feed, OutOfSequence, Percent, Station, max_stations, min_packet_size }
+import dockfeed { Feed, Malformed, OutOfSequence, Percent, Station, max_stations, min_packet_size }
 import ./helpers { Client, caught_up, city, next_packet, rent, rent_everywhere, run_empty, stocked }
 
 // Ten stations, and a sign that has been sent 7, 2 and 4. Station 0 has since run empty, so that
@@ -88,6 +88,21 @@ test "a station that's listed again takes its notice's place, and is sent whole"
   sign.expect_settled(edit feed, [2, 4, 7])
 }
 
+test "a station that's listed again keeps its old values in the full picture until it's sent" {
+  var feed = city(10), sign = caught_up(edit feed, list: [7, 2, 4])
+  for number in [4, 7] { rent(edit feed, number) }
+  feed.choose_stations(sign.subscriber, [7, 4])
+  rent(edit feed, 2)
+  feed.choose_stations(sign.subscriber, [7, 2, 4])
+
+  expect sign.receive(edit feed, 20) == [4, 7] and sign.last_size == 13
+  expect sign.mirror.has_full_picture() and not sign.mirror.is_caught_up
+  expect sign.mirror.get(2) == stocked(5)
+  expect sign.receive(edit feed, 20) == [2] and sign.last_size == 12
+  expect sign.mirror.get(2) == Station { bikes: 4, free_docks: 16 }
+  sign.expect_settled(edit feed, [2, 4, 7])
+}
+
 test "an empty station that's dropped and listed again still goes first" {
   var feed = city(500), phone = caught_up(edit feed)
   rent_everywhere(edit feed)
@@ -96,6 +111,21 @@ test "an empty station that's dropped and listed again still goes first" {
   feed.choose_all_stations(phone.subscriber)
   expect phone.receive(edit feed, 51) == [499, 0, 1, 2, 3, 4, 5, 6] and phone.last_size == 47
   expect phone.mirror.get(499) == feed.get(499)
+}
+
+test "a station that's listed again is passed over until the share has room for all of it" {
+  var feed = city(500), phone = caught_up(edit feed, share: 15)
+  rent_everywhere(edit feed)
+  run_empty(edit feed, 499)
+  feed.choose_stations(phone.subscriber, List.filled_by(499, number => number))
+  feed.choose_all_stations(phone.subscriber)
+
+  // The shares are 7, 8 and 9 bytes, and station 499 takes 9.
+  expect phone.receive(edit feed, 51) == [0, 1, 2, 3, 4, 5, 6, 7, 8] and phone.last_size == 48
+  expect phone.receive(edit feed, 62) == [9, 10, 11, 12, 13, 14, 15, 16, 17, 18, 19]
+  expect phone.last_size == 58
+  expect phone.receive(edit feed, 63) == [499, 20, 21, 22, 23, 24, 25, 26, 27, 28, 29]
+  expect phone.last_size == 62 and phone.mirror.get(499) == feed.get(499)
 }
 
 test "a station that ran empty while its notice waited is urgent when listed, but a new one isn't" {
@@ -185,6 +215,12 @@ test "a sign on a quiet list can't know that a packet was lost, until it asks fo
   expect sign.receive(edit feed, 51) == [2, 4, 7] and sign.last_size == 32
   expect sign.mirror.get(7) == Station { bikes: 0, free_docks: 20 }
   sign.expect_settled(edit feed, [2, 4, 7])
+}
+
+test "a record with no fields is no notice, and is refused for a station that isn't known" {
+  var feed = city(10), sign = caught_up(edit feed, list: [7, 2, 4])
+  expect sign.mirror.apply([0, 1, 0, 3, 0, 0]) fails Malformed { offset: 3 }
+  expect sign.mirror.apply([0, 1, 0, 2, 0, 0]) == [2] and sign.mirror.get(2) == stocked(5)
 }
 
 test "a notice keeps its place through a resync" {

@@ -238,6 +238,20 @@ test "urgent stations leave room for the oldest beside a request, unless it's th
   expect phone.receive(edit feed, 22) == if number == 1 { [1, 3, 6] } else { [8, 3, 1] }
 }
 
+test "urgent stations leave room for the oldest beside a request when the oldest is a notice" {
+  var feed = city(10), van = caught_up(edit feed, share: 100, list: [7, 2, 4, 5])
+  feed.choose_stations(van.subscriber, [7, 4, 5])
+  for number in [7, 5] { run_empty(edit feed, number) }
+  feed.request(van.subscriber, 4)
+
+  packet = next_packet(edit feed, van.subscriber, 20)
+  expect packet[3..]
+    == concat([[4, 0, 0b11_1111, 5, 0, 15, 0, 0, 1], [7, 0, 0b101, 0, 20], [2, 0, 0x80]])
+  expect van.mirror.apply(packet) == [4, 7, 2]
+  expect van.receive(edit feed, 20) == [5] and van.last_size == 8
+  van.expect_settled(edit feed, [4, 5, 7])
+}
+
 test "an urgent record that's too big to go beside a request holds back no other" {
   var feed = city(10), phone = caught_up(edit feed, share: 100)
   for number in [1, 2] { rent(edit feed, number) }

@@ -112,7 +112,8 @@ pub fn Feed.publish(edit self, number: Int, state: Station) fails FeedError {
   claim if (old self).get(number) is some(before) {
     every subscriber: Subscriber {
       if @has(subscriber) {
-        @queue(subscriber) == (old self).queue(subscriber).with_report(u16(number), before, state)
+        @queue(subscriber)
+          == (old self).queue(subscriber).with_published(u16(number), before, state)
       }
     }
   }
@@ -247,6 +248,9 @@ pub fn Feed.choose_stations(edit self, subscriber: Subscriber, numbers: [Int]) f
 
   @check(subscriber)
   @check_stations(numbers)
+
+  // Both steps add to the back of the queue. Listing comes first, so that the stations that the
+  // subscriber now wants don't wait behind new notices for those that it doesn't.
   @groups[subscriber.group()].list_each(subscriber.lane(), numbers, @current)
   @groups[subscriber.group()].drop_others(subscriber.lane(), numbers)
 }

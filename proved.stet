@@ -4,9 +4,9 @@
 part proofs/in_step, proofs/lists, proofs/turns
 
 import ./dockfeed { Feed, Mirror, Percent, Station, Subscriber, min_packet_size }
-import ./core/lists { Standing, is_covered }
+import ./core/lists { Standing, is_list_held }
 import ./core/mirror as mirrors {
-  are_usable, covers_list, is_next, is_update, known_stations, starting_point, takes_picture,
+  are_usable, holds_list, is_next, is_update, known_stations, starting_point, takes_picture,
   may_come_next,
 }
 import ./core/queue { Queue, whole_record }
@@ -105,14 +105,14 @@ pub fn my_mirror_knows_how_it_stands(
   spec has_packet = not feed.queue(me).is_idle()
   _ = receive(edit feed, me, edit mirror, size)
   backlog = feed.backlog(me)
-  spec holds_list = every number in 0..feed.station_count() {
+  spec knows_list = every number in 0..feed.station_count() {
     not list.has(number) or mirror.get(number) is not none
   }
 
   proof_only(
     mirror.is_caught_up == (backlog == 0)
       and mirror.station_count() == feed.station_count()
-      and (not has_packet or mirror.has_full_picture() == holds_list)
+      and (not has_packet or mirror.has_full_picture() == knows_list)
   )
 }
 
@@ -556,7 +556,7 @@ fn publish(edit feed: Feed, me: Subscriber, mirror: Mirror, number: Int, state: 
 
   feed.publish(number, state) catch _ { return }
   prove feed.values() == (old feed).values().with_item_at(number, state.values())
-  proof report_keeps_step(
+  proof publish_keeps_step(
     mirror,
     (old feed).queue(me),
     (old feed).values(),
@@ -626,7 +626,7 @@ fn accept(
   claim succeeds and result == records.map(record => record.station)
   claim is_update(starting_point(old mirror, header), known_stations(mirror), records)
   claim is_next(mirror, header.sequence +% 1)
-  claim mirror.is_caught_up == header.is_drained and covers_list(mirror) == header.covers_list
+  claim mirror.is_caught_up == header.is_drained and holds_list(mirror) == header.holds_list
 
   report = mirror.apply(packet)
   proof_only(report[..records.size])

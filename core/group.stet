@@ -334,7 +334,7 @@ pub fn Group.fill(edit self, lane: Lane, current: [Values], edit packet: [u8]) -
   prove sent == before.sent_in_turn(current, packet.size)
 
   header.is_drained = @backlog(lane) == 0
-  header.covers_list = @lists.is_covered(lane)
+  header.holds_list = @lists.is_list_held(lane)
   header.write(edit packet)
   @streams[lane] = Stream {
     ..@streams[lane],

@@ -169,8 +169,8 @@ fn with_lane(lanes: Lanes, lane: Lane, is_in: Bool) -> Lanes {
 }
 
 // Whether only some stations are listed, and the mirror holds all of those.
-pub fn Lists.is_covered(self, lane: Lane) -> Bool {
-  claim result == is_covered(@of(lane))
+pub fn Lists.is_list_held(self, lane: Lane) -> Bool {
+  claim result == is_list_held(@of(lane))
 
   @listed_counts[lane] < @rows.size and @missing_counts[lane] == 0
 }
@@ -193,7 +193,7 @@ spec fn standings(rows: [Row], lane: Lane) -> [Standing] {
   })
 }
 
-pub spec fn is_covered(all: [Standing]) -> Bool {
+pub spec fn is_list_held(all: [Standing]) -> Bool {
   (any standing in all { not standing.is_listed })
     and every standing in all { not standing.is_missing() }
 }

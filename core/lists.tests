@@ -46,5 +46,5 @@ fn expect_same(lists: Lists, lane: Lane, model: [Standing; 3]) {
   }
 
   listed = model.filter(standing => standing.is_listed)
-  expect lists.is_covered(lane) == (listed.size < 3 and listed.all(standing => standing.is_held))
+  expect lists.is_list_held(lane) == (listed.size < 3 and listed.all(standing => standing.is_held))
 }

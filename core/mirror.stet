@@ -14,7 +14,7 @@ const max_lost_packets = 32_767
 pub type Mirror {
   stations: List<Values?> = [],  // Each is none until its first record, and after a notice.
   next_sequence: u16? = none,
-  covers_list: Bool = false,  // As the last packet's header said.
+  holds_list: Bool = false,  // As the last packet's header said.
 
   // Whether the last packet that was applied left the feed with nothing more to send. It stays true
   // if a later one is lost, so on a link that loses packets, ask for a listed station now and then.
@@ -44,11 +44,11 @@ pub fn Mirror.get(self, number: Int) -> Station? { from_values(try (try @station
 // have changed since.
 pub fn Mirror.has_full_picture(self) -> Bool {
   claim result
-    == (covers_list(self)
+    == (holds_list(self)
       or (@next_sequence is not none
         and every number in 0..@station_count() { @get(number) is not none }))
 
-  @covers_list or (@next_sequence is not none and @stations.all(values => values is not none))
+  @holds_list or (@next_sequence is not none and @stations.all(values => values is not none))
 }
 
 // Applies a packet, and returns the numbers of its stations in the order that they were sent,
@@ -59,7 +59,7 @@ pub fn Mirror.apply(edit self, packet: [u8]) -> List<u16> fails Malformed | OutO
   claim if wire.read_header(packet) returns header {
     (fails OutOfSequence) == (not may_come_next(old self, header))
       and (fails or (is_next(self, header.sequence +% 1) and @is_caught_up == header.is_drained))
-      and (fails or covers_list(self) == header.covers_list)
+      and (fails or holds_list(self) == header.holds_list)
   }
 
   // Whatever the packet, a display that redraws just these stations agrees with the mirror.
@@ -101,7 +101,7 @@ pub fn Mirror.apply(edit self, packet: [u8]) -> List<u16> fails Malformed | OutO
   merge_all(edit @stations, records)
   @next_sequence = header.sequence +% 1
   @is_caught_up = header.is_drained
-  @covers_list = header.covers_list
+  @holds_list = header.holds_list
   records.map(record => record.station) + forgotten
 }
 
@@ -210,7 +210,7 @@ fn merge(edit known: Values?, record: Record) {
 
 pub spec fn known_stations(mirror: Mirror) -> [Values?] { mirror.stations }
 
-pub spec fn covers_list(mirror: Mirror) -> Bool { mirror.covers_list }
+pub spec fn holds_list(mirror: Mirror) -> Bool { mirror.holds_list }
 
 pub spec fn is_next(mirror: Mirror, sequence: u16) -> Bool { mirror.next_sequence == sequence }
 

@@ -1,7 +1,7 @@
 // One subscriber's queue as plain lists, and what each event does to it. The claims on Group and
 // Feed say that the real queues behave like this. None of it is compiled.
 
-import ./lists { Standing, is_covered }
+import ./lists { Standing, is_list_held }
 import ./rings { has_no_repeats, joined, without, without_twice }
 import ./station { Mask, Station, Values, all_fields, changed_fields, from_values }
 import ./wire { Header, Record }
@@ -55,7 +55,7 @@ pub spec fn Queue.empty(station_count: Int, urgent_share: Int) -> Queue {
   }
 }
 
-pub spec fn Queue.with_report(self, station: u16, before: Station, after: Station) -> Queue {
+pub spec fn Queue.with_published(self, station: u16, before: Station, after: Station) -> Queue {
   require station < @masks.size
 
   if after == before { return self }
@@ -316,7 +316,7 @@ pub spec fn Queue.header(self, sent: [u16]) -> Header {
     sequence: @sequence,
     station_count: if @starts_picture { some(u16(@masks.size)) } else { none },
     is_drained: without(@waiting, sent).size == 0,
-    covers_list: is_covered(@without(sent).standings),
+    holds_list: is_list_held(@without(sent).standings),
   }
 }
 

@@ -2,7 +2,7 @@
 
 must not panic
 
-// What a station reports. bikes and ebikes count only those that can be rented.
+// A station's state at one moment. bikes and ebikes count only those that can be rented.
 pub data Station {
   bikes: u16 = 0,
   ebikes: u16 = 0,

@@ -22,7 +22,7 @@ import ./station { Mask, Values, all_fields, field_count, fields_where, has_fiel
 
 const starts_picture_flag: u8 = 0b01
 const drained_flag: u8 = 0b10
-const covers_list_flag: u8 = 0b100
+const holds_list_flag: u8 = 0b100
 const wide_flag: u8 = 0b100_0000
 const notice_flag: u8 = 0b1000_0000
 
@@ -32,9 +32,9 @@ pub const min_packet_size = 5 + 3 + 2 * field_count
 // A record with one field. Only a notice is shorter.
 pub const min_record_size = 3 + 1
 
-// station_count is there only in the packet that starts a full picture. covers_list is never set
+// station_count is there only in the packet that starts a full picture. holds_list is never set
 // when every station is listed, since a mirror can then see for itself whether it has them all.
-pub data Header { sequence: u16, station_count: u16?, is_drained: Bool, covers_list: Bool = false }
+pub data Header { sequence: u16, station_count: u16?, is_drained: Bool, holds_list: Bool = false }
 
 // Only the values that the mask picks out are sent. The others are read back as 0. A notice's mask
 // is 0.
@@ -57,7 +57,7 @@ pub fn Header.write(self, edit packet: [u8]) {
   claim packet == @bytes() + (old packet)[@size()..]
 
   packet[0] = if @is_drained { drained_flag } else { 0 }
-  if @covers_list { packet[0] |= covers_list_flag }
+  if @holds_list { packet[0] |= holds_list_flag }
   packet.store_le16(1, @sequence)
   if @station_count is some(count) {
     packet[0] |= starts_picture_flag
@@ -76,7 +76,7 @@ pub fn read_header(packet: [u8]) -> Header fails Malformed {
 
   sequence = packet.le16(1) else fail Malformed { offset: 0 }
   flags = packet[0]
-  if flags & ~(starts_picture_flag | drained_flag | covers_list_flag) != 0 {
+  if flags & ~(starts_picture_flag | drained_flag | holds_list_flag) != 0 {
     fail Malformed { offset: 0 }
   }
 
@@ -84,7 +84,7 @@ pub fn read_header(packet: [u8]) -> Header fails Malformed {
     sequence,
     station_count: none,
     is_drained: flags & drained_flag != 0,
-    covers_list: flags & covers_list_flag != 0,
+    holds_list: flags & holds_list_flag != 0,
   }
 
   if flags & starts_picture_flag != 0 {
@@ -189,7 +189,7 @@ spec fn two_bytes(number: u16) -> [u8] { [u8(number % 256), u8(number / 256)] }
 
 pub spec fn Header.bytes(self) -> [u8] {
   drained: u8 = if @is_drained { 2 } else { 0 }
-  flags = if @covers_list { drained + 4 } else { drained }
+  flags = if @holds_list { drained + 4 } else { drained }
   count = @station_count else return [flags] + two_bytes(@sequence)
   [flags + 1] + two_bytes(@sequence) + two_bytes(count)
 }

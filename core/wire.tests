@@ -12,9 +12,7 @@ test "headers, worked by hand" {
   expect packet == [0b10, 2, 1, 0, 0]
   Header { sequence: 7, station_count: 520, is_drained: false }.write(edit packet)
   expect packet == [0b01, 7, 0, 8, 2]
-  Header { sequence: 7, station_count: 520, is_drained: false, covers_list: true }.write(
-    edit packet
-  )
+  Header { sequence: 7, station_count: 520, is_drained: false, holds_list: true }.write(edit packet)
   expect packet == [0b101, 7, 0, 8, 2]
 }
 

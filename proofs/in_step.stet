@@ -18,7 +18,7 @@ spec fn is_in_step(mirror: Mirror, queue: Queue, current: [Values]) -> Bool {
   } else {
     is_next(mirror, queue.sequence)
       and mirror.is_caught_up == (not queue.promised_more)
-      and covers_differences(queue, known, current)
+      and queues_differences(queue, known, current)
   }
 }
 
@@ -37,15 +37,16 @@ spec fn hurries_bad_news(queue: Queue, known: [Values?], current: [Values]) -> B
 
 // Whether the feed knows which stations a mirror holds, and every field of a listed station that
 // the mirror lacks, or has wrong, is waiting to be sent.
-spec fn covers_differences(queue: Queue, known: [Values?], current: [Values]) -> Bool {
+spec fn queues_differences(queue: Queue, known: [Values?], current: [Values]) -> Bool {
   queue.masks.size == known.size == current.size and every station in 0..current.size {
     queue.standing(station).is_held == (known[station] is not none)
       and (not queue.is_listed(station)
-        or covers(queue.masks[station], known[station], current[station]))
+        or has_stale_fields(queue.masks[station], known[station], current[station]))
   }
 }
 
-spec fn covers(mask: Mask, known: Values?, current: Values) -> Bool {
+// Whether a mask has every field that a mirror lacks, or has wrong.
+spec fn has_stale_fields(mask: Mask, known: Values?, current: Values) -> Bool {
   values = known else return mask == all_fields
   every field in 0..field_count { has_field(mask, field) or values[field] == current[field] }
 }
@@ -66,14 +67,14 @@ proof fn choice_keeps_step(
 // The header's flag, or else the mirror's own count, says whether it holds all of the list.
 proof fn flag_is_right(mirror: Mirror, queue: Queue, current: [Values]) {
   require queue.is_sound(), is_in_step(mirror, queue, current), not queue.starts_picture
-  require covers_list(mirror) == is_covered(queue.standings)
+  require holds_list(mirror) == is_list_held(queue.standings)
 
   spec known = known_stations(mirror)
-  claim (covers_list(mirror) or every station in 0..known.size { known[station] is not none })
+  claim (holds_list(mirror) or every station in 0..known.size { known[station] is not none })
     == every station in 0..known.size { not queue.is_listed(station) or known[station] is not none }
 }
 
-proof fn report_keeps_step(
+proof fn publish_keeps_step(
   mirror: Mirror,
   queue: Queue,
   current: [Values],
@@ -87,7 +88,7 @@ proof fn report_keeps_step(
 
   claim is_in_step(
     mirror,
-    queue.with_report(station, before, after),
+    queue.with_published(station, before, after),
     current.with_item_at(station, after.values()),
   )
 }
@@ -127,6 +128,6 @@ proof fn stays_in_step(before: Mirror, after: Mirror, queue: Queue, current: [Va
       == if queue.is_listed(station) { some(current[station]) } else { none }
   }
 
-  claim covers_differences(queue.without(sent), known_stations(after), current)
+  claim queues_differences(queue.without(sent), known_stations(after), current)
   claim hurries_bad_news(queue.without(sent), known_stations(after), current)
 }

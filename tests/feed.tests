@@ -12,7 +12,7 @@ test "a station's changes are folded into one record, with the newest values" {
   expect next_packet(edit feed, client.subscriber, 100) == []
 }
 
-test "a report that changes nothing queues nothing" {
+test "publishing a state that hasn't changed queues nothing" {
   var feed = city(3)
   client = caught_up(edit feed)
   feed.publish(1, stocked(5))

@@ -384,7 +384,8 @@ pub fn requested_station_goes_first(
         queue.waiting.has(station)
           and (if sent.has(station) { mirror.get(station) == feed.get(station) })
           and if size >= 35 or fits_whole_beside_oldest(station, queue, current, size) {
-            sent.first() == station and queue.records(current, size)[0].mask == all_fields
+            sent.first() == station
+              and queue.records(current, size)[0].content == :fields(all_fields)
           }
       }
   )

@@ -8,7 +8,7 @@ import ./rings {
   Lane, Lanes, Rings, has_lane, lane_count, only, without, without_first, without_one,
 }
 import ./station { Mask, Values, all_fields, from_values, is_unusable }
-import ./wire { Header, Record }
+import ./wire { Content, Header, Record }
 
 pub type Percent = Int where 0 <= it <= 100
 
@@ -27,8 +27,8 @@ pub type Group {
 
   lists: Lists,
 
-  // The unsent fields, by station and then by lane. In a lane that's in use, a listed station is
-  // waiting if its mask isn't 0, or if it has been asked for. The other masks mean nothing.
+  // The unsent fields, by station and then by lane. 0 only says that there are none, and not
+  // whether the station waits. A mask only counts for a listed station, in a lane that's in use.
   masks: List<[Mask; lane_count]>,
 
   // The stations, in the order that they began to wait. One that isn't listed waits as a notice.
@@ -463,7 +463,7 @@ inline fn Group.send_requested(
 
   proof before.without_nothing()
   station = @streams[lane].requested else return start
-  record = Record { station, mask: all_fields, values: current[station] }
+  record = Record { station, content: :fields(all_fields), values: current[station] }
   if start + record.size() + reserved > packet.size { return start }
 
   @send(record, lane, edit packet, start) else panic("the record fits")
@@ -485,15 +485,16 @@ fn urgent_room(room: Size, share: Percent, reserved: Size) -> Size {
 inline fn Group.record(self, station: u16, lane: Lane, current: [Values]) -> Record {
   proved require station < @station_count()
 
-  var mask: Mask = 0
-  if @lists.is_listed(station, lane) {
-    mask = @masks[station][lane]
-
-    // One that waits only because it was asked for would otherwise have nothing to send.
-    if mask == 0 { mask = all_fields }
+  content: Content = if not @lists.is_listed(station, lane) {
+    :notice
+  } else if @masks[station][lane] == 0 {
+    // Nothing has changed, so it waits only because it was asked for. It goes whole.
+    :fields(all_fields)
+  } else {
+    :fields(@masks[station][lane])
   }
 
-  Record { station, mask, values: current[station], is_notice: mask == 0 }
+  Record { station, content, values: current[station] }
 }
 
 // Moves a station from the queue to the packet if its record fits, and returns where that ends.

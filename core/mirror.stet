@@ -163,12 +163,13 @@ fn read_records(packet: [u8], start: Size, stations: [Values?]) -> List<Record> 
     (record, end) = wire.read_record(packet, offset)
     if record.station >= stations.size { fail Malformed { offset } }
 
-    if record.is_notice {
-      dropped.add(record.station)
-    } else if record.mask != all_fields {
-      // Part of a station that's not known would leave its other fields made up.
-      is_known = stations[record.station] is not none and not dropped.has(record.station)
-      if not is_known { fail Malformed { offset } }
+    match record.content {
+      :notice => dropped.add(record.station)
+      :fields(mask) => if mask != all_fields {
+        // Part of a station that's not known would leave its other fields made up.
+        is_known = stations[record.station] is not none and not dropped.has(record.station)
+        if not is_known { fail Malformed { offset } }
+      }
     }
 
     records.push(record)
@@ -193,14 +194,14 @@ fn merge_all(edit stations: [Values?], records: [Record]) {
 fn merge(edit known: Values?, record: Record) {
   claim is_merge(old known, known, record)
 
-  if record.is_notice {
+  :fields(mask) = record.content else {
     known = none
     return
   }
 
   var values = known else record.values
   for field in 0..field_count {
-    if has_field(record.mask, field) { values[field] = record.values[field] }
+    if has_field(mask, field) { values[field] = record.values[field] }
   }
 
   known = values
@@ -252,7 +253,9 @@ pub spec fn are_usable(records: [Record], stations: [Values?]) -> Bool {
   are_distinct(records) and every record in records {
     record.is_valid()
       and record.station < stations.size
-      and (stations[record.station] is not none or record.mask == all_fields or record.is_notice)
+      and (stations[record.station] is not none
+        or record.content == :fields(all_fields)
+        or record.content == :notice)
   }
 }
 
@@ -279,10 +282,10 @@ pub spec fn is_update(before: [Values?], after: [Values?], records: [Record]) ->
 }
 
 spec fn is_merge(before: Values?, after: Values?, record: Record) -> Bool {
-  if record.is_notice { return after is none }
+  :fields(mask) = record.content else return after is none
   values = after else return false
   every field in 0..field_count {
-    if has_field(record.mask, field) {
+    if has_field(mask, field) {
       values[field] == record.values[field]
     } else {
       before is none or (before is some(earlier) and values[field] == earlier[field])

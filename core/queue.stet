@@ -321,16 +321,16 @@ pub spec fn Queue.header(self, sent: [u16]) -> Header {
 }
 
 pub spec fn whole_record(station: u16, current: [Values]) -> Record {
-  Record { station, mask: all_fields, values: current.get(station) else [0; 6] }
+  Record { station, content: :fields(all_fields), values: current.get(station) else [0; 6] }
 }
 
 // What a station carries in its urgent or ordinary turn: a notice, or its unsent fields, or all of
 // them if it has none.
 pub spec fn Queue.record(self, station: u16, current: [Values]) -> Record {
   whole = whole_record(station, current)
-  if not @is_listed(station) { return Record { ..whole, mask: 0, is_notice: true } }
-  mask = @masks.get(station) else 0
-  if mask == 0 { whole } else { Record { ..whole, mask } }
+  if not @is_listed(station) { return Record { ..whole, content: :notice } }
+  unsent = @masks.get(station) else 0
+  if unsent == 0 { whole } else { Record { ..whole, content: :fields(unsent) } }
 }
 
 // A packet's records.

@@ -36,9 +36,13 @@ pub const min_record_size = 3 + 1
 // when every station is listed, since a mirror can then see for itself whether it has them all.
 pub data Header { sequence: u16, station_count: u16?, is_drained: Bool, holds_list: Bool = false }
 
-// Only the values that the mask picks out are sent. The others are read back as 0. A notice's mask
-// is 0.
-pub data Record { station: u16, mask: Mask, values: Values, is_notice: Bool = false }
+// Only the values of the content's fields are sent. The others are read back as 0. They're kept
+// outside Content, since records were slower to read when a case held them.
+pub data Record { station: u16, content: Content, values: Values }
+
+// A notice makes the mirror forget the station. A record with no fields is no notice, and changes
+// nothing. The feed never writes one, but it can be read.
+pub type Content = notice | fields(Mask)
 
 // The offset is that of the header or record that couldn't be read.
 pub data Malformed { offset: Size }
@@ -104,25 +108,19 @@ pub inline fn Record.write(self, edit packet: [u8], offset: Size) -> Size? {
     packet == old packet
   }
 
+  :fields(mask) = @content else return write_notice(@station, edit packet, offset)
   end = offset + @size()
   if end > packet.size { return none }
 
-  is_wide = @is_wide()
+  is_wide = needs_two_bytes(mask, @values)
   packet.store_le16(offset, @station)
-  packet[offset + 2] = if @is_notice {
-    notice_flag
-  } else if is_wide {
-    @mask | wide_flag
-  } else {
-    @mask
-  }
-
+  packet[offset + 2] = if is_wide { mask | wide_flag } else { mask }
   var at = offset + 3
   for field in 0..field_count {
     invariant at == offset + 3 + @field_bytes(field).size
     invariant packet[..at] == (old packet)[..offset] + @lead_bytes() + @field_bytes(field)
 
-    if not has_field(@mask, field) { continue }
+    if not has_field(mask, field) { continue }
     if is_wide { packet.store_le16(at, @values[field]) } else { packet[at] = u8(@values[field]) }
     at += if is_wide { 2 } else { 1 }
   }
@@ -130,16 +128,25 @@ pub inline fn Record.write(self, edit packet: [u8], offset: Size) -> Size? {
   end
 }
 
+inline fn write_notice(station: u16, edit packet: [u8], offset: Size) -> Size? {
+  if offset + 3 > packet.size { return none }
+
+  packet.store_le16(offset, station)
+  packet[offset + 2] = notice_flag
+  offset + 3
+}
+
 pub fn Record.size(self) -> Size {
   claim result == @bytes().size
 
-  3 + @mask.count_ones() * if @is_wide() { 2 } else { 1 }
+  :fields(mask) = @content else return 3
+  3 + mask.count_ones() * if needs_two_bytes(mask, @values) { 2 } else { 1 }
 }
 
-fn Record.is_wide(self) -> Bool {
-  claim result == (@width() == 2)
+fn needs_two_bytes(mask: Mask, values: Values) -> Bool {
+  claim result == (value_size(mask, values) == 2)
 
-  @mask & fields_where(field => @values[field] > 0xff) != 0
+  mask & fields_where(field => values[field] > 0xff) != 0
 }
 
 // Returns the record at an offset, and where it ends.
@@ -155,11 +162,11 @@ pub inline fn read_record(packet: [u8], offset: Size) -> (Record, Size) fails Ma
   flags = packet[offset + 2]
   if flags & ~(all_fields | wide_flag) != 0 and flags != notice_flag { fail Malformed { offset } }
 
+  mask: Mask = flags & all_fields
   var record = Record {
     station: packet.load_le16(offset),
-    mask: flags & all_fields,
+    content: if flags == notice_flag { :notice } else { :fields(mask) },
     values: [0; 6],
-    is_notice: flags == notice_flag,
   }
 
   width = if flags & wide_flag != 0 { 2 } else { 1 }
@@ -168,12 +175,12 @@ pub inline fn read_record(packet: [u8], offset: Size) -> (Record, Size) fails Ma
     invariant every sent: Record {
       if sent.is_valid() and appears_at(packet, sent.bytes(), offset) {
         at == offset + 3 + sent.field_bytes(field).size and every done in 0..field {
-          if has_field(sent.mask, done) { record.values[done] == sent.values[done] }
+          if has_field(mask, done) { record.values[done] == sent.values[done] }
         }
       }
     }
 
-    if not has_field(record.mask, field) { continue }
+    if not has_field(mask, field) { continue }
     if at + width > packet.size { fail Malformed { offset } }
     record.values[field] = if width == 2 { packet.load_le16(at) } else { packet[at] }
     at += width
@@ -196,7 +203,7 @@ pub spec fn Header.bytes(self) -> [u8] {
 
 pub spec fn Record.bytes(self) -> [u8] {
   claim 3 <= result.size <= 15
-  claim @mask == 0 or result.size >= min_record_size
+  claim if @content is :fields(mask) and mask != 0 { result.size >= min_record_size }
 
   @lead_bytes() + @field_bytes(field_count)
 }
@@ -204,7 +211,8 @@ pub spec fn Record.bytes(self) -> [u8] {
 pub spec fn records_bytes(records: [Record]) -> [u8] { records.flat_map(record => record.bytes()) }
 
 spec fn Record.lead_bytes(self) -> [u8] {
-  two_bytes(@station) + [if @is_notice { 128 } else if @width() == 2 { @mask + 64 } else { @mask }]
+  :fields(mask) = @content else return two_bytes(@station) + [128]
+  two_bytes(@station) + [if value_size(mask, @values) == 2 { mask + 64 } else { mask }]
 }
 
 // The bytes of those of the first count fields that are sent.
@@ -213,32 +221,28 @@ spec fn Record.field_bytes(self, count: Int) -> [u8] {
 
   claim result.size <= 2 * count
 
+  :fields(mask) = @content else return []
   if count == 0 { return [] }
   earlier = @field_bytes(count - 1)
-  if has_field(@mask, count - 1) {
-    earlier + two_bytes(@values[count - 1])[..@width()]
+  if has_field(mask, count - 1) {
+    earlier + two_bytes(@values[count - 1])[..value_size(mask, @values)]
   } else {
     earlier
   }
 }
 
-spec fn Record.width(self) -> Int {
-  if any field in 0..field_count { has_field(@mask, field) and @values[field] > 255 } {
-    2
-  } else {
-    1
-  }
+spec fn value_size(mask: Mask, values: Values) -> Int {
+  if any field in 0..field_count { has_field(mask, field) and values[field] > 255 } { 2 } else { 1 }
 }
 
-pub spec fn Record.is_valid(self) -> Bool {
-  @values[is_open_field] <= 1 and (not @is_notice or @mask == 0)
-}
+pub spec fn Record.is_valid(self) -> Bool { @values[is_open_field] <= 1 }
 
 pub spec fn Record.says_same_as(self, other: Record) -> Bool {
   @station == other.station
-    and @mask == other.mask
-    and @is_notice == other.is_notice
-    and every field in 0..field_count {
-      if has_field(@mask, field) { @values[field] == other.values[field] }
+    and @content == other.content
+    and if @content is :fields(mask) {
+      every field in 0..field_count {
+        if has_field(mask, field) { @values[field] == other.values[field] }
+      }
     }
 }

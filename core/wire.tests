@@ -18,8 +18,10 @@ test "headers, worked by hand" {
 
 test "a record is wide only if a value that it sends needs two bytes" {
   values = Station { bikes: 255, ebikes: 256, free_docks: 4 }.values()
-  expect bytes_of(Record { station: 258, mask: 0b10_0101, values }) == [2, 1, 0b10_0101, 255, 4, 1]
-  expect bytes_of(Record { station: 9, mask: 0b110, values }) == [9, 0, 0b100_0110, 0, 1, 4, 0]
+  expect bytes_of(Record { station: 258, content: :fields(0b10_0101), values })
+    == [2, 1, 0b10_0101, 255, 4, 1]
+  expect bytes_of(Record { station: 9, content: :fields(0b110), values })
+    == [9, 0, 0b100_0110, 0, 1, 4, 0]
 }
 
 test "a header reads back as it was written" (header: Header) {
@@ -32,9 +34,9 @@ test "a header reads back as it was written" (header: Header) {
 }
 
 test "a record reads back as it was written" (number: u16, mask: Mask, state: Station) {
-  packet = bytes_of(Record { station: number, mask, values: state.values() })
+  packet = bytes_of(Record { station: number, content: :fields(mask), values: state.values() })
   (record, end) = read_record(packet, 0)
-  expect end == packet.size and record.station == number and record.mask == mask
+  expect end == packet.size and record.station == number and record.content == :fields(mask)
   for field, value in state.values() {
     expect record.values[field] == if has_field(mask, field) { value } else { 0 }
   }
@@ -46,7 +48,12 @@ test "a record reads back as it was written" (number: u16, mask: Mask, state: St
 
 test "the smallest packet has just enough room for the longest header and record" {
   header = Header { sequence: 0, station_count: 1, is_drained: false }
-  record = Record { station: 0, mask: all_fields, values: Station { bikes: 65_535 }.values() }
+  record = Record {
+    station: 0,
+    content: :fields(all_fields),
+    values: Station { bikes: 65_535 }.values(),
+  }
+
   var packet = [u8(0); min_packet_size]
   expect record.write(edit packet, header.size() + 1) is none and packet.all(byte => byte == 0)
   expect record.write(edit packet, header.size()) == min_packet_size
@@ -59,7 +66,7 @@ test "unknown flags, and an is_open that's neither 0 nor 1, are refused" {
 }
 
 test "a notice, worked by hand" {
-  notice = Record { station: 258, mask: 0, values: [0; 6], is_notice: true }
+  notice = Record { station: 258, content: :notice, values: [0; 6] }
   expect bytes_of(Record { ..notice, values: [300; 6] }) == [2, 1, 0b1000_0000]
   expect read_record([2, 1, 0b1000_0000], 0) == (notice, 3)
   expect read_record([2, 1, 0b1100_0000], 0) fails Malformed { offset: 0 }

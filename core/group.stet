@@ -1,6 +1,9 @@
-// The queues of up to 64 subscribers, and the filling of their packets.
+// The queues of up to 64 subscribers. choosing.stet replaces their lists, and filling.stet fills
+// their packets.
 //
 // A queue holds no values. It only says which stations are waiting, and which of their fields.
+
+part choosing, filling
 
 import ./lists { Lists, Standing }
 import ./queue { Queue, all_joined }
@@ -122,88 +125,6 @@ pub fn Group.close(edit self, lane: Lane) {
   }
 }
 
-pub fn Group.list_all(edit self, lane: Lane, current: [Values]) {
-  require @is_open(lane) and current.size == @masks.size
-
-  claim @is_open(lane) and @differs_only_in(lane, old self)
-  claim @queue(lane) == (old self).queue(lane).with_all_listed(current)
-
-  for station in 0..@masks.size {
-    invariant @queue(lane)
-      == (old self).queue(lane).with_each_listed(range_list(0, station), current)
-
-    @list(u16(station), lane, current)
-  }
-}
-
-pub fn Group.list_each(edit self, lane: Lane, numbers: [Int], current: [Values]) {
-  require @is_open(lane) and current.size == @masks.size
-  require numbers.all(number => 0 <= number < @masks.size)
-
-  claim @is_open(lane) and @differs_only_in(lane, old self)
-  claim @queue(lane) == (old self).queue(lane).with_each_listed(numbers, current)
-
-  for number in numbers { @list(u16(number), lane, current) }
-}
-
-pub fn Group.drop_others(edit self, lane: Lane, numbers: [Int]) {
-  require @is_open(lane) and numbers.all(number => 0 <= number < @masks.size)
-
-  claim @is_open(lane) and @differs_only_in(lane, old self)
-  claim @queue(lane) == (old self).queue(lane).with_others_dropped(numbers, @station_count())
-
-  note_stations(edit @on_new_list, numbers)
-  for station in 0..@masks.size {
-    invariant @queue(lane) == (old self).queue(lane).with_others_dropped(numbers, station)
-
-    if not @on_new_list[station] { @drop(u16(station), lane) }
-  }
-}
-
-fn note_stations(edit is_noted: [Bool], numbers: [Int]) {
-  proved require every number in numbers { 0 <= number < is_noted.size }
-
-  claim every station in 0..is_noted.size { is_noted[station] == numbers.has(station) }
-
-  for edit flag in is_noted { flag = false }
-  for number in numbers { is_noted[number] = true }
-}
-
-inline fn Group.list(edit self, station: u16, lane: Lane, current: [Values]) {
-  proved require @is_open(lane) and station < @station_count() == current.size
-
-  claim @is_open(lane) and @differs_only_in(lane, old self)
-  claim @queue(lane) == (old self).queue(lane).with_listed(station, current)
-
-  standing = @lists.get(station, lane)
-  if standing.is_listed { return }
-
-  @lists.set(station, lane, Standing { ..standing, is_listed: true })
-  @masks[station][lane] = all_fields
-  @waiting.join(station, only(lane))
-
-  // Its notice hasn't gone, so the mirror may still offer bikes or docks that riders can't have.
-  if standing.is_sent and is_unusable(from_values(current[station])) {
-    @urgent.join(station, only(lane))
-  }
-}
-
-inline fn Group.drop(edit self, station: u16, lane: Lane) {
-  proved require @is_open(lane) and station < @station_count()
-
-  claim @is_open(lane) and @differs_only_in(lane, old self)
-  claim @queue(lane) == (old self).queue(lane).with_dropped(station)
-  claim @on_new_list == old @on_new_list
-
-  standing = @lists.get(station, lane)
-  if not standing.is_listed { return }
-
-  @lists.set(station, lane, Standing { ..standing, is_listed: false })
-  if @streams[lane].requested == station { @streams[lane].requested = none }
-  @urgent.leave(station, lane)
-  if standing.is_sent { @waiting.join(station, only(lane)) } else { @waiting.leave(station, lane) }
-}
-
 // A full picture is just every field of every listed station waiting, so later changes merge into
 // it.
 pub fn Group.queue_picture(edit self, lane: Lane) {
@@ -292,240 +213,6 @@ inline fn add_fields(edit masks: [Mask; lane_count], changed: Mask) {
   claim every lane in 0..lane_count { masks[lane] == (old masks)[lane] | changed }
 
   for edit mask in masks { mask |= changed }
-}
-
-// Returns the packet's size, or 0 if there's nothing to send.
-pub fn Group.fill(edit self, lane: Lane, current: [Values], edit packet: [u8]) -> Size {
-  require packet.size >= wire.min_packet_size
-  require @is_open(lane) and current.size == @masks.size
-
-  spec before = (old self).queue(lane)
-  claim @is_open(lane) and @differs_only_in(lane, old self)
-  claim result <= packet.size and packet[..result] == before.packet(current, packet.size)
-  claim @queue(lane) == before.after_packet(current, packet.size)
-
-  stream = @streams[lane]
-  if @backlog(lane) == 0 and not stream.starts_picture and not stream.promised_more { return 0 }
-
-  station_count = if stream.starts_picture { some(u16(current.size)) } else { none }
-  var header = Header { sequence: stream.sequence, station_count, is_drained: false }
-  start = header.size()
-  var size = @send_first(lane, current, edit packet, start)
-  spec asked = before.sent_on_request(current, packet.size)
-  spec answer = before.answer(current, packet.size)
-  spec var sent = before.sent_as_urgent(current, packet.size)
-
-  // This stops at the first record that doesn't fit, so that small ones can't overtake it.
-  while @waiting.first(lane) is some(station) {
-    invariant @is_open(lane) and @differs_only_in(lane, old self)
-    invariant @queue(lane) == before.without(asked + sent)
-    invariant start <= size <= packet.size
-    invariant packet[start..size] == answer + before.bytes(sent, current)
-    invariant before.sent_in_turn(current, packet.size)
-      == sent + before.fitting(@waiting.order(lane), current, packet.size - size)
-
-    proof without_first(@waiting.order(lane))
-    proof before.without_one_more(asked + sent, station)
-    prove @queue(lane).record(station, current) == before.record(station, current)
-    size = @send(@record(station, lane, current), lane, edit packet, size) else break
-    spec sent = sent + [station]
-  }
-
-  prove sent == before.sent_in_turn(current, packet.size)
-
-  header.is_drained = @backlog(lane) == 0
-  header.holds_list = @lists.is_list_held(lane)
-  header.write(edit packet)
-  @streams[lane] = Stream {
-    ..@streams[lane],
-    sequence: header.sequence +% 1,
-    starts_picture: false,
-    promised_more: not header.is_drained,
-  }
-
-  size
-}
-
-// Writes the requested station and then the urgent ones that go first, and returns where their
-// records end.
-inline fn Group.send_first(
-  edit self,
-  lane: Lane,
-  current: [Values],
-  edit packet: [u8],
-  start: Size,
-) -> Size {
-  proved require @is_open(lane) and current.size == @masks.size
-  proved require packet.size >= wire.min_packet_size
-  proved require packet.size - start == @queue(lane).room(packet.size)
-
-  spec before = (old self).queue(lane)
-  spec asked = before.sent_on_request(current, packet.size)
-  spec answer = before.answer(current, packet.size)
-  spec first = before.sent_as_urgent(current, packet.size)
-  claim @is_open(lane) and @differs_only_in(lane, old self)
-  claim @queue(lane) == before.without(asked + first)
-  claim start <= result <= packet.size
-  claim packet[start..result] == answer + before.bytes(first, current)
-
-  proof before.without_nothing()
-  requested = @streams[lane].requested
-  if requested is none and @urgent.size(lane) == 0 { return start }
-
-  // Even a request or a share of 100% leaves room for the station that has waited longest, or it
-  // might wait for ever.
-  oldest = @waiting.first(lane) else panic("a requested or urgent station is also waiting")
-  reserved = if requested == oldest { 0 } else { @record(oldest, lane, current).size() }
-  urgent_start = @send_requested(lane, current, edit packet, start, reserved)
-
-  // The urgent records may have less room without the oldest than if it's one of them.
-  share = @streams[lane].urgent_share
-  with_oldest = urgent_room(packet.size - start, share, urgent_start - start)
-  without_oldest = urgent_room(packet.size - start, share, urgent_start - start + reserved)
-
-  prove @urgent.order(lane) == without(before.urgent, asked)
-  prove first == before.fitting_first(
-    before.each_fitting(@urgent.order(lane), current, without_oldest, with_oldest),
-    current,
-    without_oldest,
-    with_oldest,
-  )
-
-  // This saves going through all of the urgent stations for nothing, as with a share of 0.
-  prove every station in @urgent.order(lane) { before.is_listed(station) }
-  prove with_oldest >= wire.min_record_size
-    or before.each_fitting(@urgent.order(lane), current, without_oldest, with_oldest) == []
-  if with_oldest < wire.min_record_size { return urgent_start }
-
-  var size = urgent_start, limit = urgent_start + without_oldest, next = @urgent.first(lane)
-  spec var sent = List<u16>()
-  spec var passed = List<u16>()
-  spec var left = @urgent.order(lane)
-  while next is some(station) {
-    decreases left.size
-    invariant @is_open(lane) and @differs_only_in(lane, old self)
-    invariant @queue(lane) == before.without(asked + sent)
-    invariant @urgent.order(lane) == passed + left and next == left.first()
-    invariant start <= size <= limit <= urgent_start + with_oldest
-    invariant packet[start..size] == answer + before.bytes(sent, current)
-    invariant {
-      able = before.each_fitting(left, current, without_oldest, with_oldest)
-      first
-        == sent
-          + before.fitting_first(able, current, limit - size, urgent_start + with_oldest - size)
-    }
-
-    prove @urgent.order(lane)[passed.size] == station
-    prove @queue(lane).record(station, current) == before.record(station, current)
-    proof before.each_fitting_splits(left, current, without_oldest, with_oldest)
-    next = @urgent.after(station, lane)
-
-    // A record that's too big even by itself would hold back all the others, packet after packet.
-    room = if station == oldest { with_oldest } else { without_oldest }
-    record = @record(station, lane, current)
-    if record.size() > room {
-      spec passed = passed + [station]
-    } else {
-      if station == oldest { limit = urgent_start + with_oldest }
-      proof without_one(@urgent.order(lane), passed.size)
-      proof before.without_one_more(asked + sent, station)
-      size = @send(record, lane, edit packet[..limit], size) else break
-      spec sent = sent + [station]
-    }
-
-    spec left = left[1..]
-  }
-
-  prove sent == first
-  size
-}
-
-// Writes the requested station whole, if that leaves the reserved bytes free, and returns where its
-// record ends. Otherwise the station still has its other turns.
-inline fn Group.send_requested(
-  edit self,
-  lane: Lane,
-  current: [Values],
-  edit packet: [u8],
-  start: Size,
-  reserved: Size,
-) -> Size {
-  proved require @is_open(lane) and current.size == @masks.size
-  proved require packet.size - start == @queue(lane).room(packet.size)
-  proved require reserved == @queue(lane).reserved(current) and start + reserved <= packet.size
-
-  spec before = (old self).queue(lane)
-  spec asked = before.sent_on_request(current, packet.size)
-  claim @is_open(lane) and @differs_only_in(lane, old self)
-  claim @queue(lane) == before.without(asked)
-  claim start <= result <= packet.size - reserved
-  claim packet[start..result] == before.answer(current, packet.size)
-
-  proof before.without_nothing()
-  station = @streams[lane].requested else return start
-  record = Record { station, content: :fields(all_fields), values: current[station] }
-  if start + record.size() + reserved > packet.size { return start }
-
-  @send(record, lane, edit packet, start) else panic("the record fits")
-}
-
-// Returns how many of a packet's bytes for records may go to urgent stations first, if some are
-// reserved for others.
-fn urgent_room(room: Size, share: Percent, reserved: Size) -> Size {
-  require reserved <= room
-
-  claim result * 100 <= room * share
-  claim result + reserved <= room
-  claim (result + 1) * 100 > room * share or result + reserved == room
-
-  min(room * share / 100, room - reserved)
-}
-
-// What a waiting station carries in its urgent or ordinary turn.
-inline fn Group.record(self, station: u16, lane: Lane, current: [Values]) -> Record {
-  proved require station < @station_count()
-
-  content: Content = if not @lists.is_listed(station, lane) {
-    :notice
-  } else if @masks[station][lane] == 0 {
-    // Nothing has changed, so it waits only because it was asked for. It goes whole.
-    :fields(all_fields)
-  } else {
-    :fields(@masks[station][lane])
-  }
-
-  Record { station, content, values: current[station] }
-}
-
-// Moves a station from the queue to the packet if its record fits, and returns where that ends.
-inline fn Group.send(
-  edit self,
-  record: Record,
-  lane: Lane,
-  edit packet: [u8],
-  offset: Size,
-) -> Size? {
-  proved require @is_open(lane) and record.station < @station_count()
-
-  spec bytes = record.bytes()
-  claim @is_open(lane) and @differs_only_in(lane, old self)
-  claim (result is none) == (offset + bytes.size > packet.size)
-  claim if result is some(end) {
-    end == offset + bytes.size
-      and packet[..end] == (old packet)[..offset] + bytes
-      and @queue(lane) == (old self).queue(lane).without([record.station])
-  } else {
-    packet == old packet and identical(self, old self)
-  }
-
-  end = try record.write(edit packet, offset)
-  station = record.station
-  if @streams[lane].requested == station { @streams[lane].requested = none }
-  @lists.note_record(station, lane)
-  @masks[station][lane] = 0
-  @waiting.leave(station, lane)
-  @urgent.leave(station, lane)
-  end
 }
 
 // The claims use these definitions, which are never compiled.

@@ -9,7 +9,7 @@ import ./core/mirror as mirrors {
   are_usable, holds_list, is_next, is_update, known_stations, starting_point, takes_picture,
   may_come_next,
 }
-import ./core/queue { Queue, whole_record }
+import ./core/queue { Allowance, Queue, whole_record }
 import ./core/rings { has_no_repeats, joined, without, without_first }
 import ./core/station {
   Mask, Values, all_fields, field_count, from_values, has_field, is_open_field,
@@ -293,22 +293,22 @@ pub fn urgent_go_first_within_their_share(
   spec queue = feed.queue(me)
   spec current = feed.values()
   spec asked = queue.sent_on_request(current, size)
-  spec first = queue.sent_as_urgent(current, size)
-  spec able = able_to_go_first(queue, current, size, share)
+  spec urgent = queue.sent_as_urgent(current, size)
+  spec able = able_to_go_as_urgent(queue, current, size, share)
   sent = receive(edit feed, me, edit mirror, size)
 
-  proof first_is_the_most_allowed(queue, current, size)
+  proof urgent_are_the_most_allowed(queue, current, size)
   proof_only(
-    (asked + first).is_prefix_of(sent)
+    (asked + urgent).is_prefix_of(sent)
       and (asked == [] or (queue.requested is some(station) and asked == [station]))
-      and first.is_prefix_of(able)
-      and queue.bytes(first, current).size * 100 <= queue.room(size) * share
-      and (first == able or is_too_much(able[..first.size + 1], queue, current, size, share))
-      and sent[asked.size + first.size..].is_prefix_of(without(queue.waiting, asked + first))
+      and urgent.is_prefix_of(able)
+      and queue.bytes(urgent, current).size * 100 <= queue.room(size) * share
+      and (urgent == able or is_too_much(able[..urgent.size + 1], queue, current, size, share))
+      and sent[asked.size + urgent.size..].is_prefix_of(without(queue.waiting, asked + urgent))
   )
 }
 
-spec fn able_to_go_first(queue: Queue, current: [Values], size: Int, share: Int) -> [u16] {
+spec fn able_to_go_as_urgent(queue: Queue, current: [Values], size: Int, share: Int) -> [u16] {
   without(queue.urgent, queue.sent_on_request(current, size))
     .filter(station => not is_too_much([station], queue, current, size, share))
 }

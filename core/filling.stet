@@ -1,4 +1,6 @@
-// Fills a subscriber's packet from its queue.
+// Fills a subscriber's packet from its queue. After the header come the requested station, then
+// urgent ones, and then the others in the order that they began to wait. The requested and urgent
+// ones are said to go first.
 
 part of group
 
@@ -17,29 +19,9 @@ pub fn Group.fill(edit self, lane: Lane, current: [Values], edit packet: [u8]) -
 
   station_count = if stream.starts_picture { some(u16(current.size)) } else { none }
   var header = Header { sequence: stream.sequence, station_count, is_drained: false }
-  start = header.size()
-  var size = @send_first(lane, current, edit packet, start)
-  spec asked = before.sent_on_request(current, packet.size)
-  spec answer = before.answer(current, packet.size)
-  spec var sent = before.sent_as_urgent(current, packet.size)
-
-  // This stops at the first record that doesn't fit, so that small ones can't overtake it.
-  while @waiting.first(lane) is some(station) {
-    invariant @is_open(lane) and @differs_only_in(lane, old self)
-    invariant @queue(lane) == before.without(asked + sent)
-    invariant start <= size <= packet.size
-    invariant packet[start..size] == answer + before.bytes(sent, current)
-    invariant before.sent_in_turn(current, packet.size)
-      == sent + before.fitting(@waiting.order(lane), current, packet.size - size)
-
-    proof without_first(@waiting.order(lane))
-    proof before.without_one_more(asked + sent, station)
-    prove @queue(lane).record(station, current) == before.record(station, current)
-    size = @send(@record(station, lane, current), lane, edit packet, size) else break
-    spec sent = sent + [station]
-  }
-
-  prove sent == before.sent_in_turn(current, packet.size)
+  first_end = @send_first(lane, current, edit packet, header.size())
+  size = @send_in_order(lane, current, edit packet, first_end)
+  proof before.rest_follows_first(current, packet.size)
 
   header.is_drained = @backlog(lane) == 0
   header.holds_list = @lists.is_list_held(lane)
@@ -54,8 +36,7 @@ pub fn Group.fill(edit self, lane: Lane, current: [Values], edit packet: [u8]) -
   size
 }
 
-// Writes the requested station and then the urgent ones that go first, and returns where their
-// records end.
+// Writes the stations that go first, and returns where their records end.
 inline fn Group.send_first(
   edit self,
   lane: Lane,
@@ -69,12 +50,11 @@ inline fn Group.send_first(
 
   spec before = (old self).queue(lane)
   spec asked = before.sent_on_request(current, packet.size)
-  spec answer = before.answer(current, packet.size)
-  spec first = before.sent_as_urgent(current, packet.size)
+  spec urgent = before.sent_as_urgent(current, packet.size)
   claim @is_open(lane) and @differs_only_in(lane, old self)
-  claim @queue(lane) == before.without(asked + first)
+  claim @queue(lane) == before.without(before.sent_first(current, packet.size))
   claim start <= result <= packet.size
-  claim packet[start..result] == answer + before.bytes(first, current)
+  claim packet[start..result] == before.answer(current, packet.size) + before.bytes(urgent, current)
 
   proof before.without_nothing()
   requested = @streams[lane].requested
@@ -84,68 +64,24 @@ inline fn Group.send_first(
   // might wait for ever.
   oldest = @waiting.first(lane) else panic("a requested or urgent station is also waiting")
   reserved = if requested == oldest { 0 } else { @record(oldest, lane, current).size() }
-  urgent_start = @send_requested(lane, current, edit packet, start, reserved)
-
-  // The urgent records may have less room without the oldest than if it's one of them.
-  share = @streams[lane].urgent_share
-  with_oldest = urgent_room(packet.size - start, share, urgent_start - start)
-  without_oldest = urgent_room(packet.size - start, share, urgent_start - start + reserved)
-
-  prove @urgent.order(lane) == without(before.urgent, asked)
-  prove first == before.fitting_first(
-    before.each_fitting(@urgent.order(lane), current, without_oldest, with_oldest),
-    current,
-    without_oldest,
-    with_oldest,
-  )
-
-  // This saves going through all of the urgent stations for nothing, as with a share of 0.
-  prove every station in @urgent.order(lane) { before.is_listed(station) }
-  prove with_oldest >= wire.min_record_size
-    or before.each_fitting(@urgent.order(lane), current, without_oldest, with_oldest) == []
-  if with_oldest < wire.min_record_size { return urgent_start }
-
-  var size = urgent_start, limit = urgent_start + without_oldest, next = @urgent.first(lane)
-  spec var sent = List<u16>()
-  spec var passed = List<u16>()
-  spec var left = @urgent.order(lane)
-  while next is some(station) {
-    decreases left.size
-    invariant @is_open(lane) and @differs_only_in(lane, old self)
-    invariant @queue(lane) == before.without(asked + sent)
-    invariant @urgent.order(lane) == passed + left and next == left.first()
-    invariant start <= size <= limit <= urgent_start + with_oldest
-    invariant packet[start..size] == answer + before.bytes(sent, current)
-    invariant {
-      able = before.each_fitting(left, current, without_oldest, with_oldest)
-      first
-        == sent
-          + before.fitting_first(able, current, limit - size, urgent_start + with_oldest - size)
-    }
-
-    prove @urgent.order(lane)[passed.size] == station
-    prove @queue(lane).record(station, current) == before.record(station, current)
-    proof before.each_fitting_splits(left, current, without_oldest, with_oldest)
-    next = @urgent.after(station, lane)
-
-    // A record that's too big even by itself would hold back all the others, packet after packet.
-    room = if station == oldest { with_oldest } else { without_oldest }
-    record = @record(station, lane, current)
-    if record.size() > room {
-      spec passed = passed + [station]
-    } else {
-      if station == oldest { limit = urgent_start + with_oldest }
-      proof without_one(@urgent.order(lane), passed.size)
-      proof before.without_one_more(asked + sent, station)
-      size = @send(record, lane, edit packet[..limit], size) else break
-      spec sent = sent + [station]
-    }
-
-    spec left = left[1..]
+  answer_end = @send_requested(lane, current, edit packet, start, reserved)
+  allowance = Allowance {
+    share: share_of(packet.size - start, @streams[lane].urgent_share),
+    spare: packet.size - answer_end - reserved,
+    oldest,
   }
 
-  prove sent == first
-  size
+  prove allowance.plain() == before.allowance(current, packet.size)
+  proof before.keeps_allowed(asked, @urgent.order(lane), current, allowance.plain())
+  proof before.keeps_bytes(asked, urgent, current)
+  proof before.without_more(asked, urgent)
+  prove if @urgent.order(lane).has(oldest) {
+    @queue(lane).record(oldest, current).bytes().size == reserved
+  } by {
+    before.keeps_record(asked, oldest, current)
+  }
+
+  @send_urgent(lane, current, edit packet, answer_end, allowance)
 }
 
 // Writes the requested station whole, if that leaves the reserved bytes free, and returns where its
@@ -177,32 +113,170 @@ inline fn Group.send_requested(
   @send(record, lane, edit packet, start) else panic("the record fits")
 }
 
-// Returns how many of a packet's bytes for records may go to urgent stations first, if some are
-// reserved for others.
-fn urgent_room(room: Size, share: Percent, reserved: Size) -> Size {
-  require reserved <= room
-
-  claim result * 100 <= room * share
-  claim result + reserved <= room
-  claim (result + 1) * 100 > room * share or result + reserved == room
-
-  min(room * share / 100, room - reserved)
+// The bytes that urgent records may still take in a packet.
+type Allowance {
+  share: Size,  // What's left of the subscriber's share.
+  spare: Size,  // What's left of the packet, apart from the bytes that are kept for the oldest.
+  oldest: u16,  // Since it has those, its record takes only from the share.
 }
 
-// What a waiting station carries in its urgent or ordinary turn.
+fn Allowance.fits(self, station: u16, size: Size) -> Bool {
+  (size <= @spare or station == @oldest) and size <= @share
+}
+
+fn Allowance.spend(edit self, station: u16, size: Size) {
+  proved require @fits(station, size)
+
+  @share -= size
+  if station != @oldest { @spare -= size }
+}
+
+// The same allowance, as the plain queue has it.
+spec fn Allowance.plain(self) -> queue.Allowance {
+  queue.Allowance { share: @share, spare: @spare, oldest: @oldest }
+}
+
+// A share is never rounded up.
+fn share_of(room: Size, share: Percent) -> Size {
+  claim result * 100 <= room * share < (result + 1) * 100
+
+  room * share / 100
+}
+
+// Writes urgent stations in the order that they became so, as far as the allowance goes, and
+// returns where their records end.
+inline fn Group.send_urgent(
+  edit self,
+  lane: Lane,
+  current: [Values],
+  edit packet: [u8],
+  start: Size,
+  allowance: Allowance,
+) -> Size {
+  spec before = (old self).queue(lane)
+  spec reserved = before.record(allowance.oldest, current).bytes().size
+  spec allowed = before.allowed(before.urgent, current, allowance.plain())
+  proved require @is_open(lane) and current.size == @masks.size
+  proved require start
+      + allowance.spare
+      + (if @urgent.order(lane).has(allowance.oldest) {
+        @queue(lane).record(allowance.oldest, current).bytes().size
+      } else {
+        0
+      })
+    <= packet.size
+
+  claim @is_open(lane) and @differs_only_in(lane, old self)
+  claim @queue(lane) == before.without(allowed)
+  claim start <= result <= packet.size
+  claim packet[..result] == (old packet)[..start] + before.bytes(allowed, current)
+
+  // This saves going through all of the urgent stations for nothing, as with a share of 0.
+  proof before.without_nothing()
+  if min(allowance.share, packet.size - start) < wire.min_record_size {
+    prove every station in before.urgent { before.is_listed(station) }
+    prove before.fitting_alone(before.urgent, current, allowance.plain()) == []
+    return start
+  }
+
+  var end = start, left = allowance, next = @urgent.first(lane)
+  spec var sent = List<u16>()
+  spec var passed = List<u16>()
+  spec var unseen = @urgent.order(lane)
+  while next is some(station) {
+    decreases unseen.size
+    invariant @is_open(lane) and @differs_only_in(lane, old self)
+    invariant @queue(lane) == before.without(sent)
+    invariant @urgent.order(lane) == passed + unseen and next == unseen.first()
+    invariant left.oldest == allowance.oldest and start <= end
+    invariant end + left.spare + (if unseen.has(left.oldest) { reserved } else { 0 }) <= packet.size
+    invariant packet[..end] == (old packet)[..start] + before.bytes(sent, current)
+    invariant {
+      able = before.fitting_alone(unseen, current, allowance.plain())
+      allowed == sent + before.fitting_together(able, current, left.plain())
+    }
+
+    prove @urgent.order(lane)[passed.size] == station
+    proof before.keeps_record(sent, station, current)
+    proof before.fitting_alone_splits(unseen, current, allowance.plain())
+    record = @listed_record(station, lane, current)  // A notice is never urgent.
+    size = record.size()
+    next = @urgent.after(station, lane)
+    if not allowance.fits(station, size) {
+      // It's too big even by itself, so it would hold back all the others, packet after packet.
+      spec passed = passed + [station]
+    } else {
+      if not left.fits(station, size) { break }
+      proof without_one(@urgent.order(lane), passed.size)
+      proof before.without_more(sent, [station])
+      left.spend(station, size)
+      end = @send(record, lane, edit packet, end) else panic("the allowance is within the packet")
+      spec sent = sent + [station]
+    }
+
+    spec unseen = unseen[1..]
+  }
+
+  prove sent == allowed
+  end
+}
+
+// Writes stations from the front of the queue, and returns where their records end. It stops at the
+// first that doesn't fit, so that small records can't overtake it.
+inline fn Group.send_in_order(
+  edit self,
+  lane: Lane,
+  current: [Values],
+  edit packet: [u8],
+  start: Size,
+) -> Size {
+  proved require @is_open(lane) and current.size == @masks.size and start <= packet.size
+
+  spec before = (old self).queue(lane)
+  spec fitting = before.fitting(before.waiting, current, packet.size - start)
+  claim @is_open(lane) and @differs_only_in(lane, old self)
+  claim @queue(lane) == before.without(fitting)
+  claim start <= result <= packet.size
+  claim packet[..result] == (old packet)[..start] + before.bytes(fitting, current)
+
+  proof before.without_nothing()
+  var end = start
+  spec var sent = List<u16>()
+  while @waiting.first(lane) is some(station) {
+    invariant @is_open(lane) and @differs_only_in(lane, old self)
+    invariant @queue(lane) == before.without(sent)
+    invariant start <= end <= packet.size
+    invariant packet[..end] == (old packet)[..start] + before.bytes(sent, current)
+    invariant fitting == sent + before.fitting(@waiting.order(lane), current, packet.size - end)
+
+    proof without_first(@waiting.order(lane))
+    proof before.without_more(sent, [station])
+    proof before.keeps_record(sent, station, current)
+    end = @send(@record(station, lane, current), lane, edit packet, end) else break
+    spec sent = sent + [station]
+  }
+
+  prove sent == fitting
+  end
+}
+
+// What a waiting station carries in its urgent or ordinary turn. One that isn't listed goes as a
+// notice.
 inline fn Group.record(self, station: u16, lane: Lane, current: [Values]) -> Record {
   proved require station < @station_count()
 
-  content: Content = if not @lists.is_listed(station, lane) {
-    :notice
-  } else if @masks[station][lane] == 0 {
-    // Nothing has changed, so it waits only because it was asked for. It goes whole.
-    :fields(all_fields)
-  } else {
-    :fields(@masks[station][lane])
-  }
+  if @lists.is_listed(station, lane) { return @listed_record(station, lane, current) }
+  Record { station, content: :notice, values: current[station] }
+}
 
-  Record { station, content, values: current[station] }
+// A listed station goes as its unsent fields. If it has none, it waits only because it was asked
+// for, and goes whole.
+inline fn Group.listed_record(self, station: u16, lane: Lane, current: [Values]) -> Record {
+  proved require station < @station_count() and @lists.of(lane)[station].is_listed
+
+  unsent = @masks[station][lane]
+  mask = if unsent == 0 { all_fields } else { unsent }
+  Record { station, content: :fields(mask), values: current[station] }
 }
 
 // Moves a station from the queue to the packet if its record fits, and returns where that ends.

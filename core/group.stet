@@ -11,7 +11,7 @@ import ./rings {
   Lane, Lanes, Rings, has_lane, lane_count, only, without, without_first, without_one,
 }
 import ./station { Mask, Values, all_fields, from_values, is_unusable }
-import ./wire { Content, Header, Record }
+import ./wire { Header, Record }
 
 pub type Percent = Int where 0 <= it <= 100
 

@@ -1,6 +1,8 @@
 // One subscriber's queue as plain lists, and what each event does to it. The claims on Group and
 // Feed say that the real queues behave like this. None of it is compiled.
 
+part proofs/sending
+
 import ./lists { Standing, is_list_held }
 import ./rings { has_no_repeats, joined, without, without_twice }
 import ./station { Mask, Station, Values, all_fields, changed_fields, from_values }
@@ -202,8 +204,7 @@ pub spec fn Queue.after_packet(self, current: [Values], size: Int) -> Queue {
   }
 }
 
-// A packet's stations: the requested one and urgent ones first, and then the others from the front
-// of the queue.
+// A packet's stations: those that go first, and then the others from the front of the queue.
 pub spec fn Queue.sent(self, current: [Values], size: Int) -> [u16] {
   claim if @is_sound() {
     has_no_repeats(result) and every station in result { @waiting.has(station) }
@@ -219,6 +220,7 @@ pub spec fn Queue.sent_in_turn(self, current: [Values], size: Int) -> [u16] {
   urgent + @fitting(without(@waiting, @sent_first(current, size)), current, room)
 }
 
+// Those that go first, ahead of the waiting order: the requested one, and then urgent ones.
 pub spec fn Queue.sent_first(self, current: [Values], size: Int) -> [u16] {
   claim if @is_sound() {
     has_no_repeats(result) and every station in result { @waiting.has(station) }
@@ -241,12 +243,8 @@ pub spec fn Queue.answer(self, current: [Values], size: Int) -> [u8] {
 }
 
 pub spec fn Queue.sent_as_urgent(self, current: [Values], size: Int) -> [u16] {
-  asked = @sent_on_request(current, size)
-  left = @room(size) - @answer(current, size).size
-  with_oldest = min(@room(size) * @urgent_share / 100, left)
-  without_oldest = min(with_oldest, left - @reserved(current))
-  able = @each_fitting(without(@urgent, asked), current, without_oldest, with_oldest)
-  @fitting_first(able, current, without_oldest, with_oldest)
+  urgent = without(@urgent, @sent_on_request(current, size))
+  @allowed(urgent, current, @allowance(current, size))
 }
 
 // The bytes that are kept for the oldest station, which needs none if it's the requested one.
@@ -255,32 +253,56 @@ pub spec fn Queue.reserved(self, current: [Values]) -> Int {
   if @requested == oldest { 0 } else { @record(oldest, current).bytes().size }
 }
 
-// In the next two, the room for urgent records depends on whether the oldest station is among them.
+// The bytes that urgent records may still take in a packet.
+pub spec data Allowance {
+  share: Int,    // What's left of the subscriber's share.
+  spare: Int,    // What's left of the packet, apart from the bytes that are kept for the oldest.
+  oldest: u16?,  // Since it has those, its record takes only from the share.
+}
 
-// The stations of an order whose records would each fit by themselves.
-pub spec fn Queue.each_fitting(
+pub spec fn Queue.allowance(self, current: [Values], size: Int) -> Allowance {
+  Allowance {
+    share: @room(size) * @urgent_share / 100,
+    spare: @room(size) - @answer(current, size).size - @reserved(current),
+    oldest: @waiting.first(),
+  }
+}
+
+pub spec fn Allowance.fits(self, station: u16, size: Int) -> Bool {
+  size <= @share and (@oldest == station or size <= @spare)
+}
+
+pub spec fn Allowance.after(self, station: u16, size: Int) -> Allowance {
+  Allowance {
+    ..self,
+    share: @share - size,
+    spare: if @oldest == station { @spare } else { @spare - size },
+  }
+}
+
+// The stations of an order that an allowance lets go. It passes over those that are too big even by
+// themselves, and stops at the first of the others that doesn't fit.
+pub spec fn Queue.allowed(self, order: [u16], current: [Values], allowance: Allowance) -> [u16] {
+  @fitting_together(@fitting_alone(order, current, allowance), current, allowance)
+}
+
+pub spec fn Queue.fitting_alone(
   self,
   order: [u16],
   current: [Values],
-  without_oldest: Int,
-  with_oldest: Int,
+  allowance: Allowance,
 ) -> [u16] {
   claim every station in result { order.has(station) }
   claim if has_no_repeats(order) { has_no_repeats(result) }
 
-  order.filter(station => {
-    room = if @waiting.first() == station { with_oldest } else { without_oldest }
-    @record(station, current).bytes().size <= room
-  })
+  order.filter(station => allowance.fits(station, @record(station, current).bytes().size))
 }
 
-// The stations from the front of an order, for as long as their records fit together.
-pub spec fn Queue.fitting_first(
+pub spec fn Queue.fitting_together(
   self,
   order: [u16],
   current: [Values],
-  without_oldest: Int,
-  with_oldest: Int,
+  allowance: Allowance,
 ) -> [u16] {
   decreases order.size
 
@@ -288,9 +310,8 @@ pub spec fn Queue.fitting_first(
 
   station = order.first() else return []
   size = @record(station, current).bytes().size
-  room = if @waiting.first() == station { with_oldest } else { without_oldest }
-  if size > room { return [] }
-  [station] + @fitting_first(order[1..], current, room - size, with_oldest - size)
+  if not allowance.fits(station, size) { return [] }
+  [station] + @fitting_together(order[1..], current, allowance.after(station, size))
 }
 
 // The bytes after the header.
@@ -356,28 +377,4 @@ pub spec fn Queue.without(self, sent: [u16]) -> Queue {
     }),
     requested: if @requested is some(station) and sent.has(station) { none } else { @requested },
   }
-}
-
-pub proof fn Queue.without_nothing(self) { claim @without([]) == self }
-
-pub proof fn Queue.without_one_more(self, sent: [u16], station: u16) {
-  claim @without(sent).without([station]) == @without(sent + [station])
-
-  // The same goes for both orders.
-  without_twice(@waiting, sent, [station])
-  without_twice(@urgent, sent, [station])
-}
-
-pub proof fn Queue.each_fitting_splits(
-  self,
-  order: [u16],
-  current: [Values],
-  without_oldest: Int,
-  with_oldest: Int,
-) {
-  require order.size > 0
-
-  claim @each_fitting(order, current, without_oldest, with_oldest)
-    == @each_fitting([order[0]], current, without_oldest, with_oldest)
-      + @each_fitting(order[1..], current, without_oldest, with_oldest)
 }

@@ -24,47 +24,59 @@ proof fn oldest_is_sent(queue: Queue, current: [Values], size: PacketSize) {
   claim queue.sent(current, size).has(queue.waiting[0])
 
   first = queue.sent_first(current, size)
-  asked = queue.sent_on_request(current, size)
-  left = queue.room(size) - queue.answer(current, size).size
-  with_oldest = min(queue.room(size) * queue.urgent_share / 100, left)
-  without_oldest = min(with_oldest, left - queue.reserved(current))
-  able = queue.each_fitting(without(queue.urgent, asked), current, without_oldest, with_oldest)
-  fitting_fits(queue, able, current, without_oldest, with_oldest)
+  allowance = queue.allowance(current, size)
+  urgent = without(queue.urgent, queue.sent_on_request(current, size))
+  fitting_together_is_the_most(
+    queue,
+    queue.fitting_alone(urgent, current, allowance),
+    current,
+    allowance,
+  )
   if not first.has(queue.waiting[0]) {
     prove without(queue.waiting, first).first() == queue.waiting[0]
   }
 }
 
-proof fn first_is_the_most_allowed(queue: Queue, current: [Values], size: PacketSize) {
+proof fn urgent_are_the_most_allowed(queue: Queue, current: [Values], size: PacketSize) {
   require queue.is_sound(), 0 <= queue.urgent_share <= 100
 
-  spec first = queue.sent_as_urgent(current, size)
-  spec able = able_to_go_first(queue, current, size, queue.urgent_share)
-  claim first.is_prefix_of(able)
-  claim queue.bytes(first, current).size * 100 <= queue.room(size) * queue.urgent_share
-  claim first == able
-    or is_too_much(able[..first.size + 1], queue, current, size, queue.urgent_share)
+  spec urgent = queue.sent_as_urgent(current, size)
+  spec able = able_to_go_as_urgent(queue, current, size, queue.urgent_share)
+  claim urgent.is_prefix_of(able)
+  claim queue.bytes(urgent, current).size * 100 <= queue.room(size) * queue.urgent_share
+  claim urgent == able
+    or is_too_much(able[..urgent.size + 1], queue, current, size, queue.urgent_share)
 
   if queue.waiting.size > 0 {
     asked = queue.sent_on_request(current, size)
-    left = queue.room(size) - queue.answer(current, size).size
-    with_oldest = min(queue.room(size) * queue.urgent_share / 100, left)
-    without_oldest = min(with_oldest, left - queue.reserved(current))
-    prove every station in queue.urgent {
+    allowance = queue.allowance(current, size)
+    prove every station in without(queue.urgent, asked) {
       is_too_much([station], queue, current, size, queue.urgent_share)
-        == (queue.record(station, current).bytes().size
-          > if queue.waiting.first() == station { with_oldest } else { without_oldest })
+        == not allowance.fits(station, queue.record(station, current).bytes().size)
+    } by {
+      too_much_is_what_doesnt_fit([station], queue, current, size)
     }
 
-    prove able
-      == queue.each_fitting(without(queue.urgent, asked), current, without_oldest, with_oldest)
-    fitting_fits(queue, able, current, without_oldest, with_oldest)
-    if first != able {
-      too_much_is_what_doesnt_fit(able[..first.size + 1], queue, current, size)
+    prove able == queue.fitting_alone(without(queue.urgent, asked), current, allowance)
+    fitting_together_is_the_most(queue, able, current, allowance)
+    if urgent != able {
+      too_much_is_what_doesnt_fit(able[..urgent.size + 1], queue, current, size)
     }
   } else {
-    prove queue.urgent == [] and first == []
+    prove queue.urgent == [] and urgent == []
   }
+}
+
+// Whether these stations' records fit in an allowance, all at once.
+spec fn all_fit(stations: [u16], queue: Queue, current: [Values], allowance: Allowance) -> Bool {
+  bytes = queue.bytes(stations, current).size
+  reserved = if allowance.oldest is some(oldest) and stations.has(oldest) {
+    queue.record(oldest, current).bytes().size
+  } else {
+    0
+  }
+
+  bytes <= allowance.share and bytes - reserved <= allowance.spare
 }
 
 proof fn too_much_is_what_doesnt_fit(
@@ -74,38 +86,30 @@ proof fn too_much_is_what_doesnt_fit(
   size: PacketSize,
 ) {
   require queue.waiting.size > 0, queue.urgent_share >= 0
+  require not (queue.requested == queue.waiting[0] and stations.has(queue.waiting[0]))
 
-  spec left = queue.room(size) - queue.answer(current, size).size
-  spec with_oldest = min(queue.room(size) * queue.urgent_share / 100, left)
-  spec without_oldest = min(with_oldest, left - queue.reserved(current))
   claim is_too_much(stations, queue, current, size, queue.urgent_share)
-    == (queue.bytes(stations, current).size
-      > if stations.has(queue.waiting[0]) { with_oldest } else { without_oldest })
+    == not all_fit(stations, queue, current, queue.allowance(current, size))
 }
 
-proof fn fitting_fits(
+proof fn fitting_together_is_the_most(
   queue: Queue,
   order: [u16],
   current: [Values],
-  without_oldest: Int,
-  with_oldest: Int,
+  allowance: Allowance,
 ) {
-  require queue.waiting.size > 0, without_oldest <= with_oldest
+  require has_no_repeats(order), allowance.spare >= 0
   decreases order.size
 
-  spec oldest = queue.waiting[0]
-  spec fitting = queue.fitting_first(order, current, without_oldest, with_oldest)
-  claim queue.bytes(fitting, current).size
-    <= max(if fitting.has(oldest) { with_oldest } else { without_oldest }, 0)
-  claim if fitting != order {
-    more = order[..fitting.size + 1]
-    queue.bytes(more, current).size > if more.has(oldest) { with_oldest } else { without_oldest }
-  }
+  spec fitting = queue.fitting_together(order, current, allowance)
+  claim fitting == [] or all_fit(fitting, queue, current, allowance)
+  claim fitting == order or not all_fit(order[..fitting.size + 1], queue, current, allowance)
 
   if order.first() is some(station) {
     size = queue.record(station, current).bytes().size
-    room = if station == oldest { with_oldest } else { without_oldest }
-    fitting_fits(queue, order[1..], current, room - size, with_oldest - size)
+    if allowance.fits(station, size) {
+      fitting_together_is_the_most(queue, order[1..], current, allowance.after(station, size))
+    }
   }
 }
 

@@ -58,7 +58,7 @@ proof fn choice_keeps_step(
   current: [Values],
   choice: Choice,
 ) {
-  require is_in_step(mirror, before, current), is_relisted(after, before, choice)
+  require is_in_step(mirror, before, current), has_new_list(after, before, choice)
   require before.is_sound(), has_right_urgent(after, before, choice, current)
 
   claim is_in_step(mirror, after, current)

@@ -7,19 +7,10 @@ spec fn has_room_for_lists(queue: Queue) -> Bool {
   queue.standings.size == queue.masks.size <= 65_535
 }
 
-spec fn has_same_stream(after: Queue, before: Queue) -> Bool {
-  after.masks.size == before.masks.size
-    and after.standings.size == before.standings.size
-    and after.urgent_share == before.urgent_share
-    and after.sequence == before.sequence
-    and after.starts_picture == before.starts_picture
-    and after.promised_more == before.promised_more
-}
-
 proof fn choice_relists(queue: Queue, choice: Choice, current: [Values]) {
   require has_room_for_lists(queue)
 
-  claim is_relisted(with_choice(queue, choice, current), queue, choice)
+  claim has_new_list(with_choice(queue, choice, current), queue, choice)
 
   match choice {
     :all => listing_each(queue, range_list(0, queue.masks.size), current)

@@ -16,8 +16,7 @@ pub fn new_list_keeps_places(edit feed: Feed, me: Subscriber, choice: Choice) {
   }
 
   choose(edit feed, me, choice)
-  proof choice_relists((old feed).queue(me), choice, feed.values())
-  proof choice_keeps_places((old feed).queue(me), choice, feed.values())
+  proof choosing((old feed).queue(me), choice, feed.values())
 }
 
 // Whether just the chosen stations are listed, the new ones wait whole, and the rest of them have

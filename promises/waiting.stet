@@ -47,7 +47,10 @@ pub fn no_station_waits_for_ever(
       spec packets_without_it += 1
     }
 
-    proof choice_event_moves_nothing_back(before, event, current, station)
+    if event is :choose(list) {
+      proof choice_moves_nothing_back(before, list, current, station)
+    }
+
     spec is_withdrawn = is_withdrawn or withdraws(event, before, station)
   }
 

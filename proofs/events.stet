@@ -93,9 +93,7 @@ fn play(
     :subscribe(:only(numbers), share) => _ = feed.subscribe_to(numbers, share) catch _ { me }
     :choose(choice) => {
       choose(edit feed, me, choice) catch _ { return proof_only([]) }
-      proof choice_relists(before, choice, feed.values())
-      proof choice_keeps_request(before, choice, feed.values())
-      proof choice_keeps_places(before, choice, feed.values())
+      proof choosing(before, choice, feed.values())
       proof choice_keeps_step(mirror, before, feed.queue(me), feed.values(), choice)
     }
     :choose_for_other(other, choice) => if other != me {

@@ -3,26 +3,56 @@
 
 part of proved
 
-spec fn has_room_for_lists(queue: Queue) -> Bool {
-  queue.standings.size == queue.masks.size <= 65_535
-}
+// Whether there's a mask and a standing for each station, and each station's number fits in a u16.
+spec fn has_right_sizes(queue: Queue) -> Bool { queue.standings.size == queue.masks.size <= 65_535 }
 
-proof fn choice_relists(queue: Queue, choice: Choice, current: [Values]) {
-  require has_room_for_lists(queue)
+// All that a choice does to a queue. Only this lemma takes it apart into listing and dropping.
+proof fn choosing(queue: Queue, choice: Choice, current: [Values]) {
+  require queue.is_sound()
 
-  claim has_new_list(with_choice(queue, choice, current), queue, choice)
+  spec after = with_choice(queue, choice, current)
+  claim has_new_list(after, queue, choice)
+  claim keeps_places(after, queue, choice)
+  claim has_right_urgent(after, queue, choice, current)
+  claim after.requested
+    == if queue.requested is some(station) and choice.has(station) { queue.requested } else { none }
 
   match choice {
     :all => listing_each(queue, range_list(0, queue.masks.size), current)
     :only(numbers) => {
+      listed = queue.with_each_listed(numbers, current)
       listing_each(queue, numbers, current)
-      dropping_others(queue.with_each_listed(numbers, current), numbers, queue.masks.size)
+      dropping_others(listed, numbers, queue.masks.size)
+      dropping_keeps_places(listed, queue.waiting, numbers, queue.masks.size)
+      prove queue.waiting.filter(station => choice.has(station) or queue.standing(station).is_sent)
+        == staying(queue.waiting, listed, numbers, queue.masks.size)
     }
   }
 }
 
+// A waiting station stays, and no further back, unless it's dropped before it was ever sent.
+proof fn choice_moves_nothing_back(queue: Queue, choice: Choice, current: [Values], station: u16) {
+  require queue.is_sound()
+
+  spec after = with_choice(queue, choice, current)
+  spec stays =
+    queue.waiting.has(station) and (choice.has(station) or queue.standing(station).is_sent)
+  claim if stays {
+    after.waiting.has(station)
+      and ahead_of(station, after.waiting) <= ahead_of(station, queue.waiting)
+  }
+
+  choosing(queue, choice, current)
+  if stays {
+    kept = queue.waiting.filter(other => choice.has(other) or queue.standing(other).is_sent)
+    gone = without(queue.waiting, kept)
+    prove kept == without(queue.waiting, gone)
+    removing_never_moves_back(queue.waiting, gone, station)
+  }
+}
+
 proof fn listing_each(queue: Queue, numbers: [Int], current: [Values]) {
-  require has_room_for_lists(queue)
+  require has_right_sizes(queue)
   decreases numbers.size
 
   spec after = queue.with_each_listed(numbers, current)
@@ -45,7 +75,7 @@ proof fn listing_each(queue: Queue, numbers: [Int], current: [Values]) {
 }
 
 proof fn dropping_others(queue: Queue, numbers: [Int], count: Int) {
-  require has_room_for_lists(queue)
+  require has_right_sizes(queue)
   decreases count
 
   spec after = queue.with_others_dropped(numbers, count)
@@ -67,39 +97,6 @@ proof fn dropping_others(queue: Queue, numbers: [Int], count: Int) {
   if count > 0 { dropping_others(queue, numbers, count - 1) }
 }
 
-proof fn choice_keeps_request(queue: Queue, choice: Choice, current: [Values]) {
-  require queue.is_sound()
-
-  claim with_choice(queue, choice, current).requested
-    == if queue.requested is some(station) and choice.has(station) { queue.requested } else { none }
-
-  match choice {
-    :all => listing_each(queue, range_list(0, queue.masks.size), current)
-    :only(numbers) => {
-      listing_each(queue, numbers, current)
-      dropping_others(queue.with_each_listed(numbers, current), numbers, queue.masks.size)
-    }
-  }
-}
-
-proof fn choice_keeps_places(queue: Queue, choice: Choice, current: [Values]) {
-  require queue.is_sound()
-
-  claim keeps_places(with_choice(queue, choice, current), queue, choice)
-  claim has_right_urgent(with_choice(queue, choice, current), queue, choice, current)
-
-  match choice {
-    :all => listing_each(queue, range_list(0, queue.masks.size), current)
-    :only(numbers) => {
-      listed = queue.with_each_listed(numbers, current)
-      listing_each(queue, numbers, current)
-      dropping_keeps_places(listed, queue.waiting, numbers, queue.masks.size)
-      prove queue.waiting.filter(station => choice.has(station) or queue.standing(station).is_sent)
-        == staying(queue.waiting, listed, numbers, queue.masks.size)
-    }
-  }
-}
-
 // Those of an order that are left once the unchosen stations below count have been dropped.
 spec fn undropped(order: [u16], queue: Queue, numbers: [Int], count: Int) -> [u16] {
   order.filter(station => not is_dropped(station, queue, numbers, count))
@@ -117,9 +114,7 @@ spec fn is_dropped(station: Int, queue: Queue, numbers: [Int], count: Int) -> Bo
 }
 
 proof fn dropping_keeps_places(queue: Queue, front: [u16], numbers: [Int], count: Int) {
-  require has_room_for_lists(queue),
-    front.is_prefix_of(queue.waiting),
-    0 <= count <= queue.masks.size
+  require has_right_sizes(queue), front.is_prefix_of(queue.waiting), 0 <= count <= queue.masks.size
   decreases count
 
   spec after = queue.with_others_dropped(numbers, count)
@@ -159,73 +154,4 @@ proof fn removing_keeps_prefix(front: [u16], order: [u16], gone: [u16]) {
   require front.is_prefix_of(order)
 
   claim without(front, gone).is_prefix_of(without(order, gone))
-}
-
-// A waiting station stays, and no further back, unless it's dropped before it was ever sent.
-proof fn choice_event_moves_nothing_back(
-  queue: Queue,
-  event: Event,
-  current: [Values],
-  station: u16,
-) {
-  require queue.is_sound()
-
-  claim if event is :choose(choice)
-      and choice.is_valid(queue.masks.size)
-      and queue.waiting.has(station)
-      and not withdraws(event, queue, station) {
-    after = with_choice(queue, choice, current).waiting
-    after.has(station) and ahead_of(station, after) <= ahead_of(station, queue.waiting)
-  }
-
-  if event is :choose(choice)
-      and choice.is_valid(queue.masks.size)
-      and queue.waiting.has(station)
-      and not withdraws(event, queue, station) {
-    choice_moves_nothing_back(queue, choice, current, station)
-  }
-}
-
-proof fn choice_moves_nothing_back(queue: Queue, choice: Choice, current: [Values], station: u16) {
-  require has_room_for_lists(queue), station < queue.masks.size, queue.waiting.has(station)
-  require choice.has(station) or queue.standing(station).is_sent
-
-  spec after = with_choice(queue, choice, current)
-  claim after.waiting.has(station)
-    and ahead_of(station, after.waiting) <= ahead_of(station, queue.waiting)
-
-  match choice {
-    :all => listing_each(queue, range_list(0, queue.masks.size), current)
-    :only(numbers) => {
-      listing_each(queue, numbers, current)
-      dropping_moves_nothing_back(
-        queue.with_each_listed(numbers, current),
-        numbers,
-        queue.masks.size,
-        station,
-      )
-    }
-  }
-}
-
-proof fn dropping_moves_nothing_back(queue: Queue, numbers: [Int], count: Int, station: u16) {
-  require has_room_for_lists(queue), station < queue.masks.size, queue.waiting.has(station)
-  require numbers.has(station) or queue.standing(station).is_sent
-  decreases count
-
-  spec after = queue.with_others_dropped(numbers, count)
-  claim after.waiting.has(station)
-    and ahead_of(station, after.waiting) <= ahead_of(station, queue.waiting)
-
-  if count > 0 {
-    dropping_moves_nothing_back(queue, numbers, count - 1, station)
-    dropping_others(queue, numbers, count - 1)
-    if count <= queue.masks.size and station != count - 1 {
-      removing_never_moves_back(
-        queue.with_others_dropped(numbers, count - 1).waiting,
-        [u16(count - 1)],
-        station,
-      )
-    }
-  }
 }

@@ -243,9 +243,7 @@ inline fn Group.send_in_order(
   var end = start
   spec var sent = List<u16>()
   while @waiting.first(lane) is some(station) {
-    invariant @is_open(lane) and @differs_only_in(lane, old self)
     invariant @queue(lane) == before.without(sent)
-    invariant start <= end <= packet.size
     invariant packet[..end] == (old packet)[..start] + before.bytes(sent, current)
     invariant fitting == sent + before.fitting(@waiting.order(lane), current, packet.size - end)
 

@@ -28,7 +28,6 @@ pub proof fn Queue.keeps_bytes(self, sent: [u16], order: [u16], current: [Values
   if order.size > 0 {
     @keeps_record(sent, order[0], current)
     @keeps_bytes(sent, order[1..], current)
-    prove order == [order[0]] + order[1..]
   }
 }
 

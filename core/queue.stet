@@ -226,6 +226,11 @@ pub spec fn Queue.sent_first(self, current: [Values], size: Int) -> [u16] {
     has_no_repeats(result) and every station in result { @waiting.has(station) }
   }
 
+  prove if @is_sound() { has_no_repeats(@sent_as_urgent(current, size)) }
+  prove every station in @sent_as_urgent(current, size) {
+    not @sent_on_request(current, size).has(station)
+  }
+
   @sent_on_request(current, size) + @sent_as_urgent(current, size)
 }
 

@@ -51,6 +51,15 @@ pub fn no_station_waits_for_ever(
       proof choice_moves_nothing_back(before, list, current, station)
     }
 
+    // Between packets, nothing moves it back. Saying so makes the proof four times as quick.
+    prove if before.waiting.has(station)
+        and not sent.has(station)
+        and not withdraws(event, before, station)
+        and event is not :receive(_) {
+      feed.queue(me).waiting.has(station)
+        and ahead_of(station, feed.queue(me).waiting) <= ahead_of(station, before.waiting)
+    }
+
     spec is_withdrawn = is_withdrawn or withdraws(event, before, station)
   }
 

@@ -153,26 +153,24 @@ inline fn Group.send_urgent(
   start: Size,
   allowance: Allowance,
 ) -> Size {
+  proved require @is_open(lane) and current.size == @masks.size
+  proved require {
+    reserved = @queue(lane).record(allowance.oldest, current).bytes().size
+    most = allowance.spare + if @urgent.order(lane).has(allowance.oldest) { reserved } else { 0 }
+    start + most <= packet.size
+  }
+
   spec before = (old self).queue(lane)
   spec reserved = before.record(allowance.oldest, current).bytes().size
   spec allowed = before.allowed(before.urgent, current, allowance.plain())
-  proved require @is_open(lane) and current.size == @masks.size
-  proved require start
-      + allowance.spare
-      + (if @urgent.order(lane).has(allowance.oldest) {
-        @queue(lane).record(allowance.oldest, current).bytes().size
-      } else {
-        0
-      })
-    <= packet.size
-
   claim @is_open(lane) and @differs_only_in(lane, old self)
   claim @queue(lane) == before.without(allowed)
   claim start <= result <= packet.size
   claim packet[..result] == (old packet)[..start] + before.bytes(allowed, current)
 
-  // This saves going through all of the urgent stations for nothing, as with a share of 0.
   proof before.without_nothing()
+
+  // This saves going through all of the urgent stations for nothing, as with a share of 0.
   if min(allowance.share, packet.size - start) < wire.min_record_size {
     prove every station in before.urgent { before.is_listed(station) }
     prove before.fitting_alone(before.urgent, current, allowance.plain()) == []

@@ -21,8 +21,8 @@ None.
 - Running empty, filling up and closing each count as urgent by themselves, so a closed station that runs empty is urgent. Staying so, reopening and being refilled aren't. An urgent station that recovers before it's sent still goes first.
 - A newcomer's or a new list's stations join the queue in the list's order, where a repeated number counts at its first place. "All stations" is in order of number.
 - A notice takes its station's ordinary place if that was waiting. Other notices join behind the newly listed stations, in order of number. A station that was sent before a resync still gets its notice.
-- Stations that are urgent for being listed again join the urgent order in the list's order. Until such a station or any other that's listed again is sent, the mirror keeps its old values, which count toward the full picture.
+- Until a station that's listed again in its notice's place is sent, the mirror keeps its old values, which count toward the full picture. Those that are urgent join the urgent order in the list's order.
+- If a new list leaves nothing waiting, and the last packet said that more was to come, one packet without records tells the mirror that it has caught up.
 - A resync leaves whatever is waiting in its place, notices too, and the other listed stations follow in order of number.
 - A requested station that wasn't waiting joins the back of the queue. Repeating an open request changes nothing, and listing a dropped station again doesn't reopen its request.
 - A list from a subscriber that has left is refused for that, whatever is on it.
-- Sequence numbers have 16 bits, so the loss of an exact multiple of 65,536 packets in a row goes unnoticed, as does a picture's first packet that turns up more than 32,767 packets late.

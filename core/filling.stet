@@ -197,9 +197,9 @@ inline fn Group.send_urgent(
     prove @urgent.order(lane)[passed.size] == station
     proof before.keeps_record(sent, station, current)
     proof before.fitting_alone_splits(unseen, current, allowance.plain())
+    next = @urgent.after(station, lane)
     record = @listed_record(station, lane, current)  // A notice is never urgent.
     size = record.size()
-    next = @urgent.after(station, lane)
     if not allowance.fits(station, size) {
       // It's too big even by itself, so it would hold back all the others, packet after packet.
       spec passed = passed + [station]

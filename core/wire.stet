@@ -146,6 +146,11 @@ pub fn Record.size(self) -> Size {
 fn needs_two_bytes(mask: Mask, values: Values) -> Bool {
   claim result == (value_size(mask, values) == 2)
 
+  // Few stations have a value above 255 at all, which is quick to rule out.
+  if (values[0] | values[1] | values[2] | values[3] | values[4] | values[5]) <= 0xff {
+    return false
+  }
+
   mask & fields_where(field => values[field] > 0xff) != 0
 }
 
